@@ -1,0 +1,78 @@
+// The provider's bill, and the checks that its pages have to pass before it's divided.
+import json { Json }
+import ./money { Money }
+
+// Parts of a bill are added up in millionths, and this is about the most that an Int holds of them.
+const max_amount: Money = 9_000_000_000_000
+
+pub type Amount = Money where -max_amount <= it <= max_amount
+pub type Name = Text where not it.is_empty(), "can't be empty"
+
+// One line of the bill. It runs from `start` up to `end`, which are equal for a one-time charge. A
+// credit has a negative amount.
+pub data Charge {
+  id: Name,
+  resource: Name? = none,
+  description: Text = "",
+  start: Moment,
+  end: Moment,
+  amount: Amount,
+} where start <= end, "ends before it starts"
+
+pub Charge is Json
+
+// What the provider says of a whole bill. Each time that it's reissued, it gets a new revision.
+pub data Header is Json { revision: Name, currency: Name, total: Amount }
+
+// `next` is the cursor for the following page, if there is one.
+pub data Page is Json { revision: Name, charges: List<Charge>, next: Name? = none }
+
+pub type Bill { pub readonly header: Header, pub readonly charges: List<Charge> }
+  claim @charges.sum(charge => charge.amount.units) == @header.total.units
+
+pub type Flaw = mixed_revisions | repeated_charge(Text) | too_large | wrong_total(Money, Money)
+
+pub Flaw is Shown {
+  fn text(self) -> LogLine {
+    match self {
+      :mixed_revisions => "its pages come from different revisions"
+      :repeated_charge(id) => "it lists the charge {id} twice"
+      :too_large => "its charges and credits come to more than {max_amount}"
+      :wrong_total(sum, total) => "its lines add up to {sum}, but its total is {total}"
+    }
+  }
+}
+
+// Joins the pages into a bill, or fails if they aren't the whole of the bill that `header`
+// describes.
+pub fn assemble(take header: Header, pages: [Page]) -> Bill {
+  claim if succeeds {
+    every page in pages { page.revision == result.header.revision }
+  }
+
+  claim if succeeds { result.header == old header }
+  claim if succeeds { result.charges == pages.flat_map(page => page.charges) }
+
+  if pages.any(page => page.revision != header.revision) { fail Flaw.mixed_revisions }
+  charges = pages.flat_map(page => page.charges)
+  if repeated_id(charges) is some(id) { fail Flaw.repeated_charge(id) }
+  if is_too_large(charges) { fail Flaw.too_large }
+
+  sum = charges.sum(charge => Money(charge.amount))
+  if sum != header.total { fail Flaw.wrong_total(sum, header.total) }
+  Bill { header, charges }
+}
+
+fn repeated_id(charges: [Charge]) -> Text? {
+  var seen = Set<Str>()
+  for charge in charges {
+    if not seen.add(charge.id) { return charge.id }
+  }
+
+  none
+}
+
+// Credits count as charges here, since one team might get all the charges and another the credits.
+fn is_too_large(charges: [Charge]) -> Bool {
+  charges.sum(charge => i128(charge.amount.units.abs())) > max_amount.units
+}

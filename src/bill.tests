@@ -1,0 +1,31 @@
+import ./samples { charge }
+
+fn header(total: Amount) -> Header { Header { revision: "r1", currency: "USD", total } }
+fn page(charges: List<Charge>) -> Page { Page { revision: "r1", charges } }
+
+test "pages are joined in order" {
+  pages = [page([charge("a", "vm", 5)]), page([]), page([charge("b", none, -1.25)])]
+  expect assemble(header(3.75), pages).charges.map(line => line.id) == ["a", "b"]
+  expect assemble(header(0), [page([])]).charges.is_empty()
+}
+
+test "pages that aren't one whole bill are refused" {
+  first = page([charge("a", "vm", 5)])
+  expect assemble(header(5), [first, Page { revision: "r2", charges: [] }]) fails :mixed_revisions
+  expect assemble(header(10), [first, first]) fails :repeated_charge("a")
+  expect assemble(header(5.01), [first]) fails :wrong_total(_, _)
+}
+
+test "a bill too large to divide is refused, even if its credits cancel its charges" {
+  most = charge("a", "vm", 9_000_000_000_000)
+  expect assemble(header(9_000_000_000_000), [page([most])]).charges.size == 1
+  expect assemble(header(0), [page([most, charge("b", "db", -9_000_000_000_000)])]) fails :too_large
+}
+
+test "a charge has whole cents, and doesn't end before it starts" {
+  line = `{"id":"a","start":"2026-12-01T00:00:00Z","end":"2026-12-01T11:00:00+01:00","amount":1.5}`
+  expect json.decode<Charge>(line) == charge("a", none, 1.5)
+  expect json.try_decode<Charge>(line.replace("1.5", "1.505")) is none
+  expect json.try_decode<Charge>(line.replace("1.5", "1e13")) is none
+  expect json.try_decode<Charge>(line.replace("12-01T11", "11-01T11")) is none
+}
