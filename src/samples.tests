@@ -1,8 +1,31 @@
 // Short ways to write the data that tests need. Times are hours from the start of December 2026.
 import ./bill { Amount, Charge, Name }
+import ./inventory { Inventory, Period, Units, Usage }
 
 pub fn hour(number: Int) -> Moment { Moment.from_seconds(1_796_083_200) + 1h * number }
 
 pub fn charge(id: Name, resource: Name?, amount: Amount, start: Int = 0, end: Int = 10) -> Charge {
   Charge { id, resource, start: hour(start), end: hour(end), amount }
+}
+
+pub fn owned(team: Name, start: Int = 0, end: Int? = none) -> Period {
+  Period { start: hour(start), end: end.map(number => hour(number)), owner: team }
+}
+
+pub fn child_of(parent: Name, start: Int = 0, end: Int? = none) -> Period {
+  Period { start: hour(start), end: end.map(number => hour(number)), parent }
+}
+
+pub fn used_by(
+  teams: [(Name, Units)] = [],
+  resources: [(Name, Units)] = [],
+  start: Int = 0,
+  end: Int? = none,
+) -> Period {
+  usage = Usage { teams: Map.of_pairs(teams), resources: Map.of_pairs(resources) }
+  Period { start: hour(start), end: end.map(number => hour(number)), usage }
+}
+
+pub fn inventory_of(histories: [(Name, List<Period>)]) -> Inventory {
+  Inventory { histories: Map.of_pairs(histories) }
 }

@@ -1,0 +1,117 @@
+// What the inventory knows of each resource, and whom that makes a resource hand its costs to.
+import json { Json }
+import ./bill { Name }
+
+pub type Units = Int where it >= 0
+
+// How much each team and each other resource used a shared platform, in any one unit.
+pub data Usage is Json { teams: Map<Name, Units> = Map(), resources: Map<Name, Units> = Map() }
+
+// What was true of a resource from `start` up to `end`, or from then on if there's no `end`.
+pub data Period {
+  start: Moment,
+  end: Moment? = none,
+  owner: Name? = none,
+  parent: Name? = none,
+  usage: Usage = Usage {},
+} where start <= (end else start), "ends before it starts"
+
+pub Period is Json
+
+// The periods may be in any order, and may have gaps or overlap.
+pub data Resource is Json { id: Name, history: List<Period> }
+
+pub data Inventory { histories: Map<Name, List<Period>> = Map() }
+
+// Why no team pays for a cost. The names are of the resources where it got stuck.
+pub type Reason = no_resource | not_in_inventory(Name) | no_owner(Name) | overlapping_records(Name)
+
+pub type Payer = team(Name) | nobody(Reason)
+pub type Recipient = payer(Payer) | resource(Name)
+pub type Basis = owner | parent | usage | stuck
+
+// A resource's costs are divided among its handoffs, in proportion to their weights.
+pub data Handoff { to: Recipient, basis: Basis, weight: Int = 1 }
+
+fn Period.covers(self, at: Moment) -> Bool {
+  claim result == (@start <= at and not (@end is some(end) and end <= at))
+
+  @start <= at and (@end is none or (@end is some(end) and at < end))
+}
+
+// Usage comes before an owner, since a platform's owner runs it for others.
+fn Period.handoffs(self, id: Name) -> List<Handoff> {
+  var users = List<Handoff>()
+  for team, units in @usage.teams {
+    if units > 0 {
+      users.push(Handoff { to: :payer(:team(team)), basis: :usage, weight: units })
+    }
+  }
+
+  for user, units in @usage.resources {
+    if units > 0 {
+      users.push(Handoff { to: :resource(user), basis: :usage, weight: units })
+    }
+  }
+
+  if not users.is_empty() { return users }
+  if @owner is some(team) { return [Handoff { to: :payer(:team(team)), basis: :owner }] }
+  if @parent is some(parent) { return [Handoff { to: :resource(parent), basis: :parent }] }
+  stuck(:no_owner(id))
+}
+
+fn stuck(take reason: Reason) -> List<Handoff> {
+  [Handoff { to: :payer(:nobody(reason)), basis: :stuck }]
+}
+
+// Whether the inventory says that the team itself owned or used the resource at that moment.
+pub spec fn Inventory.ties(self, team: Name, id: Name, at: Moment) -> Bool {
+  @histories.get(id) is some(history) and any period in history {
+    period.covers(at)
+      and (period.owner == team or (period.usage.teams.get(team) is some(units) and units > 0))
+  }
+}
+
+// Returns whom a resource hands the costs of one moment to.
+pub fn Inventory.handoffs(self, id: Name, at: Moment) -> List<Handoff> {
+  claim not result.is_empty() and every handoff in result { handoff.weight > 0 }
+  claim every handoff in result {
+    if handoff.to is :payer(:team(team)) { @ties(team, id, at) }
+  }
+
+  history = @histories.get(id) else return stuck(:not_in_inventory(id))
+  found = history.find_where(period => period.covers(at)) else return stuck(:no_owner(id))
+  if history[found + 1..].any(period => period.covers(at)) {
+    return stuck(:overlapping_records(id))
+  }
+
+  history[found].handoffs(id)
+}
+
+// Whether the same periods of a resource are in force from `start` up to `end`.
+pub spec fn Inventory.is_steady(self, id: Name, start: Moment, end: Moment) -> Bool {
+  if @histories.get(id) is some(history) {
+    every period in history {
+      every at: Moment {
+        if start <= at < end { period.covers(at) == period.covers(start) }
+      }
+    }
+  } else {
+    true
+  }
+}
+
+// Returns when one of a resource's periods next starts or ends, or `limit` if that's sooner.
+pub fn Inventory.next_change(self, id: Name, after: Moment, limit: Moment) -> Moment {
+  claim result <= limit and (result > after or result == limit)
+  claim @is_steady(id, after, result)
+
+  history = @histories.get(id) else return limit
+  var next = limit
+  for period in history {
+    if after < period.start < next { next = period.start }
+    if period.end is some(end) and after < end < next { next = end }
+  }
+
+  next
+}

@@ -1,0 +1,48 @@
+import ./samples { child_of, hour, inventory_of, owned, used_by }
+
+fn recipients(history: List<Period>, at: Int) -> List<Recipient> {
+  inventory_of([("vm", history)]).handoffs("vm", hour(at)).map(handoff => handoff.to)
+}
+
+test "the moment of a handover belongs to the new owner, whatever order the periods are in" {
+  history: List<Period> = [owned("ads", 4), owned("search", 0, 4)]
+  expect recipients(history, 3) == [:payer(:team("search"))]
+  expect recipients(history, 4) == [:payer(:team("ads"))]
+  expect recipients(history, 1_000_000) == [:payer(:team("ads"))]
+}
+
+test "usage comes before an owner, and an owner before a parent" {
+  child = child_of("project")
+  with_owner = Period { ..child, owner: "infra" }
+  platform = Period { ..with_owner, usage: used_by([("ads", 2), ("idle", 0)], [("ci", 1)]).usage }
+  expect recipients([child], 0) == [:resource("project")]
+  expect recipients([with_owner], 0) == [:payer(:team("infra"))]
+  expect recipients([platform], 0) == [:payer(:team("ads")), :resource("ci")]
+}
+
+test "a platform that nobody used stays with its owner" {
+  idle = Period { ..used_by([("ads", 0)]), owner: "infra" }
+  expect recipients([idle], 0) == [:payer(:team("infra"))]
+}
+
+test "no owner is guessed for a gap, an overlap or an unknown resource" {
+  history: List<Period> = [owned("search", 2, 5), owned("ads", 4, 6)]
+  expect recipients(history, each(1, 6)) == [:payer(:nobody(:no_owner("vm")))]
+  expect recipients(history, 4) == [:payer(:nobody(:overlapping_records("vm")))]
+  expect recipients([Period { start: hour(0) }], 0) == [:payer(:nobody(:no_owner("vm")))]
+  expect Inventory {}.handoffs("vm", hour(0)) == stuck(:not_in_inventory("vm"))
+}
+
+test "the next change is the nearest start or end" {
+  inventory = inventory_of([("vm", [owned("ads", 7), owned("search", 2, 5)])])
+  changes = [0, 2, 5, 7].map(after => inventory.next_change("vm", hour(after), hour(10)))
+  expect changes == [hour(2), hour(5), hour(7), hour(10)]
+}
+
+test "a period can't end before it starts, or have negative usage" {
+  period = `{"start":"2026-12-01T00:00:00Z","end":"2026-12-01T05:00:00Z","usage":{"teams":{"a":3}}}`
+  expect json.decode<Period>(period) == used_by([("a", 3)], end: 5)
+  expect json.try_decode<Period>(period.replace(":3", ":-3")) is none
+  expect json.try_decode<Period>(period.replace(":3", `:3,"a":4`)) is none
+  expect json.try_decode<Period>(period.replace("12-01T05", "11-01T05")) is none
+}
