@@ -24,7 +24,12 @@ pub data Resource is Json { id: Name, history: List<Period> }
 pub data Inventory { histories: Map<Name, List<Period>> = Map() }
 
 // Why no team pays for a cost. The names are of the resources where it got stuck.
-pub type Reason = no_resource | not_in_inventory(Name) | no_owner(Name) | overlapping_records(Name)
+pub type Reason =
+  | no_resource
+  | not_in_inventory(Name)
+  | no_owner(Name)
+  | overlapping_records(Name)
+  | circle(List<Name>)
 
 pub type Payer = team(Name) | nobody(Reason)
 pub type Recipient = payer(Payer) | resource(Name)
