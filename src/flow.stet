@@ -7,6 +7,10 @@ import ./money { Fine }
 // Who pays, and a description of every hop by which the money got to them.
 pub data Route { payer: Payer, trail: Text }
 
+pub fn Route.team(self) -> Name? {
+  if @payer is :team(team) { team } else { none }
+}
+
 // A handoff that's really made. It differs from the inventory's only where that would go in a
 // circle.
 data Hop { to: Recipient, weight: Int, text: Text }
@@ -30,6 +34,10 @@ pub type Flow {
 // Returns the flow that's in force at `start`. It ends when a resource on its way changes, or at
 // `limit`.
 pub fn Flow.new(inventory: Inventory, id: Name, start: Moment, limit: Moment) -> Flow {
+  claim result.start == start
+    and result.end <= limit
+    and (result.end > start or result.end == limit)
+
   (handoffs, end) = explore(inventory, id, start, limit)
   stops = stops_in_order(id, handoffs)
 

@@ -1,11 +1,19 @@
 // Short ways to write the data that tests need. Times are hours from the start of December 2026.
-import ./bill { Amount, Charge, Name }
+import ./bill { Amount, Bill, Charge, Header, Name, Page }
+import ./money { Money }
 import ./inventory { Inventory, Period, Units, Usage }
 
 pub fn hour(number: Int) -> Moment { Moment.from_seconds(1_796_083_200) + 1h * number }
 
 pub fn charge(id: Name, resource: Name?, amount: Amount, start: Int = 0, end: Int = 10) -> Charge {
   Charge { id, resource, start: hour(start), end: hour(end), amount }
+}
+
+pub fn bill_of(charges: List<Charge>) -> Bill {
+  total = charges.sum(line => Money(line.amount))
+  bill.assemble(Header { revision: "r1", currency: "USD", total }, [
+    Page { revision: "r1", charges },
+  ])
 }
 
 pub fn owned(team: Name, start: Int = 0, end: Int? = none) -> Period {
