@@ -1,0 +1,63 @@
+// The hosting provider's billing API.
+import error
+import settings
+import tasks
+import time { YearMonth }
+import web
+import ./bill { Bill, Header, Name, Page }
+import ./service
+
+const max_downloads = 5
+
+// A reissue may take a moment to reach all of the provider's servers.
+const pause_after_reissue = 2s
+
+pub type Provider { api: web.Client }
+
+pub fn configured() -> Provider {
+  url = settings.url("BILLING_URL") else fail error.other("BILLING_URL isn't set")
+  Provider { api: service.client(url, web.bearer_from_env("BILLING_TOKEN", url)) }
+}
+
+// Downloads the month's bill, and starts over if it's reissued meanwhile.
+pub fn Provider.download(self, month: YearMonth) -> Bill {
+  for attempt in 0..max_downloads {
+    if attempt > 0 {
+      Log.line("hosting-bill: the bill was reissued, so the download is starting over")
+      if tasks.sleep(pause_after_reissue) is not :woke { fail error.other("it was interrupted") }
+    }
+
+    if @download_once(month) is some(whole) { return whole }
+  }
+
+  fail error.other("it was reissued during each of {max_downloads} downloads")
+}
+
+// Returns none if the bill was reissued. A provider may show that by sending a page of the new
+// revision, by refusing an old cursor, or not at all, so the header is also read again at the end.
+fn Provider.download_once(self, month: YearMonth) -> Bill? {
+  header = @header(month)
+  pages = @pages(month, header.revision) catch e {
+    if @header(month) != header { return none }
+    fail e
+  }
+
+  if @header(month) != header { return none }
+  bill.assemble(header, pages) catch :mixed_revisions { none }
+}
+
+fn Provider.header(self, month: YearMonth) -> Header { service.ask<Header>(@api, "/bills/{month}") }
+
+// Returns the pages up to the last one, or up to the first that has another revision.
+fn Provider.pages(self, month: YearMonth, revision: Name) -> List<Page> {
+  var pages = List<Page>(), cursors = Set<Name>()
+  var path: Url = "/bills/{month}/charges"
+  loop {
+    page = service.ask<Page>(@api, path)
+    next = if page.revision == revision { page.next } else { none }
+    pages.push(page)
+    cursor = next else return pages
+    if not cursors.add(cursor) { fail error.other("its pages go round in a loop") }
+    path = "/bills/{month}/charges?cursor={cursor}"
+  }
+}
