@@ -21,6 +21,15 @@ pub Period is Json
 // The periods may be in any order, and may have gaps or overlap.
 pub data Resource is Json { id: Name, history: List<Period> }
 
+// Returns every resource that this one ever names as its parent or its user.
+pub fn Resource.related(self) -> List<Name> {
+  @history.flat_map(period => {
+    var ids = period.usage.resources.keys()
+    if period.parent is some(parent) { ids.push(parent) }
+    ids
+  })
+}
+
 pub data Inventory { histories: Map<Name, List<Period>> = Map() }
 
 // Why no team pays for a cost. The names are of the resources where it got stuck.

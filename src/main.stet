@@ -1,11 +1,14 @@
 // hosting-bill MONTH
 //
-// Downloads a month's hosting bill. BILLING_URL says where the provider's API is, and BILLING_TOKEN
-// is its token.
+// Divides a month's hosting bill among teams. BILLING_URL and INVENTORY_URL say where the two
+// services are, and BILLING_TOKEN and INVENTORY_TOKEN are their tokens.
 import cli
 import io
 import time
+import ./allocation
+import ./inventory_api
 import ./provider
+import ./summary
 
 // Divides a month's hosting bill among teams.
 data Options {
@@ -23,13 +26,20 @@ table Problem | exit_code: u8 {
 data Failure { problem: Problem, message: LogLine }
 
 fn run(options: Options) {
-  billing = provider.configured() catch e { fail Failure { problem: :bad_setting, message: "{e}" } }
+  (billing, resources) = (provider.configured(), inventory_api.configured()) catch e {
+    fail Failure { problem: :bad_setting, message: "{e}" }
+  }
 
   bill = billing.download(options.month) catch e {
     fail Failure { problem: :bad_answer, message: "can't get the bill: {e}" }
   }
 
-  io.write_stdout("{bill.charges.size} lines, {bill.header.total}\n") catch e {
+  inventory = resources.look_up(bill.charges.filter_map(charge => charge.resource)) catch e {
+    fail Failure { problem: :bad_answer, message: "can't read the inventory: {e}" }
+  }
+
+  statements = allocation.allocate(bill, inventory)
+  io.write_stdout(summary.text(options.month, bill.header, statements)) catch e {
     fail Failure { problem: :not_written, message: "can't print the summary: {e}" }
   }
 }

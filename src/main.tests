@@ -4,9 +4,10 @@ import server/scenarios {
   Behavior, CommandResult, FakeResponse, PeerRequest, Peers, checkpoint, peer_address, run_command,
   set_peer, set_peer_behavior,
 }
-import ./bill { Charge, Header, Page }
+import ./bill { Charge, Header, Name, Page }
+import ./inventory { Resource }
 import ./money { Money }
-import ./samples { charge }
+import ./samples { charge, child_of, inventory_of, owned, used_by }
 
 with scenarios
 
@@ -20,6 +21,7 @@ shared type Services {
   pages_served: Int = 0,
   reissue_after_pages: List<Int> = [],
   old_cursor: OldCursor = :refuse,
+  looked_up: List<Name> = [],
 }
 
 // The revisions have the same ids and total, so only their names give a mix of them away.
@@ -55,6 +57,24 @@ fn Services.page(edit self, cursor: Str) -> FakeResponse {
   FakeResponse { body: json.encode(page) }
 }
 
+// The bill has no line for "project" or "ci", and "arn:db/../1" isn't here.
+fn Services.look_up(edit self, question: Str) -> FakeResponse {
+  known = inventory_of([
+    ("vm", [owned("search", 0, 3), owned("ads", 3)]),
+    ("disk", [child_of("project")]),
+    ("project", [child_of("vm")]),
+    ("logs", [used_by([("ads", 1), ("search", 1)], [("ci", 1)])]),
+    ("ci", [used_by([("search", 1)], [("logs", 1)])]),
+  ])
+  ids = json.parse(question).at("ids").decode<List<Name>>() catch _ {
+    return FakeResponse { status: 400 }
+  }
+
+  @looked_up.extend(ids)
+  found = ids.filter_map(id => Resource { id, history: try known.histories.get(id) })
+  FakeResponse { body: json.object().put("resources", found).finish() }
+}
+
 Services is Peers {
   fn respond(edit self, request: PeerRequest) -> FakeResponse {
     // Each service gets its own token, and never the other's.
@@ -65,6 +85,7 @@ Services is Peers {
       ["GET", "bills", "2026-12", "charges"] => {
         @page(request.query.get("cursor") else "{@revision}&+/0")
       }
+      ["POST", "resources", "lookup"] => @look_up(request.body)
       else => FakeResponse { status: 404 }
     }
   }
@@ -77,7 +98,12 @@ with Peers = Services {}
 const command = "2026-12"
 
 fn with_services(scene: fn()) {
-  variables: [Str] = ["BILLING_URL={peer_address("billing")}", "BILLING_TOKEN=billing-token"]
+  variables: [Str] = [
+    "BILLING_URL={peer_address("billing")}",
+    "BILLING_TOKEN=billing-token",
+    "INVENTORY_URL={peer_address("inventory")}",
+    "INVENTORY_TOKEN=inventory-token",
+  ]
   scenarios.run(main, autostart: false, settings: variables, scene)
 }
 
@@ -87,11 +113,27 @@ fn expect_failure(exit_code: Int, message: Str, arguments: Str = command) {
   expect result.exit_code == exit_code and result.stdout == ""
 }
 
+const first_summary = """
+  Hosting bill for 2026-12, revision r1, in USD
+
+   90.33  ads
+   46.34  search
+   40.83  (unassigned)
+  177.50  (whole bill)
+
+  Unassigned costs
+
+  20.00  arn:db/../1 isn't in the inventory
+  13.33  caught in a circle of rules: ci, logs
+   7.50  the charge names no resource
+
+  """
+
 // ## The bill
 
-test "every page of the bill is downloaded" {
+test "every page of the bill is divided among the teams" {
   with_services(() => {
-    expect run_command(command) == CommandResult { stdout: "5 lines, 177.50\n" }
+    expect run_command(command) == CommandResult { stdout: first_summary }
   })
 }
 
@@ -103,6 +145,7 @@ test "a reissue after any page starts the download over"
   with_services(() => {
     result = run_command(command)
     expect result.exit_code == 0 and result.stderr.count("starting over") == 1
+    expect result.stdout.contains("revision r2, in USD\n\n 91.03  ads\n 46.64  search\n 39.83  (un")
   })
 }
 
@@ -131,6 +174,34 @@ test "a provider that's down is tried five times, and one that refuses only once
     since = checkpoint()
     expect_failure(1, "{status}")
     expect since.outgoing_calls("GET /bills").size == tries
+  })
+}
+
+// ## The inventory
+
+test "each resource is looked up once, and so are the parents and users that the bill doesn't name" {
+  with_services(() => {
+    expect run_command(command).exit_code == 0
+    expect Peers.looked_up == ["vm", "disk", "logs", "arn:db/../1", "project", "ci"]
+  })
+}
+
+test "an inventory that fails isn't taken to say that nobody owns anything" {
+  with_services(() => {
+    set_peer("inventory", :status(each(404, 403, 503)))
+    expect_failure(1, "can't read the inventory")
+  })
+}
+
+test "an inventory's answer is refused unless it fits the question" {
+  (body, message) = each(
+    (`{"resources":[{"id":"other","history":[]}]}`, "without being asked"),
+    (`{"resources":[{"id":"vm","history":[]},{"id":"vm","history":[]}]}`, "twice"),
+    (`{}`, "resources"),
+  )
+  with_services(() => {
+    set_peer_behavior("inventory", Behavior { body })
+    expect_failure(1, message)
   })
 }
 

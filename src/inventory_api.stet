@@ -1,0 +1,57 @@
+// The inventory service's API.
+import error
+import json { Json }
+import settings
+import tasks
+import web
+import ./bill { Name }
+import ./inventory { Inventory, Resource }
+import ./service
+
+const ids_per_call = 100
+const calls_at_once = 4
+
+pub type InventoryApi { api: web.Client }
+
+pub fn configured() -> InventoryApi {
+  url = settings.url("INVENTORY_URL") else fail error.other("INVENTORY_URL isn't set")
+  InventoryApi { api: service.client(url, web.bearer_from_env("INVENTORY_TOKEN", url)) }
+}
+
+data Question is Json { ids: List<Name> }
+
+// A resource that the inventory doesn't know is left out. If a 404 meant that, a wrong URL would
+// pass for a bill that nobody owns.
+data Answer is Json { resources: List<Resource> }
+
+// Looks up these resources, their parents and their users, and so on, asking for each only once.
+pub fn InventoryApi.look_up(self, ids: [Name]) -> Inventory {
+  var inventory = Inventory {}, wanted = Set.of(ids), asked = 0
+  while asked < wanted.size {
+    batches = wanted.keys()[asked..].chunks(ids_per_call).map(batch => copy batch)
+    asked = wanted.size
+    answers = tasks.map(batches, max_tasks: calls_at_once, batch => @fetch(batch))
+    for resources in take answers {
+      for resource in take resources {
+        wanted.extend(resource.related())
+        inventory.histories[resource.id] = resource.history
+      }
+    }
+  }
+
+  inventory
+}
+
+fn InventoryApi.fetch(self, ids: [Name]) -> List<Resource> {
+  call = web.Request { method: "POST", body: :json(json.encode(Question { ids: copy ids })) }
+  answer = service.ask<Answer>(@api, "/resources/lookup", call)
+
+  var unanswered = Set.of(ids)
+  for resource in answer.resources {
+    if not unanswered.swap_remove(resource.id) {
+      fail error.other("it sent {resource.id} twice, or without being asked")
+    }
+  }
+
+  answer.resources
+}
