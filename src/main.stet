@@ -1,4 +1,4 @@
-// hosting-bill MONTH
+// hosting-bill MONTH --out FOLDER
 //
 // Divides a month's hosting bill among teams. BILLING_URL and INVENTORY_URL say where the two
 // services are, and BILLING_TOKEN and INVENTORY_TOKEN are their tokens.
@@ -8,19 +8,22 @@ import time
 import ./allocation
 import ./inventory_api
 import ./provider
+import ./publish
 import ./summary
 
 // Divides a month's hosting bill among teams.
 data Options {
   month: time.YearMonth,  // the month of the bill, such as 2026-12
+  out: cli.File,          // save the statements in FOLDER/MONTH/run-N
 }
 
-Options is cli.Cli { month as "MONTH" }
+Options is cli.Cli { month as "MONTH", out as "--out FOLDER" }
 
 table Problem | exit_code: u8 {
   bad_answer  | 1
   bad_setting | 2
-  not_written | 3
+  not_saved   | 3
+  not_printed | 4
 }
 
 data Failure { problem: Problem, message: LogLine }
@@ -39,8 +42,16 @@ fn run(options: Options) {
   }
 
   statements = allocation.allocate(bill, inventory)
-  io.write_stdout(summary.text(options.month, bill.header, statements)) catch e {
-    fail Failure { problem: :not_written, message: "can't print the summary: {e}" }
+  folder = publish.save(options.out.path(), options.month, bill, statements) catch e {
+    fail Failure { problem: :not_saved, message: "can't save the statements: {e}" }
+  }
+
+  report = summary.text(options.month, bill.header, statements)
+  io.write_stdout("{report}\nThe statements are in {folder}\n") catch e {
+    fail Failure {
+      problem: :not_printed,
+      message: "the statements are in {folder}, but the summary can't be printed: {e}",
+    }
   }
 }
 

@@ -1,8 +1,10 @@
 // These tests run the real main against fake services, on a simulated network, disk and clock.
+import csv
 import json
+import tasks
 import server/scenarios {
-  Behavior, CommandResult, FakeResponse, PeerRequest, Peers, checkpoint, peer_address, run_command,
-  set_peer, set_peer_behavior,
+  Behavior, CommandResult, FakeResponse, PeerRequest, Peers, checkpoint, peer_address, read_file,
+  run_command, start_command, write_file, set_peer, set_peer_behavior,
 }
 import ./bill { Charge, Header, Name, Page }
 import ./inventory { Resource }
@@ -95,7 +97,7 @@ with Peers = Services {}
 
 // ## Running the tool
 
-const command = "2026-12"
+const command = "2026-12 --out out"
 
 fn with_services(scene: fn()) {
   variables: [Str] = [
@@ -111,6 +113,12 @@ fn expect_failure(exit_code: Int, message: Str, arguments: Str = command) {
   result = run_command(arguments)
   expect result.stderr.contains(message)
   expect result.exit_code == exit_code and result.stdout == ""
+  expect files_of_run(1).is_empty()
+}
+
+fn files_of_run(number: Int) -> List<Text> {
+  names: List<Text> = ["totals", "team-ads", "team-search", "unassigned"]
+  names.filter_map(name => read_file("out/2026-12/run-{number}/{name}.csv"))
 }
 
 const first_summary = """
@@ -126,6 +134,8 @@ const first_summary = """
   20.00  arn:db/../1 isn't in the inventory
   13.33  caught in a circle of rules: ci, logs
    7.50  the charge names no resource
+
+  The statements are in out/2026-12/run-1
 
   """
 
@@ -202,6 +212,71 @@ test "an inventory's answer is refused unless it fits the question" {
   with_services(() => {
     set_peer_behavior("inventory", Behavior { body })
     expect_failure(1, message)
+  })
+}
+
+// ## The statements
+
+test "each team's statement is saved under its name" {
+  with_services(() => {
+    expect run_command(command).exit_code == 0
+    [totals, ads, search, unassigned] = files_of_run(1) else panic("there are four files")
+    expect csv.rows(totals, ',')[1] == ["ads", "90.33", "USD", "2026-12", "r1", "team-ads.csv"]
+    trail = "disk > project (parent); project > vm (parent); vm > team"
+    expect csv.rows(ads, ',')[2][8..10] == ["7.000000", "{trail} ads (owner)"]
+    expect csv.rows(search, ',')[2][8..10] == ["3.000000", "{trail} search (owner)"]
+    expect unassigned.contains("caught in a circle of rules: ci, logs")
+  })
+}
+
+test "a later run leaves the earlier statements alone, and keeps nothing of an old draft"
+    with Peers = Services { reissue_after_pages: [4] } {
+  with_services(() => {
+    expect run_command(command).exit_code == 0
+    first = files_of_run(1)
+    write_file("out/2026-12/.draft/team-gone.csv", "old")
+    expect run_command(command).stdout.ends_with("out/2026-12/run-2\n")
+    expect files_of_run(1) == first and files_of_run(2)[0].contains("ads,91.03,USD,2026-12,r2")
+    expect read_file("out/2026-12/run-2/team-gone.csv") is none
+  })
+}
+
+test "runs at the same time each get a whole folder" {
+  with_services(() => {
+    results = simulate(only: [], () => tasks.map_index(3, _ => run_command(command)))
+    expect results.all(result => result.exit_code == 0)
+    expect files_of_run(1).size == 4
+    expect files_of_run(2) == files_of_run(1) and files_of_run(3) == files_of_run(1)
+  })
+}
+
+test "whatever fails, a run's statements are all there and right, or none are" {
+  set_time_limit(120s)
+  with_services(() => {
+    expect run_command(command).exit_code == 0
+    right = files_of_run(1)
+
+    result = simulate(() => run_command(command))
+    expect files_of_run(1) == right
+    expect files_of_run(2) == right or (files_of_run(2).is_empty() and result.exit_code != 0)
+
+    next = if files_of_run(2).is_empty() { 2 } else { 3 }
+    expect run_command(command).exit_code == 0 and files_of_run(next) == right
+  })
+}
+
+test "a folder that can't be made exits with 3" {
+  with_services(() => {
+    write_file("taken", "")
+    expect_failure(3, "can't save the statements", "2026-12 --out taken")
+  })
+}
+
+test "a summary that can't be printed exits with 4, and the statements stay" {
+  with_services(() => {
+    process = start_command(command)
+    process.close_output()
+    expect process.wait_for_exit(1m) == 4 and files_of_run(1).size == 4
   })
 }
 
