@@ -1,0 +1,67 @@
+#!/usr/bin/env python3
+"""Divides a large bill, and checks the saved files against exact fractions.
+
+It has a line for each hour of each machine, 400 machines unless an argument gives another number.
+One in ten belongs to a cluster whose usage changes every hour, and the rest change hands once.
+"""
+import collections
+import csv
+import fractions
+import os
+import sys
+import time
+
+from services import charge, period, run
+
+machines = int(sys.argv[1]) if len(sys.argv) > 1 else 400
+hours = 744
+teams = [f"t{number:02}" for number in range(20)]
+usage = [{team: 1 + (at * 7 + n * n) % 50 for n, team in enumerate(teams)} for at in range(hours)]
+
+histories = {"cluster": [period(at, at + 1, usage={"teams": usage[at]}) for at in range(hours)]}
+charges, owed_cents, cluster_cents = [], collections.Counter(), collections.Counter()
+for machine in range(machines):
+    is_shared = machine % 10 == 0
+    handover, before, after = machine * 13 % hours, teams[machine % 20], teams[machine % 7]
+    histories[f"vm-{machine}"] = [period(parent="cluster" if is_shared else f"project-{machine}")]
+    histories[f"project-{machine}"] = [period(0, handover, owner=before), period(handover, owner=after)]
+    for at in range(hours):
+        cents = (machine + at) % 40 - 3
+        charges.append(charge(f"c{len(charges)}", f"vm-{machine}", cents, at, at + 1))
+        if is_shared:
+            cluster_cents[at] += cents
+        else:
+            owed_cents[before if at < handover else after] += cents
+
+for at, cents in cluster_cents.items():
+    for team, units in usage[at].items():
+        owed_cents[team] += fractions.Fraction(cents * units, sum(usage[at].values()))
+
+began = time.monotonic()
+run(os.environ["PROGRAM"], charges, histories, "out", page_size=5000)
+print(f"{len(charges):,} lines took {time.monotonic() - began:.1f} s")
+
+
+def rows(name):
+    with open(f"out/2026-12/run-1/{name}", encoding="utf-8-sig", newline="") as file:
+        yield from csv.DictReader(file)
+
+
+def millionths(amount):
+    return round(float(amount) * 1_000_000)
+
+
+traced, totals = collections.Counter(), 0
+for entry in rows("totals.csv"):
+    total, column = millionths(entry["total"]), 0
+    assert abs(total - owed_cents[entry["team"]] * 10_000) < 10_000, entry
+    for row in rows(entry["statement"]):
+        column += millionths(row["share"])
+        if row["charge"]:
+            traced[row["charge"]] += millionths(row["share"])
+    # The column has the shares and their rounding, and then the total itself.
+    assert column == 2 * total, entry
+    totals += total
+
+assert totals == sum(millionths(line["amount"]) for line in charges)
+assert dict(traced) == {line["id"]: millionths(line["amount"]) for line in charges}
