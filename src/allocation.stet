@@ -2,7 +2,7 @@
 import ./bill { Bill, Charge, Name }
 import ./flow { Flow, Route }
 import ./inventory { Inventory }
-import ./money { Fine, Money }
+import ./money { Fine, Money, fine_per_cent }
 
 // What one payer owes for some of a charge's hours. `line` is the charge's position in the bill.
 pub data Share { line: Size, start: Moment, end: Moment, amount: Fine, route: Route }
@@ -14,7 +14,9 @@ pub data Statement { team: Name?, shares: List<Share>, total: Money }
 pub fn allocate(bill: Bill, inventory: Inventory) -> List<Statement> {
   claim result.sum(statement => statement.total.units) == bill.header.total.units
   claim every statement in result {
-    -10_000 < statement.total.units * 10_000 - units_in(statement.shares) < 10_000
+    -fine_per_cent
+      < statement.total.units * fine_per_cent - units_in(statement.shares)
+      < fine_per_cent
   }
 
   var statements = collect_shares(bill.charges, inventory)
@@ -25,13 +27,13 @@ pub fn allocate(bill: Bill, inventory: Inventory) -> List<Statement> {
 
 // Returns statements that have their shares, but no totals yet.
 fn collect_shares(charges: [Charge], inventory: Inventory) -> List<Statement> {
-  claim units_on(result) == charges.sum(charge => charge.amount.units) * 10_000
+  claim units_on(result) == charges.sum(charge => charge.amount.units) * fine_per_cent
 
   var statements: List<Statement> = [Statement { team: none, shares: [], total: 0 }]
   var positions = Map<Name?, Size>()
   positions[none] = 0
   for line, charge in charges {
-    invariant units_on(statements) == charges[..line].sum(it => it.amount.units) * 10_000
+    invariant units_on(statements) == charges[..line].sum(it => it.amount.units) * fine_per_cent
 
     spec before = units_on(statements)
     shares = shares_of(line, charge, inventory)
@@ -49,27 +51,32 @@ fn collect_shares(charges: [Charge], inventory: Inventory) -> List<Statement> {
 }
 
 fn set_totals(edit statements: List<Statement>) {
-  claim -5_000 < statements.sum(it => it.total.units) * 10_000 - units_on(old statements) <= 5_000
+  proved require units_on(statements) % fine_per_cent == 0
+  claim statements.sum(it => it.total.units) * fine_per_cent == units_on(old statements)
   claim every statement in statements {
-    -10_000 < statement.total.units * 10_000 - units_in(statement.shares) < 10_000
+    -fine_per_cent
+      < statement.total.units * fine_per_cent - units_in(statement.shares)
+      < fine_per_cent
   }
 
   totals = money.round_together(statements.map(statement => sum_of(statement.shares)))
+  prove totals.sum(it => it.units) * fine_per_cent == units_on(statements)
   for at, total in totals { statements[at].total = total }
+  prove statements.map(it => it.total) == totals
 }
 
 spec fn units_on(statements: [Statement]) -> Int { statements.sum(it => units_in(it.shares)) }
-spec fn units_in(shares: [Share]) -> Int { shares.sum(share => share.amount.units) }
+spec fn units_in(shares: [Share]) -> Int { shares.sum(share => share.amount) }
 
 pub fn sum_of(shares: [Share]) -> Fine {
-  claim result.units == units_in(shares)
+  claim result == units_in(shares)
 
   shares.sum(share => share.amount)
 }
 
 // A charge is spread evenly over its time, and each stretch of it is divided by the flow of then.
 fn shares_of(line: Size, charge: Charge, inventory: Inventory) -> List<Share> {
-  claim units_in(result) == charge.amount.units * 10_000
+  claim units_in(result) == charge.amount.units * fine_per_cent
 
   amount = money.to_fine(charge.amount)
   id = charge.resource else {

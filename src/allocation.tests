@@ -50,9 +50,15 @@ test "the odd cent of many small charges doesn't keep going to one team" {
     == "a 1.00, b 1.00, c 1.00, - 0.00"
 }
 
+test "nor do the odd fractions of a great many add up to a cent" {
+  charges = List.filled_by(30_000, at => charge("c{at}", "dns", 0.01))
+  expect totals(charges, [("dns", [used_by([("a", 1), ("b", 1), ("c", 1)])])])
+    == "a 100.00, b 100.00, c 100.00, - 0.00"
+}
+
 test "the largest bill is divided, over the longest time and by the largest usage" {
   most = Int.max_value()
-  amount: bill.Amount = each(9_000_000_000_000, -9_000_000_000_000)
+  amount: bill.Amount = each(90_000_000_000_000_000, -90_000_000_000_000_000)
   half = amount.div(2, :down)
   expect totals(
     [charge("c1", "db", amount, -17_000_000, 69_000_000)],
@@ -184,15 +190,19 @@ test "every line is divided as the model says, hour by hour" (seed: u64) {
         accounted += share.amount
         shared_hours = hours_of(share.start, share.end)
         for at in shared_hours {
-          actual.add(at, payer_name(statement, share), F64(share.amount) / F64(shared_hours.size))
+          actual.add(
+            at,
+            payer_name(statement, share),
+            F64(share.amount) / 1e12 / F64(shared_hours.size),
+          )
         }
       }
     }
 
-    expect accounted.units == billed.amount.units * 10_000
+    expect accounted == billed.amount.units * 10_000_000_000
     expect Set.of(actual.by_hour_and_payer.keys()) == Set.of(expected.by_hour_and_payer.keys())
     for key, amount in expected.by_hour_and_payer {
-      expect (actual.by_hour_and_payer[key] - amount).abs() < 0.00001
+      expect (actual.by_hour_and_payer[key] - amount).abs() < 1e-10
     }
   }
 }

@@ -2,8 +2,8 @@
 import json { Json }
 import ./money { Money }
 
-// Parts of a bill are added up in millionths, and this is about the most that an Int holds of them.
-const max_amount: Money = 9_000_000_000_000
+// Any team's total has to fit in a Money, and this is about the most that one holds.
+const max_amount: Money = 90_000_000_000_000_000
 
 pub type Amount = Money where -max_amount <= it <= max_amount
 pub type Name = Text where not it.is_empty(), "can't be empty"

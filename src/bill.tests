@@ -17,15 +17,17 @@ test "pages that aren't one whole bill are refused" {
 }
 
 test "a bill too large to divide is refused, even if its credits cancel its charges" {
-  most = charge("a", "vm", 9_000_000_000_000)
-  expect assemble(header(9_000_000_000_000), [page([most])]).charges.size == 1
-  expect assemble(header(0), [page([most, charge("b", "db", -9_000_000_000_000)])]) fails :too_large
+  most = charge("a", "vm", 90_000_000_000_000_000)
+  expect assemble(header(90_000_000_000_000_000), [page([most])]).charges.size == 1
+  expect assemble(header(0), [
+    page([most, charge("b", "db", -90_000_000_000_000_000)]),
+  ]) fails :too_large
 }
 
 test "a charge has whole cents, and doesn't end before it starts" {
   line = `{"id":"a","start":"2026-12-01T00:00:00Z","end":"2026-12-01T11:00:00+01:00","amount":1.5}`
   expect json.decode<Charge>(line) == charge("a", none, 1.5)
   expect json.try_decode<Charge>(line.replace("1.5", "1.505")) is none
-  expect json.try_decode<Charge>(line.replace("1.5", "1e13")) is none
+  expect json.try_decode<Charge>(line.replace("1.5", "9.1e16")) is none
   expect json.try_decode<Charge>(line.replace("12-01T11", "11-01T11")) is none
 }

@@ -58,25 +58,25 @@ pub fn Flow.new(inventory: Inventory, id: Name, start: Moment, limit: Moment) ->
 // Returns the part of the amount that ends up at each route.
 pub fn Flow.divide(self, amount: Fine) -> List<Fine> {
   claim result.size == @routes.size
-  claim result.sum(part => part.units) == amount.units
+  claim result.sum() == amount
 
   var held = List.filled(@forks.size + @routes.size, Fine(0))
   held[0] = amount
   for at, fork in @forks {
-    invariant held.sum(it => it.units) == amount.units
-    invariant every done in 0..at { held[done].units == 0 }
+    invariant held.sum() == amount
+    invariant every done in 0..at { held[done] == 0 }
 
     parts = money.split(held[at], fork.weights)
     held[at] = 0
     for index, part in parts {
-      invariant held.sum(it => it.units) + parts[index..].sum(it => it.units) == amount.units
-      invariant every done in 0..at + 1 { held[done].units == 0 }
+      invariant held.sum() + parts[index..].sum() == amount
+      invariant every done in 0..at + 1 { held[done] == 0 }
 
       held[fork.targets[index]] += part
     }
   }
 
-  prove held[..@forks.size].sum(it => it.units) == 0
+  prove held[..@forks.size].sum() == 0
   held.split_off(@forks.size)
 }
 

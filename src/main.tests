@@ -125,8 +125,8 @@ const first_summary = """
   Hosting bill for 2026-12, revision r1, in USD
 
    90.33  ads
-   46.34  search
-   40.83  (unassigned)
+   46.33  search
+   40.84  (unassigned)
   177.50  (whole bill)
 
   Unassigned costs
@@ -134,6 +134,7 @@ const first_summary = """
   20.00  arn:db/../1 isn't in the inventory
   13.33  caught in a circle of rules: ci, logs
    7.50  the charge names no resource
+   0.01  rounding
 
   The statements are in out/2026-12/run-1
 
@@ -155,7 +156,7 @@ test "a reissue after any page starts the download over"
   with_services(() => {
     result = run_command(command)
     expect result.exit_code == 0 and result.stderr.count("starting over") == 1
-    expect result.stdout.contains("revision r2, in USD\n\n 91.03  ads\n 46.64  search\n 39.83  (un")
+    expect result.stdout.contains("revision r2, in USD\n\n 91.03  ads\n 46.63  search\n 39.84  (un")
   })
 }
 
@@ -223,8 +224,8 @@ test "each team's statement is saved under its name" {
     [totals, ads, search, unassigned] = files_of_run(1) else panic("there are four files")
     expect csv.rows(totals, ',')[1] == ["ads", "90.33", "USD", "2026-12", "r1", "team-ads.csv"]
     trail = "disk > project (parent); project > vm (parent); vm > team"
-    expect csv.rows(ads, ',')[2][8..10] == ["7.000000", "{trail} ads (owner)"]
-    expect csv.rows(search, ',')[2][8..10] == ["3.000000", "{trail} search (owner)"]
+    expect csv.rows(ads, ',')[2][8..10] == ["7.00", "{trail} ads (owner)"]
+    expect csv.rows(search, ',')[2][8..10] == ["3.00", "{trail} search (owner)"]
     expect unassigned.contains("caught in a circle of rules: ci, logs")
   })
 }

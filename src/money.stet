@@ -3,52 +3,112 @@
 // What the provider bills, and what a team is asked to pay.
 pub type Money = Decimal(2)
 
-// A part of a charge, in millionths. If each small hourly charge were rounded to the cent, the same
-// teams would win or lose that cent every hour. So only a team's total is rounded.
-pub type Fine = Decimal(6)
+// A part of a charge, in trillionths. The same team tends to get the odd unit of every hourly
+// charge, so the unit has to be small enough that millions of them are still far less than a cent.
+pub type Fine = i128
 
-const fine_per_cent = 10_000
+pub const fine_per_cent = 10_000_000_000
 
 pub fn to_fine(amount: Money) -> Fine {
-  claim result.units == amount.units * 10_000
+  claim result == amount.units * fine_per_cent
 
-  Fine.units(amount.units * fine_per_cent)
+  i128(amount.units) * fine_per_cent
 }
 
-// Divides an amount in proportion to the weights.
+// Writes the amount exactly, with as many decimal places beyond the cents as that takes.
+pub fn fine_text(amount: Fine) -> Text {
+  cents = Money.units(Int(amount.abs() / fine_per_cent))
+  rest = Int(amount.abs() % fine_per_cent).zero_pad(10)
+  "{if amount < 0 { "-" } else { "" }}{cents}{rest.trim_end_chars("0")}"
+}
+
+// Divides an amount in proportion to the weights, by rounding their running total. That's toward
+// zero, so a credit is divided just as the charge was.
 pub fn split(amount: Fine, weights: [Int]) -> List<Fine> {
   require weights.all(weight => weight >= 0), weights.any(weight => weight > 0)
   claim result.size == weights.size
-  claim result.sum(part => part.units) == amount.units
+  claim result.sum() == amount
 
-  // Each part is less than a millionth away from its exact proportion.
-  spec whole = weights.sum()
+  // Each part is less than a trillionth away from its exact proportion.
   claim every i in 0..weights.size {
-    -whole < result[i].units * whole - amount.units * weights[i] < whole
+    -weights.sum() < result[i] * weights.sum() - amount * weights[i] < weights.sum()
   }
 
-  amount.split_by_weights(weights) else panic("some weight is positive, and none is negative")
+  whole = weights.sum(weight => i128(weight))
+  var parts = List<Fine>(), weight_so_far: i128 = 0, given: Fine = 0
+  for at, weight in weights {
+    invariant parts.size == at and parts.sum() == given and weight_so_far == weights[..at].sum()
+    invariant is_rounded_down(given, amount, weight_so_far, whole)
+    invariant every i in 0..at { -whole < parts[i] * whole - amount * weights[i] < whole }
+
+    weight_so_far += weight
+    due = portion(amount, weight_so_far, whole)
+    parts.push(due - given)
+    given = due
+  }
+
+  parts
 }
 
-fn nearest_cent(amount: Fine) -> Money {
-  Money.units((amount.units + fine_per_cent / 2).floor_div(fine_per_cent))
+spec fn is_rounded_down(part: Int, amount: Int, weight: Int, whole: Int) -> Bool {
+  lost = amount * weight - part * whole
+  if amount >= 0 { 0 <= lost < whole } else { -whole < lost <= 0 }
 }
 
-// Rounds amounts to cents without changing their sum, by rounding their running total.
+fn portion(amount: Fine, weight: i128, whole: i128) -> Fine {
+  require 0 <= weight <= whole, whole > 0
+  claim is_rounded_down(result, amount, weight, whole)
+
+  amount.mul_div(weight, whole, :down) else panic("a part is at most the amount")
+}
+
+// Rounds amounts to cents without changing their sum. Each is rounded down, and the cents that are
+// left over go to those that lost the most.
 pub fn round_together(amounts: [Fine]) -> List<Money> {
+  proved require amounts.sum() % fine_per_cent == 0
   claim result.size == amounts.size
+  claim result.sum(it => it.units) * fine_per_cent == amounts.sum()
   claim every i in 0..amounts.size {
-    -10_000 < result[i].units * 10_000 - amounts[i].units < 10_000
+    -fine_per_cent < result[i].units * fine_per_cent - amounts[i] < fine_per_cent
   }
 
-  // So if the amounts add up to a whole number of cents, the results add up to just that.
-  claim -5_000 < result.sum(it => it.units) * 10_000 - amounts.sum(it => it.units) <= 5_000
+  floors = amounts.map(amount => Money.units(Int(amount.floor_div(fine_per_cent))))
+  lost = amounts.map(amount => Int(amount.floor_mod(fine_per_cent)))
+  left_over = Money.units(lost.sum() / fine_per_cent)
+  proof sums_of_parts(amounts, floors, lost)
+  prove left_over.units * fine_per_cent == lost.sum()
 
-  var rounded = List<Money>(), running: Fine = 0
-  for amount in amounts {
-    rounded.push(nearest_cent(running + amount) - nearest_cent(running))
-    running += amount
+  // There's nothing to split by if every amount is in whole cents already.
+  extra = left_over.split_by_weights(lost) else return floors
+  prove every i in 0..amounts.size {
+    -fine_per_cent < extra[i].units * fine_per_cent - lost[i] < fine_per_cent
+  } by {
+    in_cents(extra[i].units, left_over.units, lost[i], lost.sum())
+  }
+
+  var rounded = List<Money>()
+  for at, floor in floors {
+    invariant rounded.size == at and every i in 0..at { rounded[i] == floors[i] + extra[i] }
+    invariant rounded.sum(it => it.units)
+      == floors[..at].sum(it => it.units) + extra[..at].sum(it => it.units)
+
+    rounded.push(floor + extra[at])
   }
 
   rounded
+}
+
+proof fn sums_of_parts(amounts: [Fine], floors: [Money], lost: [Int]) {
+  require floors.size == amounts.size, lost.size == amounts.size
+  require every i in 0..amounts.size { amounts[i] == floors[i].units * fine_per_cent + lost[i] }
+  claim amounts.sum() == floors.sum(it => it.units) * fine_per_cent + lost.sum()
+
+  if amounts.size > 0 { sums_of_parts(amounts[1..], floors[1..], lost[1..]) }
+}
+
+// A fair share of the left-over cents is less than a cent away from what an amount lost.
+proof fn in_cents(share: Int, left_over: Int, lost: Int, whole: Int) {
+  require whole > 0, whole == left_over * fine_per_cent
+  require -whole < share * whole - left_over * lost < whole
+  claim -fine_per_cent < share * fine_per_cent - lost < fine_per_cent
 }

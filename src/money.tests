@@ -1,20 +1,26 @@
+fn thousandths(amounts: [Int]) -> List<Fine> { amounts.map(amount => i128(amount) * 1_000_000_000) }
+
 test "an amount is split in proportion, and nothing is lost" {
   expect split(3, [1, 2]) == [1, 2]
-  expect split(1, [1, 1, 1]) == [0.333334, 0.333333, 0.333333]
-  expect split(5, [0, 7]) == [0, 5]
+  expect split(100, [1, 1, 1]) == [33, 33, 34]
+  expect split(5, [0, 7, 0]) == [0, 5, 0]
 }
 
-test "a credit is split as the charge was" {
-  expect split(-1, [1, 1, 1]) == [-0.333334, -0.333333, -0.333333]
-}
+test "a credit is split as the charge was" { expect split(-100, [1, 1, 1]) == [-33, -33, -34] }
 
 test "weights may add up to more than an Int holds" {
   expect split(8, [Int.max_value(), Int.max_value()]) == [4, 4]
 }
 
-test "rounding keeps the sum" {
-  expect round_together([0.333334, 0.333333, 0.333333]) == [0.33, 0.34, 0.33]
-  expect round_together([0.005, 0.005]) == [0.01, 0]
-  expect round_together([-0.005, 2, 0.005]) == [0, 2, 0]
+test "rounding keeps the sum, and favors those that are nearest to the next cent" {
+  expect round_together(thousandths([333, 333, 334])) == [0.33, 0.33, 0.34]
+  expect round_together(thousandths([4, 1, 5])) == [0, 0, 0.01]
+  expect round_together(thousandths([5, 5])) == [0.01, 0]
+  expect round_together(thousandths([-5, 2000, 5])) == [0, 2, 0]
   expect round_together([]).is_empty()
+}
+
+test "a share is written exactly" {
+  expect fine_text(to_fine(12)) == "12.00" and fine_text(0) == "0.00"
+  expect fine_text(-1) == "-0.000000000001" and fine_text(1_505_000_000_000) == "1.505"
 }

@@ -83,7 +83,7 @@ pub fn write_statement<E>(
   rounding = money.to_fine(statement.total) - allocation.sum_of(statement.shares)
   whose = if statement.team is some(team) { "for {team}" } else { "unassigned" }
   which = "{month}, revision {bill.header.revision}, in {bill.header.currency}"
-  sheet.write_row(closing_row("Rounding to the cent", "{rounding}"))
+  sheet.write_row(closing_row("Rounding to the cent", money.fine_text(rounding)))
   sheet.write_row(closing_row("Total {whose} ({which})", "{statement.total}"))
   add(sheet.take_text())
 }
@@ -98,7 +98,7 @@ fn share_row(charge: Charge, share: Share) -> List<Text> {
     "{charge.amount}",
     "{Timestamp.of(share.start)}",
     "{Timestamp.of(share.end)}",
-    "{share.amount}",
+    money.fine_text(share.amount),
     share.route.trail,
     if share.route.payer is :nobody(reason) { summary.explain(reason) } else { "" },
   ]

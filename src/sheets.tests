@@ -22,20 +22,20 @@ test "a statement traces each share to its charge, and adds up to its total" {
   sheets = sheets_for([Charge { ..charge("c1", "db", 20), description: "Storage, \"hot\"" }])
   line = `c1|db|Storage, "hot"|00:00:00Z|10:00:00Z|20.00`
   expect sheets[0] == [
-    "{line}|05:00:00Z|10:00:00Z|3.333333|db > team ads (used 1 of 3)|",
-    "||Rounding to the cent||||||-0.003333||",
+    "{line}|05:00:00Z|10:00:00Z|3.333333333333|db > team ads (used 1 of 3)|",
+    "||Rounding to the cent||||||-0.003333333333||",
     "||Total for ads (2026-12, revision r1, in USD)||||||3.33||",
   ]
   expect sheets[2] == [
-    "{line}|00:00:00Z|05:00:00Z|10.000000|db > nobody|db had no owner",
-    "||Rounding to the cent||||||0.000000||",
+    "{line}|00:00:00Z|05:00:00Z|10.00|db > nobody|db had no owner",
+    "||Rounding to the cent||||||0.00||",
     "||Total unassigned (2026-12, revision r1, in USD)||||||10.00||",
   ]
 }
 
 test "a service's text can't run as a formula, and a credit stays a number" {
   expect sheets_for([Charge { ..charge("=1+1", none, -2), description: "@SUM(A1)" }])[0][0]
-    .starts_with("'=1+1||'@SUM(A1)|00:00:00Z|10:00:00Z|-2.00|00:00:00Z|10:00:00Z|-2.000000|")
+    .starts_with("'=1+1||'@SUM(A1)|00:00:00Z|10:00:00Z|-2.00|00:00:00Z|10:00:00Z|-2.00|")
 }
 
 test "every team gets a file of its own, whatever its name" {

@@ -38,12 +38,15 @@ fn reason_rows(unassigned: Statement) -> List<List<Text>> {
     if share.route.payer is :nobody(reason) { amounts.get_or_insert(reason, 0) += share.amount }
   }
 
-  largest_first = amounts.entry_list().sorted_by(entry => -entry.value.units.abs())
-  rounded = money.round_together(largest_first.map(entry => entry.value))
-  var rows = List.filled_by(rounded.size, at => row(explain(largest_first[at].key), rounded[at]))
+  largest_first = amounts.entry_list().sorted_by(entry => -entry.value.abs())
+  var exact = largest_first.map(entry => entry.value)
 
-  // The total was rounded together with the teams' totals, so it may have gone the other way.
-  rounding = unassigned.total - rounded.sum()
+  // The total was rounded together with the teams' totals, so it may need a cent of its own.
+  exact.push(money.to_fine(unassigned.total) - exact.sum())
+  rounded = money.round_together(exact)
+  var rows =
+    List.filled_by(largest_first.size, at => row(explain(largest_first[at].key), rounded[at]))
+  rounding = rounded[largest_first.size]
   if rounding != 0 { rows.push(row("rounding", rounding)) }
   rows
 }

@@ -6,10 +6,11 @@ One in ten belongs to a cluster whose usage changes every hour, and the rest cha
 """
 import collections
 import csv
-import fractions
 import os
 import sys
 import time
+from decimal import Decimal
+from fractions import Fraction
 
 from services import charge, period, run
 
@@ -35,7 +36,7 @@ for machine in range(machines):
 
 for at, cents in cluster_cents.items():
     for team, units in usage[at].items():
-        owed_cents[team] += fractions.Fraction(cents * units, sum(usage[at].values()))
+        owed_cents[team] += Fraction(cents * units, sum(usage[at].values()))
 
 began = time.monotonic()
 run(os.environ["PROGRAM"], charges, histories, "out", page_size=5000)
@@ -47,21 +48,17 @@ def rows(name):
         yield from csv.DictReader(file)
 
 
-def millionths(amount):
-    return round(float(amount) * 1_000_000)
-
-
 traced, totals = collections.Counter(), 0
 for entry in rows("totals.csv"):
-    total, column = millionths(entry["total"]), 0
-    assert abs(total - owed_cents[entry["team"]] * 10_000) < 10_000, entry
+    total, column = Decimal(entry["total"]), 0
+    assert abs(int(total * 100) - owed_cents[entry["team"]]) < 1, entry
     for row in rows(entry["statement"]):
-        column += millionths(row["share"])
+        column += Decimal(row["share"])
         if row["charge"]:
-            traced[row["charge"]] += millionths(row["share"])
+            traced[row["charge"]] += Decimal(row["share"])
     # The column has the shares and their rounding, and then the total itself.
     assert column == 2 * total, entry
     totals += total
 
-assert totals == sum(millionths(line["amount"]) for line in charges)
-assert dict(traced) == {line["id"]: millionths(line["amount"]) for line in charges}
+assert totals == sum(Decimal(str(line["amount"])) for line in charges)
+assert dict(traced) == {line["id"]: Decimal(str(line["amount"])) for line in charges}
