@@ -53,6 +53,16 @@ fn Period.covers(self, at: Moment) -> Bool {
   @start <= at and (@end is none or (@end is some(end) and at < end))
 }
 
+// Whether the period covers any moment from `first` to `last`. That includes `last`, which may be
+// when a one-time charge was made.
+pub fn Period.touches(self, first: Moment, last: Moment) -> Bool {
+  claim every at: Moment {
+    if first <= at <= last and @covers(at) { result }
+  }
+
+  @start <= last and not (@end is some(end) and end <= first)
+}
+
 // Usage comes before an owner, since a platform's owner runs it for others.
 fn Period.handoffs(self, id: Name) -> List<Handoff> {
   var users = List<Handoff>()

@@ -33,6 +33,11 @@ test "no owner is guessed for a gap, an overlap or an unknown resource" {
   expect Inventory {}.handoffs("vm", hour(0)) == stuck(:not_in_inventory("vm"))
 }
 
+test "a period touches a span unless it ends by its start or starts after its end" {
+  periods = [owned("a", 0, 2), owned("a", 0, 3), owned("a", 5), owned("a", 6)]
+  expect periods.map(period => period.touches(hour(2), hour(5))) == [false, true, true, false]
+}
+
 test "the next change is the nearest start or end" {
   inventory = inventory_of([("vm", [owned("ads", 7), owned("search", 2, 5)])])
   changes = [0, 2, 5, 7].map(after => inventory.next_change("vm", hour(after), hour(10)))

@@ -4,7 +4,7 @@ import json { Json }
 import settings
 import tasks
 import web
-import ./bill { Name }
+import ./bill { Charge, Name }
 import ./inventory { Inventory, Resource }
 import ./service
 
@@ -24,15 +24,22 @@ data Question is Json { ids: List<Name> }
 // pass for a bill that nobody owns.
 data Answer is Json { resources: List<Resource> }
 
-// Looks up these resources, their parents and their users, and so on, asking for each only once.
-pub fn InventoryApi.look_up(self, ids: [Name]) -> Inventory {
-  var inventory = Inventory {}, wanted = Set.of(ids), asked = 0
+// Looks up the charges' resources, their parents and their users, and so on, asking for each only
+// once. A history may go back years, so only the periods around the charges are kept and followed.
+pub fn InventoryApi.look_up(self, charges: [Charge]) -> Inventory {
+  first = charges.map(charge => charge.start).min() else return Inventory {}
+  last = charges.map(charge => charge.end).max() else return Inventory {}
+
+  var inventory = Inventory {}, asked = 0
+  var wanted = Set.of(charges.filter_map(charge => charge.resource))
   while asked < wanted.size {
     batches = wanted.keys()[asked..].chunks(ids_per_call).map(batch => copy batch)
     asked = wanted.size
     answers = tasks.map(batches, max_tasks: calls_at_once, batch => @fetch(batch))
     for resources in take answers {
-      for resource in take resources {
+      for whole in take resources {
+        var resource = whole
+        resource.history.retain(period => period.touches(first, last))
         wanted.extend(resource.related())
         inventory.histories[resource.id] = resource.history
       }

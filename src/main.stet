@@ -37,7 +37,7 @@ fn run(options: Options) {
     fail Failure { problem: :bad_answer, message: "can't get the bill: {e}" }
   }
 
-  inventory = resources.look_up(bill.charges.filter_map(charge => charge.resource)) catch e {
+  inventory = resources.look_up(bill.charges) catch e {
     fail Failure { problem: :bad_answer, message: "can't read the inventory: {e}" }
   }
 

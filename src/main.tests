@@ -59,12 +59,13 @@ fn Services.page(edit self, cursor: Str) -> FakeResponse {
   FakeResponse { body: json.encode(page) }
 }
 
-// The bill has no line for "project" or "ci", and "arn:db/../1" isn't here.
+// The bill has no line for "project" or "ci", and "arn:db/../1" isn't here. "former" and
+// "future" are outside the bill's hours, so there's no need to look them up.
 fn Services.look_up(edit self, question: Str) -> FakeResponse {
   known = inventory_of([
     ("vm", [owned("search", 0, 3), owned("ads", 3)]),
     ("disk", [child_of("project")]),
-    ("project", [child_of("vm")]),
+    ("project", [child_of("former", -9, 0), child_of("vm", 0, 11), child_of("future", 11)]),
     ("logs", [used_by([("ads", 1), ("search", 1)], [("ci", 1)])]),
     ("ci", [used_by([("search", 1)], [("logs", 1)])]),
   ])
