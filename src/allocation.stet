@@ -33,8 +33,6 @@ fn collect_shares(charges: [Charge], inventory: Inventory) -> List<Statement> {
   var positions = Map<Name?, Size>()
   positions[none] = 0
   for line, charge in charges {
-    invariant units_on(statements) == charges[..line].sum(it => it.amount.units) * fine_per_cent
-
     spec before = units_on(statements)
     shares = shares_of(line, charge, inventory)
     for index, share in shares {

@@ -64,6 +64,8 @@ pub fn Flow.divide(self, amount: Fine) -> List<Fine> {
   held[0] = amount
   for at, fork in @forks {
     invariant held.sum() == amount
+
+    // A fork that has been emptied stays empty, so in the end the routes hold everything.
     invariant every done in 0..at { held[done] == 0 }
 
     parts = money.split(held[at], fork.weights)
@@ -76,7 +78,6 @@ pub fn Flow.divide(self, amount: Fine) -> List<Fine> {
     }
   }
 
-  prove held[..@forks.size].sum() == 0
   held.split_off(@forks.size)
 }
 

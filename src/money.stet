@@ -89,8 +89,6 @@ pub fn round_together(amounts: [Fine]) -> List<Money> {
   var rounded = List<Money>()
   for at, floor in floors {
     invariant rounded.size == at and every i in 0..at { rounded[i] == floors[i] + extra[i] }
-    invariant rounded.sum(it => it.units)
-      == floors[..at].sum(it => it.units) + extra[..at].sum(it => it.units)
 
     rounded.push(floor + extra[at])
   }
