@@ -20,4 +20,20 @@
 5. Every amount on a statement traces back to a line of the bill, and each line is accounted for
    exactly once.
 6. Statements come from one whole issue of the bill, and never from a mix or a part.
-7. A run that fails publishes no statements, and no run changes statements that are already out.
+7. A run's statements appear all together or not at all, and no run changes an earlier one's.
+
+## Other rules
+- A charge whose start and end are equal goes to whoever pays for the resource at that moment.
+- A credit is divided as a charge for the same hours would be, so a team's total may be negative.
+- A charge dated outside the bill's month is divided by who owned the resource on its own dates.
+- Shares are kept in trillionths. Only totals are rounded to cents, and the odd cents go to the
+  totals that are nearest to their next cent. The unassigned total takes part like a team's.
+- A circle is judged moment by moment, and may include parents. A platform that uses itself is one.
+- Where two of a resource's periods overlap, those hours are unassigned even if the two agree.
+- Team names are compared exactly. A file's name has the team's letters and digits in lower case,
+  with a number added if that's taken.
+- In the CSV files, text that a spreadsheet would run or turn into a number gets a `'` before it.
+- After a reissue the download waits 2 s and starts over, and it gives up after five downloads. A
+  reissue that comes after the download has ended needs a new run.
+- A call is tried up to five times, for 60 s each, and an answer may be up to 1 GiB.
+- A bill is refused if its charges and credits, without their signs, come to over 90 quadrillion.
