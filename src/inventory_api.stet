@@ -50,6 +50,9 @@ pub fn InventoryApi.look_up(self, charges: [Charge]) -> Inventory {
 }
 
 fn InventoryApi.fetch(self, ids: [Name]) -> List<Resource> {
+  // This is the service's limit, whatever size of batch we choose.
+  proved require ids.size <= 100
+
   call = web.Request { method: "POST", body: :json(json.encode(Question { ids: copy ids })) }
   answer = service.ask<Answer>(@api, "/resources/lookup", call)
 

@@ -7,7 +7,7 @@ import server/scenarios {
   run_command, start_command, write_file, set_peer, set_peer_behavior,
 }
 import ./bill { Charge, Header, Name, Page }
-import ./inventory { Resource }
+import ./inventory { Inventory, Period, Resource }
 import ./money { Money }
 import ./samples { charge, child_of, inventory_of, owned, used_by }
 
@@ -24,6 +24,10 @@ shared type Services {
   reissue_after_pages: List<Int> = [],
   old_cursor: OldCursor = :refuse,
   looked_up: List<Name> = [],
+
+  // If there are any, these take the place of the usual charges.
+  charges: List<Charge>? = none,
+  known: Inventory = usual_inventory(),
 }
 
 // The revisions have the same ids and total, so only their names give a mix of them away.
@@ -38,8 +42,21 @@ fn charges_in(revision: Int) -> List<Charge> {
   ]
 }
 
+// The bill has no line for "project" or "ci", and "arn:db/../1" isn't here. "former" and
+// "future" are outside the bill's hours, so there's no need to look them up.
+fn usual_inventory() -> Inventory {
+  inventory_of([
+    ("vm", [owned("search", 0, 3), owned("ads", 3)]),
+    ("disk", [child_of("project")]),
+    ("project", [child_of("former", -9, 0), child_of("vm", 0, 11), child_of("future", 11)]),
+    ("logs", [used_by([("ads", 1), ("search", 1)], [("ci", 1)])]),
+    ("ci", [used_by([("search", 1)], [("logs", 1)])]),
+  ])
+}
+
 fn Services.header(self) -> FakeResponse {
-  header = Header { revision: "r{@revision}", currency: "USD", total: 177.5 }
+  total = (@charges else charges_in(@revision)).sum(line => Money(line.amount))
+  header = Header { revision: "r{@revision}", currency: "USD", total }
   FakeResponse { body: json.encode(header) }
 }
 
@@ -50,7 +67,7 @@ fn Services.page(edit self, cursor: Str) -> FakeResponse {
   if asked != @revision and @old_cursor is :refuse { return FakeResponse { status: 410 } }
 
   revision = if @old_cursor is :serve_old_page { asked } else { @revision }
-  charges = charges_in(revision)
+  charges = @charges else charges_in(revision)
   var page = Page { revision: "r{revision}", charges: charges[first..].first_items(2) }
   if first + 2 < charges.size { page.next = "{revision}&+/{first + 2}" }
 
@@ -59,22 +76,14 @@ fn Services.page(edit self, cursor: Str) -> FakeResponse {
   FakeResponse { body: json.encode(page) }
 }
 
-// The bill has no line for "project" or "ci", and "arn:db/../1" isn't here. "former" and
-// "future" are outside the bill's hours, so there's no need to look them up.
 fn Services.look_up(edit self, question: Str) -> FakeResponse {
-  known = inventory_of([
-    ("vm", [owned("search", 0, 3), owned("ads", 3)]),
-    ("disk", [child_of("project")]),
-    ("project", [child_of("former", -9, 0), child_of("vm", 0, 11), child_of("future", 11)]),
-    ("logs", [used_by([("ads", 1), ("search", 1)], [("ci", 1)])]),
-    ("ci", [used_by([("search", 1)], [("logs", 1)])]),
-  ])
   ids = json.parse(question).at("ids").decode<List<Name>>() catch _ {
     return FakeResponse { status: 400 }
   }
 
+  if ids.size > 100 { return FakeResponse { status: 413 } }
   @looked_up.extend(ids)
-  found = ids.filter_map(id => Resource { id, history: try known.histories.get(id) })
+  found = ids.filter_map(id => Resource { id, history: try @known.histories.get(id) })
   FakeResponse { body: json.object().put("resources", found).finish() }
 }
 
@@ -195,6 +204,28 @@ test "each resource is looked up once, and so are the parents and users that the
   with_services(() => {
     expect run_command(command).exit_code == 0
     expect Peers.looked_up == ["vm", "disk", "logs", "arn:db/../1", "project", "ci"]
+  })
+}
+
+// Each machine has a parent of its own, so that both rounds of lookups have this many ids.
+fn services_with_machines(count: Size) -> Services {
+  var known = Inventory {}
+  for at in 0..count {
+    known.histories["vm-{at}"] = [child_of("project-{at}")]
+    known.histories["project-{at}"] = [owned("ads")]
+  }
+
+  Services { charges: List.filled_by(count, at => charge("c{at}", "vm-{at}", 1)), known }
+}
+
+test "many resources are looked up a hundred at a time, and none is left out"
+    with Peers = services_with_machines(each(100, 101, 201)) {
+  with_services(() => {
+    machines = Peers.known.histories.size / 2
+    since = checkpoint()
+    expect run_command(command).stdout.contains("{machines}.00  ads\n  0.00  (unassigned)")
+    expect Peers.looked_up.sorted() == Peers.known.histories.keys().sorted()
+    expect since.outgoing_calls("POST /resources/lookup").size == 2 * machines.ceil_div(100)
   })
 }
 

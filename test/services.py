@@ -38,6 +38,8 @@ def run(program, charges, histories, out, page_size):
 
         def do_POST(self):
             ids = json.loads(self.rfile.read(int(self.headers["Content-Length"])))["ids"]
+            if len(ids) > 100:
+                return self.send_error(413)
             self.reply({"resources": [{"id": id, "history": histories[id]}
                                       for id in ids if id in histories]})
 
