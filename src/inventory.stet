@@ -23,11 +23,49 @@ pub data Resource is Json { id: Name, history: List<Period> }
 
 // Returns every resource that this one ever names as its parent or its user.
 pub fn Resource.related(self) -> List<Name> {
+  claim every period in @history {
+    (if period.parent is some(parent) { result.has(parent) })
+      and every user, _ in period.usage.resources { result.has(user) }
+  }
+
   @history.flat_map(period => {
     var ids = period.usage.resources.keys()
     if period.parent is some(parent) { ids.push(parent) }
     ids
   })
+}
+
+// Drops the periods that say nothing of any moment from `first` to `last`.
+pub fn Resource.trim(edit self, first: Moment, last: Moment) {
+  claim @id == old @id
+  claim every at: Moment {
+    if first <= at <= last {
+      identical(in_force(@history, at), in_force(old @history, at))
+    }
+  }
+
+  prove every at: Moment {
+    if first <= at <= last {
+      identical(in_force(touching(@history, first, last), at), in_force(@history, at))
+    }
+  } by {
+    keeps_those_in_force(@history, first, last, at)
+  }
+
+  @history.retain(period => period.touches(first, last))
+}
+
+spec fn touching(history: [Period], first: Moment, last: Moment) -> [Period] {
+  history.filter(period => period.touches(first, last))
+}
+
+proof fn keeps_those_in_force(history: [Period], first: Moment, last: Moment, at: Moment) {
+  require first <= at <= last
+  claim identical(in_force(touching(history, first, last), at), in_force(history, at))
+}
+
+spec fn in_force(history: [Period], at: Moment) -> [Period] {
+  history.filter(period => period.covers(at))
 }
 
 pub data Inventory { histories: Map<Name, List<Period>> = Map() }
@@ -55,7 +93,7 @@ fn Period.covers(self, at: Moment) -> Bool {
 
 // Whether the period covers any moment from `first` to `last`. That includes `last`, which may be
 // when a one-time charge was made.
-pub fn Period.touches(self, first: Moment, last: Moment) -> Bool {
+fn Period.touches(self, first: Moment, last: Moment) -> Bool {
   claim every at: Moment {
     if first <= at <= last and @covers(at) { result }
   }

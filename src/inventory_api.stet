@@ -27,6 +27,11 @@ data Answer is Json { resources: List<Resource> }
 // Looks up the charges' resources, their parents and their users, and so on, asking for each only
 // once. A history may go back years, so only the periods around the charges are kept and followed.
 pub fn InventoryApi.look_up(self, charges: [Charge]) -> Inventory {
+  // What's kept covers every charge, in whatever order the bill lists them.
+  claim before Resource.trim(_, from, to) {
+    every charge in charges { from <= charge.start and charge.end <= to }
+  }
+
   first = charges.map(charge => charge.start).min() else return Inventory {}
   last = charges.map(charge => charge.end).max() else return Inventory {}
 
@@ -39,7 +44,7 @@ pub fn InventoryApi.look_up(self, charges: [Charge]) -> Inventory {
     for resources in take answers {
       for whole in take resources {
         var resource = whole
-        resource.history.retain(period => period.touches(first, last))
+        resource.trim(first, last)
         wanted.extend(resource.related())
         inventory.histories[resource.id] = resource.history
       }

@@ -207,6 +207,31 @@ test "each resource is looked up once, and so are the parents and users that the
   })
 }
 
+test "the earliest and the latest charge keep their owners, wherever they are in the bill" {
+  lines = [
+    charge("early", "vm", 1, -30, -20),
+    charge("middle", "vm", 2),
+    charge("late", "vm", 4, 50, 50),
+  ]
+  order = each([0, 1, 2], [0, 2, 1], [1, 0, 2], [1, 2, 0], [2, 0, 1], [2, 1, 0])
+  known = inventory_of([
+    ("vm", [child_of("project", -30, -20), owned("b", -20, 50), owned("c", 50)]),
+    ("project", [owned("a", -40, -20)]),
+  ])
+  with Peers = Services { charges: order.map(at => lines[at]), known } {
+    with_services(() => {
+      expect run_command(command).stdout.contains("1.00  a\n2.00  b\n4.00  c\n0.00  (unassigned)")
+    })
+  }
+}
+
+test "a bill with no lines needs no lookup" with Peers = Services { charges: [] } {
+  with_services(() => {
+    expect run_command(command).stdout.contains("\n\n0.00  (unassigned)\n0.00  (whole bill)\n")
+    expect Peers.looked_up.is_empty()
+  })
+}
+
 // Each machine has a parent of its own, so that both rounds of lookups have this many ids.
 fn services_with_machines(count: Size) -> Services {
   var known = Inventory {}
