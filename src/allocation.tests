@@ -16,6 +16,20 @@ test "a resource that changed hands is charged to each owner for that owner's ho
   expect ads.shares.map(share => (share.start, share.end)) == [(hour(3), hour(10))]
 }
 
+test "a handover in the middle of an hour divides that hour, to the microsecond" {
+  (after, amounts) = each(
+    (20m, "ads 24000000.00, search 12000000.00, - 0.00"),
+    (1us, "ads 35999999.99, search 0.01, - 0.00"),
+    (1h - 1us, "ads 0.01, search 35999999.99, - 0.00"),
+  )
+  handover = hour(0) + after
+  history: List<Period> = [
+    Period { start: hour(0), end: handover, owner: "search" },
+    Period { start: handover, owner: "ads" },
+  ]
+  expect totals([charge("c1", "vm", 36_000_000, 0, 1)], [("vm", history)]) == amounts
+}
+
 test "a child follows its parent's handover, and its own move to another parent" {
   expect totals(
     [charge("c1", "disk", 100)],
@@ -67,16 +81,44 @@ test "the largest bill is divided, over the longest time and by the largest usag
 }
 
 // ## A plain model
-// It takes one hour at a time, follows every path, and counts in floats.
+// It takes one slot of time after another, follows every path, and counts in floats.
 
 const teams: List<Name> = ["ads", "data", "search"]
 const resources: List<Name> = ["a", "b", "c", "d", "unknown"]
-const hours = 6
+const slots = 6
+
+// Charges and periods start and end only where a slot does. Slots may be hours, or all differ.
+type Timeline { starts: List<Moment> }
+
+fn any_timeline(edit rng: random.Rng, is_hourly: Bool) -> Timeline {
+  lengths = [1us, 1500ms, 7m, 20m, 1h, 61m, 50h]
+  var starts: List<Moment> = [hour(-1), hour(0)]
+  for _ in 0..slots {
+    length = if is_hourly { 1h } else { lengths[rng.below(lengths.size)] }
+    starts.push(starts[starts.size - 1] + length)
+  }
+
+  Timeline { starts }
+}
+
+// There's a slot -1 too, so that periods can overlap from before the first charge.
+fn Timeline.start(self, slot: Int) -> Moment { @starts[slot + 1] }
+
+// Returns the start of each slot in a span, and what part of the span it is. A one-time charge
+// counts as the slot that it begins.
+fn Timeline.parts(self, start: Moment, end: Moment) -> List<(Moment, F64)> {
+  if start == end { return [(start, 1.0)] }
+  inside = List.filled_by(slots, slot => slot).filter(slot => start <= @start(slot) < end)
+  inside.map(slot => {
+    length = @start(slot + 1) - @start(slot)
+    (@start(slot), length.float_seconds() / (end - start).float_seconds())
+  })
+}
 
 fn any_name(edit rng: random.Rng, names: [Name]) -> Name { names[rng.below(names.size)] }
 
-fn any_period(edit rng: random.Rng, start: Int, end: Int?) -> Period {
-  var period = Period { start: hour(start), end: end.map(number => hour(number)) }
+fn any_period(edit rng: random.Rng, start: Moment, end: Moment?) -> Period {
+  var period = Period { start, end }
   if rng.below(3) == 0 { period.owner = any_name(edit rng, teams) }
   if rng.below(3) > 0 { period.parent = any_name(edit rng, resources) }
   for _ in 0..rng.below(2) * 2 {
@@ -88,14 +130,14 @@ fn any_period(edit rng: random.Rng, start: Int, end: Int?) -> Period {
 }
 
 // Each resource changes once. Its two periods usually meet, but may overlap or leave a gap.
-fn any_inventory(edit rng: random.Rng) -> Inventory {
+fn any_inventory(edit rng: random.Rng, timeline: Timeline) -> Inventory {
   var inventory = Inventory {}
   for id in resources[..4] {
-    change = rng.below(hours)
+    change = rng.below(slots)
     resumed = change + [-1, 0, 0, 0, 0, 1][rng.below(6)]
     var history: List<Period> = [
-      any_period(edit rng, 0, change),
-      any_period(edit rng, resumed, none),
+      any_period(edit rng, timeline.start(0), timeline.start(change)),
+      any_period(edit rng, timeline.start(resumed), none),
     ]
     rng.shuffle(edit history)
     inventory.histories[id] = history
@@ -104,17 +146,22 @@ fn any_inventory(edit rng: random.Rng) -> Inventory {
   inventory
 }
 
-fn any_charge(edit rng: random.Rng, id: Name) -> Charge {
-  start = rng.below(hours)
-  end = start + rng.below(hours - start + 1)
-  charge(id, any_name(edit rng, resources), Money.units(rng.below(20_000) - 5_000), start, end)
+fn any_charge(edit rng: random.Rng, timeline: Timeline, id: Name) -> Charge {
+  first = rng.below(slots)
+  Charge {
+    id,
+    start: timeline.start(first),
+    end: timeline.start(first + rng.below(slots - first + 1)),
+    resource: any_name(edit rng, resources),
+    amount: Money.units(rng.below(20_000) - 5_000),
+  }
 }
 
-// Returns who's next for a resource's costs in one hour, and their weights. A name that isn't a
+// Returns who's next for a resource's costs at one moment, and their weights. A name that isn't a
 // team's or a resource's is the reason why nobody pays.
-fn model_next(inventory: Inventory, id: Text, at: Int) -> List<(Text, Int)> {
+fn model_next(inventory: Inventory, id: Text, at: Moment) -> List<(Text, Int)> {
   history = inventory.histories.get(id) else return [("not in the inventory", 1)]
-  current = history.filter(it => it.start <= hour(at) and hour(at) < (it.end else hour(99)))
+  current = history.filter(it => it.start <= at and at < (it.end else hour(9999)))
   if current.size > 1 { return [("overlap", 1)] }
   period = current.first() else return [("no owner", 1)]
 
@@ -128,19 +175,19 @@ fn model_next(inventory: Inventory, id: Text, at: Int) -> List<(Text, Int)> {
 
 fn is_resource(name: Text) -> Bool { resources.any(id => id == name) }
 
-fn model_leads(inventory: Inventory, from: Text, to: Text, at: Int, steps: Int) -> Bool {
+fn model_leads(inventory: Inventory, from: Text, to: Text, at: Moment, steps: Int) -> Bool {
   if from == to { return true }
   if steps == 0 or not is_resource(from) { return false }
   model_next(inventory, from, at).any(next => model_leads(inventory, next.0, to, at, steps - 1))
 }
 
-type HourlyCosts { by_hour_and_payer: Map<(Int, Text), F64> = Map() }
+type Costs { by_slot_and_payer: Map<(Moment, Text), F64> = Map() }
 
-fn HourlyCosts.add(edit self, at: Int, payer: Text, amount: F64) {
-  @by_hour_and_payer.get_or_insert((at, payer), 0.0) += amount
+fn Costs.add(edit self, at: Moment, payer: Text, amount: F64) {
+  @by_slot_and_payer.get_or_insert((at, payer), 0.0) += amount
 }
 
-fn HourlyCosts.pass_on(edit self, inventory: Inventory, id: Text, at: Int, amount: F64) {
+fn Costs.pass_on(edit self, inventory: Inventory, id: Text, at: Moment, amount: F64) {
   recipients = model_next(inventory, id, at)
   for (name, weight) in recipients {
     part = amount * F64(weight) / F64(recipients.sum(it => it.1))
@@ -154,11 +201,6 @@ fn HourlyCosts.pass_on(edit self, inventory: Inventory, id: Text, at: Int, amoun
   }
 }
 
-// A one-time charge counts as the hour that it begins.
-fn hours_of(start: Moment, end: Moment) -> List<Int> {
-  List.filled_by(hours, at => at).filter(at => hour(at) == start or start <= hour(at) < end)
-}
-
 fn payer_name(statement: Statement, share: Share) -> Text {
   if statement.team is some(team) { return team }
   match share.route.payer {
@@ -170,39 +212,34 @@ fn payer_name(statement: Statement, share: Share) -> Text {
   }
 }
 
-test "every line is divided as the model says, hour by hour" (seed: u64) {
+test "every line is divided as the model says, slot by slot" (seed: u64) {
   var rng = random.new(seed)
-  inventory = any_inventory(edit rng)
-  charges = List.filled_by(4, at => any_charge(edit rng, "c{at}"))
+  timeline = any_timeline(edit rng, is_hourly: each(true, false))
+  inventory = any_inventory(edit rng, timeline)
+  charges = List.filled_by(4, at => any_charge(edit rng, timeline, "c{at}"))
   statements = allocate(bill_of(charges), inventory)
   expect statements.sum(statement => statement.total) == charges.sum(line => Money(line.amount))
 
   for line, billed in charges {
-    var expected = HourlyCosts {}, actual = HourlyCosts {}, accounted: Fine = 0
-    billed_hours = hours_of(billed.start, billed.end)
-    for at in billed_hours {
+    var expected = Costs {}, actual = Costs {}, accounted: Fine = 0
+    for (at, part) in timeline.parts(billed.start, billed.end) {
       id = billed.resource else panic("every generated charge has a resource")
-      expected.pass_on(inventory, id, at, F64(billed.amount) / F64(billed_hours.size))
+      expected.pass_on(inventory, id, at, F64(billed.amount) * part)
     }
 
     for statement in statements {
       for share in statement.shares.filter(share => share.line == line) {
         accounted += share.amount
-        shared_hours = hours_of(share.start, share.end)
-        for at in shared_hours {
-          actual.add(
-            at,
-            payer_name(statement, share),
-            F64(share.amount) / 1e12 / F64(shared_hours.size),
-          )
+        for (at, part) in timeline.parts(share.start, share.end) {
+          actual.add(at, payer_name(statement, share), F64(share.amount) / 1e12 * part)
         }
       }
     }
 
     expect accounted == billed.amount.units * 10_000_000_000
-    expect Set.of(actual.by_hour_and_payer.keys()) == Set.of(expected.by_hour_and_payer.keys())
-    for key, amount in expected.by_hour_and_payer {
-      expect (actual.by_hour_and_payer[key] - amount).abs() < 1e-10
+    expect Set.of(actual.by_slot_and_payer.keys()) == Set.of(expected.by_slot_and_payer.keys())
+    for key, amount in expected.by_slot_and_payer {
+      expect (actual.by_slot_and_payer[key] - amount).abs() < 1e-10
     }
   }
 }
