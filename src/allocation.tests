@@ -1,5 +1,5 @@
 import random
-import ./inventory { Period }
+import ./inventory { Payer, Period, Reason, Recipient }
 import ./samples { bill_of, charge, child_of, hour, inventory_of, owned, used_by }
 
 fn totals(charges: List<Charge>, histories: [(Name, List<Period>)]) -> Text {
@@ -157,62 +157,84 @@ fn any_charge(edit rng: random.Rng, timeline: Timeline, id: Name) -> Charge {
   }
 }
 
-// Returns who's next for a resource's costs at one moment, and their weights. A name that isn't a
-// team's or a resource's is the reason why nobody pays.
-fn model_next(inventory: Inventory, id: Text, at: Moment) -> List<(Text, Int)> {
-  history = inventory.histories.get(id) else return [("not in the inventory", 1)]
+// One step of a resource's costs: where to, what part of them, and how a trail words it.
+data Step { to: Recipient, part: F64, text: Text }
+
+fn stuck_at(id: Name, reason: Reason) -> List<Step> {
+  [Step { to: :payer(:nobody(reason)), part: 1.0, text: "{id} > nobody" }]
+}
+
+fn model_next(inventory: Inventory, id: Name, at: Moment) -> List<Step> {
+  history = inventory.histories.get(id) else return stuck_at(id, :not_in_inventory(id))
   current = history.filter(it => it.start <= at and at < (it.end else hour(9999)))
-  if current.size > 1 { return [("overlap", 1)] }
-  period = current.first() else return [("no owner", 1)]
+  if current.size > 1 { return stuck_at(id, :overlapping_records(id)) }
+  period = current.first() else return stuck_at(id, :no_owner(id))
 
-  users = period.usage.teams.map((name, units) => (Text(name), Int(units)))
-    + period.usage.resources.map((name, units) => (Text(name), Int(units)))
-  if users.any(user => user.1 > 0) { return users.filter(user => user.1 > 0) }
-  if period.owner is some(team) { return [(team, 1)] }
-  if period.parent is some(parent) { return [(parent, 1)] }
-  [("no owner", 1)]
+  users = period.usage.teams.map((it, units) => (Recipient.payer(:team(it)), "team {it}", units))
+    + period.usage.resources.map((it, units) => (Recipient.resource(it), "{it}", units))
+  whole = users.sum(user => Int(user.2))
+  if whole > 0 {
+    return users.filter(user => user.2 > 0).map(((to, name, units)) => {
+      Step { to, part: F64(units) / F64(whole), text: "{id} > {name} (used {units} of {whole})" }
+    })
+  }
+
+  if period.owner is some(team) {
+    return [Step { to: :payer(:team(team)), part: 1.0, text: "{id} > team {team} (owner)" }]
+  }
+
+  parent = period.parent else return stuck_at(id, :no_owner(id))
+  [Step { to: :resource(parent), part: 1.0, text: "{id} > {parent} (parent)" }]
 }
 
-fn is_resource(name: Text) -> Bool { resources.any(id => id == name) }
-
-fn model_leads(inventory: Inventory, from: Text, to: Text, at: Moment, steps: Int) -> Bool {
+fn model_leads(inventory: Inventory, from: Name, to: Name, at: Moment, steps: Int = 4) -> Bool {
   if from == to { return true }
-  if steps == 0 or not is_resource(from) { return false }
-  model_next(inventory, from, at).any(next => model_leads(inventory, next.0, to, at, steps - 1))
+  steps > 0 and model_next(inventory, from, at).any(step => {
+    step.to is :resource(next) and model_leads(inventory, next, to, at, steps - 1)
+  })
 }
 
-type Costs { by_slot_and_payer: Map<(Moment, Text), F64> = Map() }
-
-fn Costs.add(edit self, at: Moment, payer: Text, amount: F64) {
-  @by_slot_and_payer.get_or_insert((at, payer), 0.0) += amount
+fn model_circle(inventory: Inventory, id: Name, at: Moment) -> List<Name> {
+  resources.filter(it => model_leads(inventory, id, it, at) and model_leads(inventory, it, id, at))
 }
 
-fn Costs.pass_on(edit self, inventory: Inventory, id: Text, at: Moment, amount: F64) {
-  recipients = model_next(inventory, id, at)
-  for (name, weight) in recipients {
-    part = amount * F64(weight) / F64(recipients.sum(it => it.1))
-    if not is_resource(name) {
-      @add(at, name, part)
-    } else if model_leads(inventory, name, id, at, 4) {
-      @add(at, "circle", part)
-    } else {
-      @pass_on(inventory, name, at, part)
+// What a payer owes for one slot, and every hop of every path by which it got to them.
+data Cost { amount: F64 = 0.0, hops: Set<Text> = Set() }
+type Costs { by_slot_and_payer: Map<(Moment, Payer), Cost> = Map() }
+
+fn Costs.add(edit self, at: Moment, payer: Payer, amount: F64, hops: [Text]) {
+  edit cost = @by_slot_and_payer.get_or_insert((at, payer), Cost {})
+  cost.amount += amount
+  cost.hops.extend(hops)
+}
+
+fn Costs.pass_on(edit self, inventory: Inventory, id: Name, at: Moment, amount: F64, path: [Text]) {
+  for step in model_next(inventory, id, at) {
+    part = amount * step.part
+    hops = path + [step.text]
+    match step.to {
+      :payer(payer) => @add(at, payer, part, hops)
+      :resource(next) if model_leads(inventory, next, id, at) => {
+        @add(at, :nobody(:circle(model_circle(inventory, id, at))), part, hops)
+      }
+      :resource(next) => @pass_on(inventory, next, at, part, hops)
     }
   }
 }
 
-fn payer_name(statement: Statement, share: Share) -> Text {
-  if statement.team is some(team) { return team }
-  match share.route.payer {
-    :nobody(:not_in_inventory(_)) => "not in the inventory"
-    :nobody(:overlapping_records(_)) => "overlap"
-    :nobody(:no_owner(_)) => "no owner"
-    :nobody(:circle(_)) => "circle"
-    :nobody(:no_resource) | :team(_) => panic("this share doesn't belong here")
+// Returns a trail's hops. None is repeated, and each goes on from where the money has got to.
+fn hops_in(trail: Str, id: Name) -> List<Text> {
+  hops = trail.split_text("; ").map(hop => Text(hop))
+  expect Set.of(hops).size == hops.size
+  for at, hop in hops {
+    from = hop.cut(' ').0
+    expect from == id or hops[..at].any(earlier => earlier.contains(" > {from} ("))
   }
+
+  hops
 }
 
-test "every line is divided as the model says, slot by slot" (seed: u64) {
+test "every line is divided, traced and explained as the model says, slot by slot" (seed: u64) {
   var rng = random.new(seed)
   timeline = any_timeline(edit rng, is_hourly: each(true, false))
   inventory = any_inventory(edit rng, timeline)
@@ -222,24 +244,31 @@ test "every line is divided as the model says, slot by slot" (seed: u64) {
 
   for line, billed in charges {
     var expected = Costs {}, actual = Costs {}, accounted: Fine = 0
+    id = billed.resource else panic("every generated charge has a resource")
     for (at, part) in timeline.parts(billed.start, billed.end) {
-      id = billed.resource else panic("every generated charge has a resource")
-      expected.pass_on(inventory, id, at, F64(billed.amount) * part)
+      expected.pass_on(inventory, id, at, F64(billed.amount) * part, [])
     }
 
     for statement in statements {
       for share in statement.shares.filter(share => share.line == line) {
         accounted += share.amount
+        expect match share.route.payer {
+          :team(team) => statement.team == team
+          :nobody(_) => statement.team is none
+        }
+
+        hops = hops_in(share.route.trail, id)
         for (at, part) in timeline.parts(share.start, share.end) {
-          actual.add(at, payer_name(statement, share), F64(share.amount) / 1e12 * part)
+          actual.add(at, share.route.payer, F64(share.amount) / 1e12 * part, hops)
         }
       }
     }
 
     expect accounted == billed.amount.units * 10_000_000_000
     expect Set.of(actual.by_slot_and_payer.keys()) == Set.of(expected.by_slot_and_payer.keys())
-    for key, amount in expected.by_slot_and_payer {
-      expect (actual.by_slot_and_payer[key] - amount).abs() < 1e-10
+    for key, cost in expected.by_slot_and_payer {
+      expect (actual.by_slot_and_payer[key].amount - cost.amount).abs() < 1e-10
+      expect actual.by_slot_and_payer[key].hops == cost.hops
     }
   }
 }
