@@ -1,4 +1,6 @@
 // Divides a whole bill into a statement for each team, and one of what's left unassigned.
+part proofs/allocation
+
 import ./bill { Bill, Charge, Name }
 import ./flow { Flow, Route }
 import ./inventory { Inventory }
@@ -25,34 +27,14 @@ pub fn allocate(bill: Bill, inventory: Inventory) -> List<Statement> {
   // Each share is of a line of the bill, and a line's shares add up to exactly that line.
   claim accounts_for(result, bill.charges)
 
+  // A share's time is within its charge's. All that's asked of anyone for any of that time comes to
+  // that time's proportion of the charge.
+  claim are_spread_evenly(result, bill.charges)
+
   var statements = collect_shares(bill.charges, inventory)
   statements.sort_by(statement => (statement.team is none, statement.team else ""))
   set_totals(edit statements)
   statements
-}
-
-spec fn are_sorted_out(statements: [Statement]) -> Bool {
-  statements.all_distinct(statement => statement.team) and every statement in statements {
-    every share in statement.shares {
-      match share.route.payer {
-        :team(team) => statement.team == team
-        :nobody(_) => statement.team is none
-      }
-    }
-  }
-}
-
-spec fn accounts_for(statements: [Statement], charges: [Charge]) -> Bool {
-  (every statement in statements {
-    every share in statement.shares { share.line < charges.size }
-  })
-    and every line, charge in charges {
-      statements.sum(it => units_of_line(it.shares, line)) == charge.amount.units * fine_per_cent
-    }
-}
-
-spec fn units_of_line(shares: [Share], line: Int) -> Int {
-  shares.sum(share => if share.line == line { share.amount } else { 0 })
 }
 
 // Returns statements that have their shares, but no totals yet.
@@ -60,6 +42,7 @@ fn collect_shares(charges: [Charge], inventory: Inventory) -> List<Statement> {
   claim units_on(result) == charges.sum(charge => charge.amount.units) * fine_per_cent
   claim are_sorted_out(result)
   claim accounts_for(result, charges)
+  claim are_spread_evenly(result, charges)
 
   var statements: List<Statement> = [Statement { team: none, shares: [], total: 0 }]
   var positions = Map<Name?, Size>()
@@ -68,53 +51,26 @@ fn collect_shares(charges: [Charge], inventory: Inventory) -> List<Statement> {
     invariant units_on(statements) == charges[..line].sum(it => it.amount.units) * fine_per_cent
     invariant are_sorted_out(statements) and is_index(positions, statements)
     invariant accounts_for(statements, charges[..line])
+    invariant are_spread_evenly(statements, charges)
 
+    spec before = statements
     shares = shares_of(line, charge, inventory)
-    prove every statement in statements { units_of_line(statement.shares, line) == 0 }
-    prove statements.sum(it => units_of_line(it.shares, line)) == 0
-    prove units_of_line(shares, line) == units_in(shares)
-    prove every other in 0..line { units_of_line(shares, other) == 0 }
     file(edit statements, edit positions, shares)
+    proof one_more_line(before, shares, statements, charges, line)
   }
 
   statements
-}
-
-spec fn is_index(positions: Map<Name?, Size>, statements: [Statement]) -> Bool {
-  (every team, at in positions { at < statements.size and statements[at].team == team })
-    and every at, statement in statements { positions.get(statement.team) == at }
 }
 
 // Adds each share to its payer's statement. `positions` says where each team's statement is.
 fn file(edit statements: List<Statement>, edit positions: Map<Name?, Size>, shares: [Share]) {
   proved require are_sorted_out(statements), is_index(positions, statements)
   claim are_sorted_out(statements) and is_index(positions, statements)
-  claim units_on(statements) == units_on(old statements) + units_in(shares)
-  claim every line: Int {
-    statements.sum(it => units_of_line(it.shares, line))
-      == (old statements).sum(it => units_of_line(it.shares, line)) + units_of_line(shares, line)
-  }
-
-  claim every statement in statements {
-    every share in statement.shares {
-      shares.has(share) or any had in old statements { had.shares.has(share) }
-    }
-  }
+  claim adds(old statements, shares, statements)
 
   for index, share in shares {
     invariant are_sorted_out(statements) and is_index(positions, statements)
-    invariant units_on(statements) == units_on(old statements) + units_in(shares[..index])
-    invariant every line: Int {
-      statements.sum(it => units_of_line(it.shares, line))
-        == (old statements).sum(it => units_of_line(it.shares, line))
-          + units_of_line(shares[..index], line)
-    }
-
-    invariant every statement in statements {
-      every filed in statement.shares {
-        shares.has(filed) or any had in old statements { had.shares.has(filed) }
-      }
-    }
+    invariant adds(old statements, shares[..index], statements)
 
     team = share.route.team()
     at = positions.get_or_insert(team, statements.size)
@@ -154,6 +110,9 @@ pub fn sum_of(shares: [Share]) -> Fine {
 fn shares_of(line: Size, charge: Charge, inventory: Inventory) -> List<Share> {
   claim units_in(result) == charge.amount.units * fine_per_cent
   claim every share in result { share.line == line }
+  claim every share in result {
+    is_fair_for_its_time(share, charge, units_during(result, line, share.start, share.end))
+  }
 
   amount = money.to_fine(charge.amount)
   id = charge.resource else {
@@ -165,22 +124,73 @@ fn shares_of(line: Size, charge: Charge, inventory: Inventory) -> List<Share> {
   is_one_time = charge.start == charge.end
   weights = flows.map(flow => if is_one_time { 1 } else { (flow.end - flow.start).micros() })
 
-  var shares = List<Share>()
-  for at, stretch in money.split(amount, weights) {
-    flow = flows[at]
-    for index, part in flow.divide(stretch) {
-      route = flow.routes[index]
-      shares.push(Share { line, start: flow.start, end: flow.end, amount: part, route })
+  stretches = money.split(amount, weights)
+  prove is_one_time or weights.sum() == charge.end.micros() - charge.start.micros() by {
+    prove is_one_time or every n in 1..=flows.size {
+      weights[..n].sum() == flows[n - 1].end.micros() - charge.start.micros()
     }
+  }
+
+  prove is_one_time or every k, flow in flows {
+    is_proportion(
+      stretches[k],
+      amount,
+      flow.end.micros() - flow.start.micros(),
+      charge.end.micros() - charge.start.micros(),
+    )
+  }
+
+  var shares = List<Share>()
+  for at, stretch in stretches {
+    invariant units_in(shares) == stretches[..at].sum()
+    invariant every share in shares {
+      share.line == line
+        and any flow in flows { share.start == flow.start and share.end == flow.end }
+    }
+
+    invariant is_one_time or every k, flow in flows {
+      units_during(shares, line, flow.start, flow.end) == if k < at { stretches[k] } else { 0 }
+    }
+
+    added = shares_by(line, flows[at], stretch)
+    prove is_one_time or every k, flow in flows {
+      units_during(added, line, flow.start, flow.end) == if k == at { stretch } else { 0 }
+    }
+
+    shares.append(added)
   }
 
   shares
 }
 
+fn shares_by(line: Size, flow: Flow, stretch: Fine) -> List<Share> {
+  claim units_in(result) == stretch
+  claim every share in result {
+    share.line == line and share.start == flow.start and share.end == flow.end
+  }
+
+  parts = flow.divide(stretch)
+  List.filled_by(parts.size, at => Share {
+    line,
+    start: flow.start,
+    end: flow.end,
+    amount: parts[at],
+    route: flow.routes[at],
+  })
+}
+
 // Returns flows that cover the time exactly, with no gap and no overlap.
 fn flows_during(inventory: Inventory, id: Name, start: Moment, end: Moment) -> List<Flow> {
+  proved require start <= end
   claim not result.is_empty() and result[0].start == start and result[result.size - 1].end == end
   claim every at in 1..result.size { result[at].start == result[at - 1].end }
+  claim every flow in result {
+    start <= flow.start and flow.end <= end and (flow.start < flow.end or start == end)
+  }
+
+  claim every later in 0..result.size {
+    every earlier in 0..later { result[earlier].end <= result[later].start }
+  }
 
   var flows: List<Flow> = [Flow(inventory, id, start, end)]
   while flows[flows.size - 1].end < end {
@@ -188,4 +198,69 @@ fn flows_during(inventory: Inventory, id: Name, start: Moment, end: Moment) -> L
   }
 
   flows
+}
+
+// ## The terms of allocate's claims
+
+spec fn are_sorted_out(statements: [Statement]) -> Bool {
+  statements.all_distinct(statement => statement.team) and every statement in statements {
+    every share in statement.shares {
+      match share.route.payer {
+        :team(team) => statement.team == team
+        :nobody(_) => statement.team is none
+      }
+    }
+  }
+}
+
+spec fn accounts_for(statements: [Statement], charges: [Charge]) -> Bool {
+  (every statement in statements {
+    every share in statement.shares { share.line < charges.size }
+  })
+    and every line, charge in charges {
+      statements.sum(it => units_of_line(it.shares, line)) == charge.amount.units * fine_per_cent
+    }
+}
+
+spec fn units_of_line(shares: [Share], line: Int) -> Int {
+  shares.sum(share => if share.line == line { share.amount } else { 0 })
+}
+
+spec fn are_spread_evenly(statements: [Statement], charges: [Charge]) -> Bool {
+  every statement in statements {
+    every share in statement.shares {
+      charges.get(share.line) is some(charge)
+        and is_fair_for_its_time(
+          share,
+          charge,
+          statements.sum(it => units_during(it.shares, share.line, share.start, share.end)),
+        )
+    }
+  }
+}
+
+// `units` is less than a trillionth from the proportion of the charge that's for the share's time.
+spec fn is_fair_for_its_time(share: Share, charge: Charge, units: Int) -> Bool {
+  if charge.start == charge.end {
+    return share.start == charge.start and share.end == charge.end
+  }
+
+  whole = charge.end.micros() - charge.start.micros()
+  part = share.end.micros() - share.start.micros()
+  charge.start <= share.start < share.end <= charge.end
+    and is_proportion(units, charge.amount.units * fine_per_cent, part, whole)
+}
+
+spec fn is_proportion(units: Int, amount: Int, part: Int, whole: Int) -> Bool {
+  opaque
+  -whole < units * whole - amount * part < whole
+}
+
+// The sum of a line's shares whose time overlaps that from `start` up to `end`.
+spec fn units_during(shares: [Share], line: Int, start: Moment, end: Moment) -> Int {
+  shares.sum(share => if share.line == line and share.start < end and start < share.end {
+    share.amount
+  } else {
+    0
+  })
 }
