@@ -103,14 +103,50 @@ fn Period.touches(self, first: Moment, last: Moment) -> Bool {
 
 // Usage comes before an owner, since a platform's owner runs it for others.
 fn Period.handoffs(self, id: Name) -> List<Handoff> {
+  claim not result.is_empty() and result.all_distinct(handoff => handoff.to)
+  claim every handoff in result {
+    handoff.weight > 0 and handoff.weight == @weight(id, handoff.to)
+  }
+
+  claim every to: Recipient {
+    if @weight(id, to) > 0 { result.any(handoff => handoff.to == to) }
+  }
+
   var users = List<Handoff>()
   for team, units in @usage.teams {
+    invariant users.all_distinct(it => it.to)
+    invariant every it in users {
+      it.weight > 0
+        and it.to is :payer(:team(name))
+        and not _rest.has(name)
+        and @usage.teams.get(name) == it.weight
+    }
+
+    invariant every name, used in @usage.teams {
+      _rest.has(name) or used == 0 or users.any(it => it.to == :payer(:team(name)))
+    }
+
     if units > 0 {
       users.push(Handoff { to: :payer(:team(team)), basis: :usage, weight: units })
     }
   }
 
   for user, units in @usage.resources {
+    invariant users.all_distinct(it => it.to)
+    invariant every it in users {
+      it.weight > 0
+        and it.weight == @usage.units_of(it.to)
+        and not (it.to is :resource(name) and _rest.has(name))
+    }
+
+    invariant every name, used in @usage.teams {
+      used == 0 or users.any(it => it.to == :payer(:team(name)))
+    }
+
+    invariant every name, used in @usage.resources {
+      _rest.has(name) or used == 0 or users.any(it => it.to == :resource(name))
+    }
+
     if units > 0 {
       users.push(Handoff { to: :resource(user), basis: :usage, weight: units })
     }
@@ -134,12 +170,54 @@ pub spec fn Inventory.ties(self, team: Name, id: Name, at: Moment) -> Bool {
   }
 }
 
+// The rule of README.md's "How costs are divided": the weight with which a resource hands a
+// moment's costs to a recipient, which is 0 for one that gets none of them.
+pub spec fn Inventory.weight(self, id: Name, to: Recipient, at: Moment) -> Int {
+  history = @histories.get(id) else return only(to, :payer(:nobody(:not_in_inventory(id))))
+  current = in_force(history, at)
+  if current.size == 0 { return only(to, :payer(:nobody(:no_owner(id)))) }
+  if current.size > 1 { return only(to, :payer(:nobody(:overlapping_records(id)))) }
+  current[0].weight(id, to)
+}
+
+spec fn Period.weight(self, id: Name, to: Recipient) -> Int {
+  if any user: Recipient { @usage.units_of(user) > 0 } { return @usage.units_of(to) }
+  if @owner is some(team) { return only(to, :payer(:team(team))) }
+  if @parent is some(parent) { return only(to, :resource(parent)) }
+  only(to, :payer(:nobody(:no_owner(id))))
+}
+
+spec fn Usage.units_of(self, user: Recipient) -> Int {
+  match user {
+    :payer(:team(team)) => @teams.get(team) else 0
+    :resource(id) => @resources.get(id) else 0
+    :payer(:nobody(_)) => 0
+  }
+}
+
+spec fn only(to: Recipient, chosen: Recipient) -> Int {
+  if to == chosen { 1 } else { 0 }
+}
+
+// Whether these are the recipients of a resource's costs at that moment, and their weights.
+pub spec fn Inventory.lists(self, handoffs: [Handoff], id: Name, at: Moment) -> Bool {
+  (every handoff in handoffs {
+    handoff.weight > 0 and handoff.weight == @weight(id, handoff.to, at)
+  })
+    and every to: Recipient {
+      if @weight(id, to, at) > 0 { handoffs.any(handoff => handoff.to == to) }
+    }
+}
+
 // Returns whom a resource hands the costs of one moment to.
 pub fn Inventory.handoffs(self, id: Name, at: Moment) -> List<Handoff> {
   claim not result.is_empty() and every handoff in result { handoff.weight > 0 }
   claim every handoff in result {
     if handoff.to is :payer(:team(team)) { @ties(team, id, at) }
   }
+
+  claim @lists(result, id, at)
+  claim result.all_distinct(handoff => handoff.to)
 
   history = @histories.get(id) else return stuck(:not_in_inventory(id))
   found = history.find_where(period => period.covers(at)) else return stuck(:no_owner(id))
