@@ -1,6 +1,7 @@
 // Follows a resource's costs through parents and shared platforms to those who pay for them.
 import graph
 import ./bill { Name }
+import ./circles
 import ./inventory { Handoff, Inventory, Payer, Recipient }
 import ./money { Fine }
 
@@ -117,7 +118,7 @@ fn stops_in_order(first: Name, handoffs: Map<Name, List<Handoff>>) -> List<Stop>
   }
 
   var stops = List<Stop>(), reached = Set.of([first])
-  for _, group in reverse graph.strongly_connected_components(handoffs.keys(), edges) {
+  for _, group in reverse circles.groups(handoffs.keys(), edges) {
     circle = Set.of(group.sorted())
     for id in group {
       if not reached.has(id) { continue }

@@ -1,0 +1,70 @@
+// Chains of steps from one resource to another. This is all for claims and their proofs.
+import ./bill { Name }
+
+spec data Chain { ids: List<Name> }
+
+// Whether some number of steps, which may be none, lead from one resource to the other.
+pub spec fn connects(from: Name, to: Name, is_step: fn(Name, Name) -> Bool) -> Bool {
+  opaque
+
+  any chain: Chain { is_chain(chain.ids, from, to, is_step) }
+}
+
+spec fn is_chain(ids: [Name], from: Name, to: Name, is_step: fn(Name, Name) -> Bool) -> Bool {
+  ids.size > 0
+    and ids[0] == from
+    and ids[ids.size - 1] == to
+    and every at in 1..ids.size { is_step(ids[at - 1], ids[at]) }
+}
+
+pub proof fn no_steps(id: Name, is_step: fn(Name, Name) -> Bool) {
+  claim connects(id, id, is_step)
+
+  witness(Chain { ids: [id] }, id, id, is_step)
+}
+
+pub proof fn step_after(from: Name, via: Name, to: Name, is_step: fn(Name, Name) -> Bool) {
+  claim if connects(from, via, is_step) and is_step(via, to) { connects(from, to, is_step) }
+
+  prove every chain: Chain {
+    if is_chain(chain.ids, from, via, is_step) and is_step(via, to) { connects(from, to, is_step) }
+  } by {
+    witness(Chain { ids: chain.ids + [to] }, from, to, is_step)
+  }
+}
+
+pub proof fn step_before(from: Name, via: Name, to: Name, is_step: fn(Name, Name) -> Bool) {
+  claim if is_step(from, via) and connects(via, to, is_step) { connects(from, to, is_step) }
+
+  prove every chain: Chain {
+    if is_step(from, via) and is_chain(chain.ids, via, to, is_step) { connects(from, to, is_step) }
+  } by {
+    witness(Chain { ids: [from] + chain.ids }, from, to, is_step)
+  }
+}
+
+// What holds at a chain's start, and is kept by each step, holds at its end.
+pub proof fn induction(
+  from: Name,
+  to: Name,
+  is_step: fn(Name, Name) -> Bool,
+  holds: fn(Name) -> Bool,
+) {
+  require holds(from)
+  require every a: Name, b: Name {
+    if holds(a) and is_step(a, b) { holds(b) }
+  }
+
+  claim if connects(from, to, is_step) { holds(to) }
+
+  prove every chain: Chain {
+    if is_chain(chain.ids, from, to, is_step) { holds(to) }
+  } by {
+    prove every at in 0..chain.ids.size { holds(chain.ids[at]) }
+  }
+}
+
+proof fn witness(chain: Chain, from: Name, to: Name, is_step: fn(Name, Name) -> Bool) {
+  require is_chain(chain.ids, from, to, is_step)
+  claim connects(from, to, is_step)
+}

@@ -1,0 +1,128 @@
+// Finds the circles among resources. A library proposes them, and a proved check has to agree.
+part proofs/circles
+
+import graph
+import ./bill { Name }
+import ./chains { connects }
+
+// The first resource hands costs to the second.
+pub type Edge = (Name, Name)
+
+pub spec fn leads(edges: [Edge], from: Name, to: Name) -> Bool {
+  connects(from, to, (a, b) => edges.has((a, b)))
+}
+
+// Whether the group has just those resources that `id` both leads to and is led to from.
+pub spec fn is_circle_of(edges: [Edge], id: Name, group: [Name]) -> Bool {
+  every other: Name {
+    group.has(other) == (leads(edges, id, other) and leads(edges, other, id))
+  }
+}
+
+// Puts the resources of each circle in a group, and any other resource in one by itself. A group
+// comes after those that it hands costs to.
+pub fn groups(ids: [Name], edges: [Edge]) -> List<List<Name>> {
+  claim every group in result {
+    every id in group { is_circle_of(edges, id, group) }
+  }
+
+  proposed = graph.strongly_connected_components(ids, edges)
+  if not are_circles(proposed, edges) { panic("the library finds every circle, and no other") }
+  proposed
+}
+
+fn are_circles(proposed: [List<Name>], edges: [Edge]) -> Bool {
+  claim if result {
+    every group in proposed {
+      every id in group { is_circle_of(edges, id, group) }
+    }
+  }
+
+  ranks = ranks_in(proposed) else return false
+
+  // If no edge goes up to a later group, nothing that has left a group can come back to it.
+  var inner = List<Edge>()
+  for index, (from, to) in edges {
+    invariant every edge in edges[..index] { goes_down(ranks, edge.0, edge.1) }
+    invariant every edge in inner { edges.has(edge) }
+
+    (some(high), some(low)) = (ranks.get(from), ranks.get(to)) else return false
+    if high < low { return false }
+    if high == low { inner.push((from, to)) }
+  }
+
+  // Within a group, the first resource has to lead to all the others, and they to it.
+  onward = Links.of(inner)
+  back = Links.of(inner.map(((from, to)) => (to, from)))
+  for index, group in proposed {
+    invariant every done in proposed[..index] {
+      every id in done { is_circle_of(edges, id, done) }
+    }
+
+    if group.size > 1 and not (onward.join(group) and back.join(group)) { return false }
+    proof is_circle(edges, ranks, onward, back, group)
+  }
+
+  true
+}
+
+// Returns the position of each resource's group, or none if a resource is listed twice.
+fn ranks_in(proposed: [List<Name>]) -> Map<Name, Int>? {
+  claim if result is some(ranks) {
+    (every rank, group in proposed {
+      every id in group { ranks.get(id) == rank }
+    }) and every id, rank in ranks { 0 <= rank < proposed.size and proposed[rank].has(id) }
+  }
+
+  var found = Map<Name, Int>()
+  for at, members in proposed {
+    for member in members {
+      if found.has(member) { return none }
+      found[member] = at
+    }
+  }
+
+  found
+}
+
+// Edges, arranged by where they start.
+type Links { targets: Map<Name, List<Name>> }
+
+spec fn Links.has(self, from: Name, to: Name) -> Bool {
+  @targets.get(from) is some(ids) and ids.has(to)
+}
+
+fn Links.of(edges: [Edge]) -> Links {
+  claim every a: Name, b: Name {
+    if result.has(a, b) { edges.has((a, b)) }
+  }
+
+  var links = Links { targets: Map() }
+  for (from, to) in edges { links.targets.get_or_insert(from, []).push(to) }
+  links
+}
+
+// Whether the links lead from the group's first resource to all of it.
+fn Links.join(self, group: [Name]) -> Bool {
+  require not group.is_empty()
+  claim if result {
+    every id in group { connects(group[0], id, (a, b) => @has(a, b)) }
+  }
+
+  proof chains.no_steps(group[0], (a, b) => @has(a, b))
+  var found = Set<Name>(), waiting: List<Name> = [group[0]]
+  while waiting.pop() is some(next) {
+    invariant every id in found { connects(group[0], id, (a, b) => @has(a, b)) }
+    invariant every id in waiting { connects(group[0], id, (a, b) => @has(a, b)) }
+
+    if found.add(next) and @targets.get(next) is some(ids) {
+      prove every id in ids { connects(group[0], id, (a, b) => @has(a, b)) } by {
+        chains.step_after(group[0], next, id, (a, b) => @has(a, b))
+      }
+
+      waiting.extend(ids)
+    }
+  }
+
+  group.all(id => found.has(id))
+}
