@@ -4,6 +4,7 @@ part proofs/allocation
 import ./bill { Bill, Charge, Name }
 import ./flow { Flow, Route }
 import ./inventory { Inventory }
+import ./rules
 import ./money { Fine, Money, fine_per_cent }
 
 // What one payer owes for some of a charge's hours. `line` is the charge's position in the bill.
@@ -31,6 +32,10 @@ pub fn allocate(bill: Bill, inventory: Inventory) -> List<Statement> {
   // that time's proportion of the charge.
   claim are_spread_evenly(result, bill.charges)
 
+  // At each moment of a share's time, the inventory leads from its charge's resource to its payer,
+  // by no step that's in a circle. If it's unassigned, the reason that it gives is true.
+  claim are_owed(result, bill.charges, inventory)
+
   var statements = collect_shares(bill.charges, inventory)
   statements.sort_by(statement => (statement.team is none, statement.team else ""))
   set_totals(edit statements)
@@ -43,6 +48,7 @@ fn collect_shares(charges: [Charge], inventory: Inventory) -> List<Statement> {
   claim are_sorted_out(result)
   claim accounts_for(result, charges)
   claim are_spread_evenly(result, charges)
+  claim are_owed(result, charges, inventory)
 
   var statements: List<Statement> = [Statement { team: none, shares: [], total: 0 }]
   var positions = Map<Name?, Size>()
@@ -52,6 +58,7 @@ fn collect_shares(charges: [Charge], inventory: Inventory) -> List<Statement> {
     invariant are_sorted_out(statements) and is_index(positions, statements)
     invariant accounts_for(statements, charges[..line])
     invariant are_spread_evenly(statements, charges)
+    invariant are_owed(statements, charges, inventory)
 
     spec before = statements
     shares = shares_of(line, charge, inventory)
@@ -109,7 +116,7 @@ pub fn sum_of(shares: [Share]) -> Fine {
 // A charge is spread evenly over its time, and each stretch of it is divided by the flow of then.
 fn shares_of(line: Size, charge: Charge, inventory: Inventory) -> List<Share> {
   claim units_in(result) == charge.amount.units * fine_per_cent
-  claim every share in result { share.line == line }
+  claim every share in result { share.line == line and is_owed(share, charge, inventory) }
   claim every share in result {
     is_fair_for_its_time(share, charge, units_during(result, line, share.start, share.end))
   }
@@ -143,6 +150,7 @@ fn shares_of(line: Size, charge: Charge, inventory: Inventory) -> List<Share> {
   var shares = List<Share>()
   for at, stretch in stretches {
     invariant units_in(shares) == stretches[..at].sum()
+    invariant every share in shares { is_owed(share, charge, inventory) }
     invariant every share in shares {
       share.line == line
         and any flow in flows { share.start == flow.start and share.end == flow.end }
@@ -165,6 +173,7 @@ fn shares_of(line: Size, charge: Charge, inventory: Inventory) -> List<Share> {
 
 fn shares_by(line: Size, flow: Flow, stretch: Fine) -> List<Share> {
   claim units_in(result) == stretch
+  claim every share in result { flow.routes.has(share.route) }
   claim every share in result {
     share.line == line and share.start == flow.start and share.end == flow.end
   }
@@ -190,6 +199,12 @@ fn flows_during(inventory: Inventory, id: Name, start: Moment, end: Moment) -> L
 
   claim every later in 0..result.size {
     every earlier in 0..later { result[earlier].end <= result[later].start }
+  }
+
+  claim every flow in result {
+    every route in flow.routes {
+      rules.falls_to_during(inventory, id, route.payer, flow.start, flow.end)
+    }
   }
 
   var flows: List<Flow> = [Flow(inventory, id, start, end)]
@@ -263,4 +278,19 @@ spec fn units_during(shares: [Share], line: Int, start: Moment, end: Moment) -> 
   } else {
     0
   })
+}
+
+spec fn are_owed(statements: [Statement], charges: [Charge], inventory: Inventory) -> Bool {
+  every statement in statements {
+    every share in statement.shares {
+      charges.get(share.line) is some(charge) and is_owed(share, charge, inventory)
+    }
+  }
+}
+
+spec fn is_owed(share: Share, charge: Charge, inventory: Inventory) -> Bool {
+  opaque
+
+  id = charge.resource else return share.route.payer is :nobody(:no_resource)
+  rules.falls_to_during(inventory, id, share.route.payer, share.start, share.end)
 }

@@ -1,9 +1,13 @@
 // Follows a resource's costs through parents and shared platforms to those who pay for them.
+part proofs/flow
+
 import graph
 import ./bill { Name }
-import ./circles
+import ./chains { connects }
+import ./circles { Edge }
 import ./inventory { Handoff, Inventory, Payer, Recipient }
 import ./money { Fine }
+import ./rules
 
 // Who pays, and a description of every hop by which the money got to them.
 pub data Route { payer: Payer, trail: Text }
@@ -38,22 +42,43 @@ pub fn Flow.new(inventory: Inventory, id: Name, start: Moment, limit: Moment) ->
   claim result.start == start
     and result.end <= limit
     and (result.end > start or result.end == limit)
+  claim every route in result.routes {
+    rules.falls_to_during(inventory, id, route.payer, start, result.end)
+  }
 
   (handoffs, end) = explore(inventory, id, start, limit)
-  stops = stops_in_order(id, handoffs)
+  edges = edges_in(handoffs)
+  stops = stops_in_order(id, handoffs, edges)
+  (forks, payers) = number(stops)
+  prove every payer in payers { rules.falls_to_during(inventory, id, payer, start, end) } by {
+    holds_throughout(inventory, start, end, handoffs, edges, id, stops, payer)
+  }
+
+  Flow { start, end, routes: routes_to(payers, stops, forks), forks }
+}
+
+// Returns a fork for each stop, and the payers in the order in which the forks number them.
+fn number(stops: [Stop]) -> (List<Fork>, List<Payer>) {
+  claim every payer in result.1 { goes_to(stops, :payer(payer)) }
 
   var numbers = Map<Recipient, Size>()
   for at, stop in stops { numbers[:resource(stop.id)] = at }
 
   var forks = List<Fork>()
   for stop in stops {
+    invariant every to, _ in numbers { to is :resource(_) or goes_to(stops, to) }
+
     var targets = List<Size>()
-    for hop in stop.hops { targets.push(numbers.get_or_insert(hop.to, numbers.size)) }
+    for hop in stop.hops {
+      invariant every to, _ in numbers { to is :resource(_) or goes_to(stops, to) }
+
+      targets.push(numbers.get_or_insert(hop.to, numbers.size))
+    }
+
     forks.push(Fork { targets, weights: stop.hops.map(hop => hop.weight) })
   }
 
-  payers = numbers.filter_map((to, _) => if to is :payer(payer) { payer } else { none })
-  Flow { start, end, routes: routes_to(payers, stops, forks), forks }
+  (forks, numbers.filter_map((to, _) => if to is :payer(payer) { payer } else { none }))
 }
 
 // Returns the part of the amount that ends up at each route.
@@ -92,9 +117,18 @@ fn explore(
 ) -> (Map<Name, List<Handoff>>, Moment) {
   claim result.1 <= limit and (result.1 > start or result.1 == limit)
   claim every reached, _ in result.0 { inventory.is_steady(reached, start, result.1) }
+  claim every reached, outgoing in result.0 { inventory.lists(outgoing, reached, start) }
+  claim result.0.has(id) and is_closed(result.0)
 
   var found = Map<Name, List<Handoff>>(), waiting: List<Name> = [id], end = limit
   while waiting.pop() is some(next) {
+    invariant found.has(id) or waiting.has(id)
+    invariant every _, outgoing in found {
+      every handoff in outgoing {
+        if handoff.to is :resource(to) { found.has(to) or waiting.has(to) }
+      }
+    }
+
     if found.has(next) { continue }
     handoffs = inventory.handoffs(next, start)
     waiting.append(resources_in(handoffs))
@@ -106,23 +140,55 @@ fn explore(
 }
 
 fn resources_in(handoffs: [Handoff]) -> List<Name> {
+  claim every id: Name { result.has(id) == handoffs.any(it => it.to == :resource(id)) }
+
   handoffs.filter_map(handoff => if handoff.to is :resource(id) { id } else { none })
+}
+
+fn edges_in(handoffs: Map<Name, List<Handoff>>) -> List<Edge> {
+  claim are_edges_of(result, handoffs)
+
+  var edges = List<Edge>()
+  for id, outgoing in handoffs {
+    invariant every a: Name, b: Name {
+      edges.has((a, b))
+        == (not _rest.has(a)
+          and handoffs.get(a) is some(done)
+          and done.any(it => it.to == :resource(b)))
+    }
+
+    added = resources_in(outgoing).map(to => (id, to))
+    prove every a: Name, b: Name {
+      added.has((a, b)) == (a == id and outgoing.any(it => it.to == :resource(b)))
+    }
+
+    edges.append(added)
+  }
+
+  edges
 }
 
 // Returns the resources that the costs of `first` really pass through, each before those that it
 // hands costs to.
-fn stops_in_order(first: Name, handoffs: Map<Name, List<Handoff>>) -> List<Stop> {
-  var edges = List<(Name, Name)>()
-  for id, outgoing in handoffs {
-    for to in resources_in(outgoing) { edges.push((id, to)) }
-  }
+fn stops_in_order(first: Name, handoffs: Map<Name, List<Handoff>>, edges: [Edge]) -> List<Stop> {
+  proved require are_edges_of(edges, handoffs)
+  claim every stop in result { is_right(stop, first, handoffs, edges) }
 
+  proof chains.no_steps(first, (a, b) => edges.has((a, b)) and not circles.leads(edges, b, a))
   var stops = List<Stop>(), reached = Set.of([first])
   for _, group in reverse circles.groups(handoffs.keys(), edges) {
+    invariant every id in reached { reaches(edges, first, id) }
+    invariant every stop in stops { is_right(stop, first, handoffs, edges) }
+
     circle = Set.of(group.sorted())
+    prove every other: Name { circle.has(other) == group.has(other) }
     for id in group {
+      invariant every it in reached { reaches(edges, first, it) }
+      invariant every stop in stops { is_right(stop, first, handoffs, edges) }
+
       if not reached.has(id) { continue }
       hops = hops_from(id, handoffs[id], circle)
+      proof goes_on(edges, first, Stop { id, hops }, handoffs, circle)
       for hop in hops {
         if hop.to is :resource(to) { reached.add(to) }
       }
@@ -137,15 +203,7 @@ fn stops_in_order(first: Name, handoffs: Map<Name, List<Handoff>>) -> List<Stop>
 // `circle` has this resource, and any others that it can both reach and be reached from. What's
 // handed to one of those would come back, so it's left unassigned.
 fn hops_from(id: Name, handoffs: [Handoff], circle: Set<Name>) -> List<Hop> {
-  claim result.size == handoffs.size
-  claim every at, handoff in handoffs {
-    result[at].weight == handoff.weight
-      and if handoff.to is :resource(to) and circle.has(to) {
-        result[at].to is :payer(:nobody(:circle(_)))
-      } else {
-        result[at].to == handoff.to
-      }
-  }
+  claim are_cut_at(circle, handoffs, result)
 
   whole = handoffs.sum(handoff => i128(handoff.weight))
   handoffs.map(handoff => {
@@ -153,6 +211,18 @@ fn hops_from(id: Name, handoffs: [Handoff], circle: Set<Name>) -> List<Hop> {
     to: Recipient = if is_caught { :payer(:nobody(:circle(circle.keys()))) } else { handoff.to }
     Hop { to, weight: handoff.weight, text: describe(id, handoff, whole) }
   })
+}
+
+spec fn are_cut_at(circle: Set<Name>, handoffs: [Handoff], hops: [Hop]) -> Bool {
+  hops.size == handoffs.size and every at, handoff in handoffs {
+    hops[at].weight == handoff.weight
+      and if handoff.to is :resource(to) and circle.has(to) {
+        hops[at].to is :payer(:nobody(:circle(ids)))
+          and every other: Name { ids.has(other) == circle.has(other) }
+      } else {
+        hops[at].to == handoff.to
+      }
+  }
 }
 
 fn describe(id: Name, handoff: Handoff, whole: i128) -> Text {
@@ -172,6 +242,8 @@ fn describe(id: Name, handoff: Handoff, whole: i128) -> Text {
 
 // A trail lists hops and not paths, since there may be exponentially many paths.
 fn routes_to(payers: [Payer], stops: [Stop], forks: [Fork]) -> List<Route> {
+  claim result.map(route => route.payer) == payers
+
   var incoming = List.filled(stops.size + payers.size, List<(Int, Str)>())
   for from, fork in forks {
     for index, target in fork.targets {

@@ -241,6 +241,22 @@ pub spec fn Inventory.is_steady(self, id: Name, start: Moment, end: Moment) -> B
   }
 }
 
+pub proof fn Inventory.stays_listed(
+  self,
+  handoffs: [Handoff],
+  id: Name,
+  start: Moment,
+  end: Moment,
+  at: Moment,
+) {
+  require @lists(handoffs, id, start), @is_steady(id, start, end), at == start or start <= at < end
+  claim @lists(handoffs, id, at)
+
+  if @histories.get(id) is some(history) {
+    filter_same(history, period => period.covers(at), period => period.covers(start))
+  }
+}
+
 // Returns when one of a resource's periods next starts or ends, or `limit` if that's sooner.
 pub fn Inventory.next_change(self, id: Name, after: Moment, limit: Moment) -> Moment {
   claim result <= limit and (result > after or result == limit)

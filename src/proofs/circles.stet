@@ -25,23 +25,6 @@ proof fn joined(edges: [Edge], from: Name, via: Name, to: Name) {
   }
 }
 
-proof fn same_way(links: Links, edges: [Edge], from: Name, to: Name) {
-  require every a: Name, b: Name {
-    if links.has(a, b) { edges.has((a, b)) }
-  }
-
-  claim if connects(from, to, (a, b) => links.has(a, b)) { leads(edges, from, to) }
-
-  chains.no_steps(from, (a, b) => edges.has((a, b)))
-  prove every x: Name, y: Name {
-    if leads(edges, from, x) and edges.has((x, y)) { leads(edges, from, y) }
-  } by {
-    chains.step_after(from, x, y, (a, b) => edges.has((a, b)))
-  }
-
-  chains.induction(from, to, (a, b) => links.has(a, b), id => leads(edges, from, id))
-}
-
 proof fn other_way(links: Links, edges: [Edge], from: Name, to: Name) {
   require every a: Name, b: Name {
     if links.has(a, b) { edges.has((b, a)) }
@@ -89,7 +72,13 @@ proof fn is_circle(
 
   prove every id in group { leads(edges, group[0], id) and leads(edges, id, group[0]) } by {
     chains.no_steps(id, (a, b) => edges.has((a, b)))
-    same_way(onward, edges, group[0], id)
+    chains.carry_over(
+      group[0],
+      id,
+      (a, b) => onward.has(a, b),
+      (a, b) => edges.has((a, b)),
+      _ => true,
+    )
     other_way(back, edges, group[0], id)
   }
 

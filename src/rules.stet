@@ -1,0 +1,58 @@
+// Who pays for a resource, in terms of the inventory alone. This is all for claims.
+import ./bill { Name }
+import ./chains { connects }
+import ./inventory { Inventory, Payer, Recipient }
+
+// Whether the rules give the payer some of a resource's costs at that moment. For `nobody`, that
+// takes the reason to be true.
+pub spec fn falls_to(inventory: Inventory, id: Name, payer: Payer, at: Moment) -> Bool {
+  opaque
+
+  any last: Name {
+    reaches(inventory, id, last, at) and stops_with(inventory, last, payer, at)
+  }
+}
+
+// The same, for all of the time from `start` up to `end`, or just at `start` if they're equal.
+pub spec fn falls_to_during(
+  inventory: Inventory,
+  id: Name,
+  payer: Payer,
+  start: Moment,
+  end: Moment,
+) -> Bool {
+  opaque
+
+  every at: Moment {
+    if at == start or start <= at < end { falls_to(inventory, id, payer, at) }
+  }
+}
+
+pub spec fn hands(inventory: Inventory, id: Name, to: Recipient, at: Moment) -> Bool {
+  inventory.weight(id, to, at) > 0
+}
+
+// Whether parents and usage lead from one resource to the other, or they're the same.
+pub spec fn leads(inventory: Inventory, from: Name, to: Name, at: Moment) -> Bool {
+  connects(from, to, (a, b) => hands(inventory, a, :resource(b), at))
+}
+
+// Whether they do so with no step that's part of a circle.
+pub spec fn reaches(inventory: Inventory, from: Name, to: Name, at: Moment) -> Bool {
+  connects(
+    from,
+    to,
+    (a, b) => hands(inventory, a, :resource(b), at) and not leads(inventory, b, a, at),
+  )
+}
+
+// Whether the resource hands costs straight to the payer, or into the circle that the payer names.
+pub spec fn stops_with(inventory: Inventory, id: Name, payer: Payer, at: Moment) -> Bool {
+  if payer is :nobody(:circle(ids)) {
+    (any next in ids { hands(inventory, id, :resource(next), at) }) and every other: Name {
+      ids.has(other) == (leads(inventory, id, other, at) and leads(inventory, other, id, at))
+    }
+  } else {
+    hands(inventory, id, :payer(payer), at)
+  }
+}
