@@ -56,3 +56,86 @@ pub spec fn stops_with(inventory: Inventory, id: Name, payer: Payer, at: Moment)
     hands(inventory, id, :payer(payer), at)
   }
 }
+
+// ## The harm that these rules must never do
+
+// No team pays unless, at that moment, it owned or used the resource or one that it leads to.
+pub proof fn no_stranger_pays(inventory: Inventory, id: Name, team: Name, at: Moment) {
+  require falls_to(inventory, id, :team(team), at)
+  claim any last: Name {
+    leads(inventory, id, last, at) and inventory.ties(team, last, at)
+  }
+
+  prove every last: Name {
+    if reaches(inventory, id, last, at) and hands(inventory, last, :payer(:team(team)), at) {
+      leads(inventory, id, last, at) and inventory.ties(team, last, at)
+    }
+  } by {
+    chains.carry_over(
+      id,
+      last,
+      (a, b) => hands(inventory, a, :resource(b), at) and not leads(inventory, b, a, at),
+      (a, b) => hands(inventory, a, :resource(b), at),
+      _ => true,
+    )
+  }
+}
+
+// If a resource's only record of that moment has an owner and no usage, then its costs are neither
+// left unassigned nor given to another team.
+pub proof fn an_owner_pays_it_all(
+  inventory: Inventory,
+  id: Name,
+  index: Size,
+  payer: Payer,
+  at: Moment,
+) {
+  require inventory.histories.get(id) is some(history) and index < history.size
+
+  spec history = inventory.histories[id]
+  spec record = history[index]
+
+  require every other, period in history {
+    (period.start <= at and not (period.end is some(end) and end <= at)) == (other == index)
+  }
+
+  require record.owner is not none, record.usage.teams.is_empty(), record.usage.resources.is_empty()
+
+  claim if falls_to(inventory, id, payer, at) { payer is :team(team) and record.owner == team }
+
+  prove every to: Recipient {
+    if hands(inventory, id, to, at) { to is :payer(:team(team)) and record.owner == team }
+  }
+
+  goes_no_further(inventory, id, payer, at)
+}
+
+// If all that a resource hands on would come back to it, no team pays for it.
+pub proof fn no_team_pays_for_a_circle(inventory: Inventory, id: Name, payer: Payer, at: Moment) {
+  require every to: Recipient {
+    if hands(inventory, id, to, at) { to is :resource(next) and leads(inventory, next, id, at) }
+  }
+
+  claim if falls_to(inventory, id, payer, at) { payer is :nobody(:circle(_)) }
+
+  goes_no_further(inventory, id, payer, at)
+}
+
+proof fn goes_no_further(inventory: Inventory, id: Name, payer: Payer, at: Moment) {
+  require every next: Name {
+    if hands(inventory, id, :resource(next), at) { leads(inventory, next, id, at) }
+  }
+
+  claim if falls_to(inventory, id, payer, at) { stops_with(inventory, id, payer, at) }
+
+  prove every last: Name {
+    if reaches(inventory, id, last, at) { last == id }
+  } by {
+    chains.induction(
+      id,
+      last,
+      (a, b) => hands(inventory, a, :resource(b), at) and not leads(inventory, b, a, at),
+      it => it == id,
+    )
+  }
+}
