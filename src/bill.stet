@@ -29,6 +29,7 @@ pub data Page is Json { revision: Name, charges: List<Charge>, next: Name? = non
 
 pub type Bill { pub readonly header: Header, pub readonly charges: List<Charge> }
   claim @charges.sum(charge => charge.amount.units) == @header.total.units
+  claim @charges.all_distinct(charge => charge.id)
 
 pub type Flaw = mixed_revisions | repeated_charge(Text) | too_large | wrong_total(Money, Money)
 
@@ -64,6 +65,8 @@ pub fn assemble(take header: Header, pages: [Page]) -> Bill {
 }
 
 fn repeated_id(charges: [Charge]) -> Text? {
+  claim (result is none) == charges.all_distinct(charge => charge.id)
+
   var seen = Set<Str>()
   for charge in charges {
     if not seen.add(charge.id) { return charge.id }

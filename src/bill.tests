@@ -13,6 +13,11 @@ test "pages that aren't one whole bill are refused" {
   first = page([charge("a", "vm", 5)])
   expect assemble(header(5), [first, Page { revision: "r2", charges: [] }]) fails :mixed_revisions
   expect assemble(header(10), [first, first]) fails :repeated_charge("a")
+  expect assemble(header(15), [
+    first,
+    page([charge("b", "vm", 5), charge("a", "db", 5)]),
+  ]) fails :repeated_charge("a")
+  expect assemble(header(4.99), [first]) fails :wrong_total(_, _)
   expect assemble(header(5.01), [first]) fails :wrong_total(_, _)
 }
 

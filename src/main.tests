@@ -23,6 +23,7 @@ shared type Services {
   pages_served: Int = 0,
   reissue_after_pages: List<Int> = [],
   old_cursor: OldCursor = :refuse,
+  stale_page: Int? = none,  // After serving this many pages, it serves one of the last revision.
   looked_up: List<Name> = [],
 
   // If there are any, these take the place of the usual charges.
@@ -66,7 +67,8 @@ fn Services.page(edit self, cursor: Str) -> FakeResponse {
     else return FakeResponse { status: 400 }
   if asked != @revision and @old_cursor is :refuse { return FakeResponse { status: 410 } }
 
-  revision = if @old_cursor is :serve_old_page { asked } else { @revision }
+  var revision = if @old_cursor is :serve_old_page { asked } else { @revision }
+  if @stale_page == @pages_served { revision -= 1 }
   charges = @charges else charges_in(revision)
   var page = Page { revision: "r{revision}", charges: charges[first..].first_items(2) }
   if first + 2 < charges.size { page.next = "{revision}&+/{first + 2}" }
@@ -170,15 +172,29 @@ test "a reissue after any page starts the download over"
   })
 }
 
+test "a page from a server that hasn't caught up with a reissue starts the download over"
+    with Peers = Services { revision: 2, stale_page: each(0, 1, 2) } {
+  with_services(() => {
+    result = run_command(command)
+    expect result.exit_code == 0 and result.stderr.count("starting over") == 1
+    expect result.stdout.contains("revision r2, in USD\n\n 91.03  ads\n 46.63  search\n 39.84  (un")
+  })
+}
+
 test "a bill that's always being reissued is given up on"
     with Peers = Services { reissue_after_pages: [1, 2, 3, 4, 5] } {
   with_services(() => expect_failure(1, "reissued during each of 5 downloads"))
 }
 
-test "pages that loop, fall short or can't be read are refused" {
+test "pages that loop, repeat, fall short or can't be read are refused" {
   (body, message) = each(
     (`{"revision":"r1","charges":[],"next":"1&+/0"}`, "its pages go round in a loop"),
     (`{"revision":"r1","charges":[]}`, "its lines add up to 0.00, but its total is 177.50"),
+    (
+      json.encode(Page { revision: "r1", charges: charges_in(1) + charges_in(1) }),
+      "it lists the charge c1 twice",
+    ),
+    (`{"revision":"r2","charges":[]}`, "reissued during each of 5 downloads"),
     (`{"revision":"r1"}`, "charges"),
     ("<html>", "can't get the bill"),
   )

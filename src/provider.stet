@@ -21,6 +21,11 @@ pub fn configured() -> Provider {
 
 // Downloads the month's bill, and starts over if it's reissued meanwhile.
 pub fn Provider.download(self, month: YearMonth) -> Bill {
+  // The bill is the one that the last download put together, so nothing of an earlier one is in it.
+  claim if succeeds {
+    last Provider.download_once returned some(whole) and identical(whole, result)
+  }
+
   for attempt in 0..max_downloads {
     if attempt > 0 {
       Log.line("hosting-bill: the bill was reissued, so the download is starting over")
@@ -36,6 +41,16 @@ pub fn Provider.download(self, month: YearMonth) -> Bill {
 // Returns none if the bill was reissued. A provider may show that by sending a page of the new
 // revision, by refusing an old cursor, or not at all, so the header is also read again at the end.
 fn Provider.download_once(self, month: YearMonth) -> Bill? {
+  // A bill has just the pages that were read for it, and is what the provider described afterward.
+  claim if succeeds and result is some(whole) {
+    (last Provider.pages returned pages and whole.charges == pages.flat_map(page => page.charges))
+      and (last Provider.header returned latest and whole.header == latest)
+  }
+
+  claim if succeeds and result is not none {
+    after Provider.pages returned _ { Provider.header returned _ }
+  }
+
   header = @header(month)
   pages = @pages(month, header.revision) catch e {
     if @header(month) != header { return none }
@@ -50,6 +65,10 @@ fn Provider.header(self, month: YearMonth) -> Header { service.ask<Header>(@api,
 
 // Returns the pages up to the last one, or up to the first that has another revision.
 fn Provider.pages(self, month: YearMonth, revision: Name) -> List<Page> {
+  claim if succeeds {
+    result.last() is some(page) and (page.next is none or page.revision != revision)
+  }
+
   var pages = List<Page>(), cursors = Set<Name>()
   var path: Url = "/bills/{month}/charges"
   loop {
