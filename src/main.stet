@@ -29,6 +29,17 @@ table Problem | exit_code: u8 {
 data Failure { problem: Problem, message: LogLine }
 
 fn run(options: Options) {
+  // What's saved is the division of the bill that was downloaded, by what was looked up for it.
+  claim before publish.save(_, _, saved_bill, saved) {
+    (last provider.Provider.download returned downloaded and identical(downloaded, saved_bill))
+      and (last inventory_api.InventoryApi.look_up(_, lines) returned known
+        and lines == saved_bill.charges
+        and last allocation.allocate(divided, by) returned made
+        and identical(divided, saved_bill)
+        and identical(by, known)
+        and made == saved)
+  }
+
   (billing, resources) = (provider.configured(), inventory_api.configured()) catch e {
     fail Failure { problem: :bad_setting, message: "{e}" }
   }

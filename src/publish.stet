@@ -8,6 +8,24 @@ import ./sheets
 // Returns the folder, which is OUT/MONTH/run-N. An earlier run's statements may have been sent out
 // already, so they're never replaced.
 pub fn save(out: Path, month: YearMonth, bill: Bill, statements: [Statement]) -> Path {
+  // A folder only gets its name once its files have all been written, and never in another's place.
+  claim before io.rename_new(from, _, _) { last write_files(folder: from) returned _ }
+  claim if succeeds { io.rename_new(to: result) returned _ }
+
+  // Nothing is removed or written but one draft, which starts empty, and only after taking the
+  // lock.
+  claim io.remove_tree.calls.size <= 1 and write_files.calls.size <= 1
+  claim before io.remove_tree(_, _) { io.lock returned _ }
+  claim before write_files(written, _, _, _) { io.remove_tree(path: written) returned _ }
+  claim never uses files except [
+    files.read,
+    io.make_folders,
+    io.lock,
+    io.remove_tree,
+    io.rename_new,
+    write_files,
+  ]
+
   runs: Path = "{out}/{month}"
   io.make_folders(runs)
   _lock = io.lock("{runs}/")
@@ -22,6 +40,12 @@ pub fn save(out: Path, month: YearMonth, bill: Bill, statements: [Statement]) ->
 }
 
 fn write_files(folder: Path, month: YearMonth, bill: Bill, statements: [Statement]) {
+  claim if succeeds {
+    io.save_with.calls.size == statements.size and io.save.calls.size == 1
+  }
+
+  claim if succeeds { io.save_with never failed and io.save never failed }
+
   io.make_folders(folder)
   names = sheets.file_names(statements)
   for at, statement in statements {
