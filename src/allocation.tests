@@ -1,4 +1,5 @@
 import random
+import ./generated { any_charge, any_inventory, any_timeline, resources }
 import ./inventory { Payer, Period, Reason, Recipient }
 import ./samples { bill_of, charge, child_of, hour, inventory_of, owned, used_by }
 
@@ -82,80 +83,6 @@ test "the largest bill is divided, over the longest time and by the largest usag
 
 // ## A plain model
 // It takes one slot of time after another, follows every path, and counts in floats.
-
-const teams: List<Name> = ["ads", "data", "search"]
-const resources: List<Name> = ["a", "b", "c", "d", "unknown"]
-const slots = 6
-
-// Charges and periods start and end only where a slot does. Slots may be hours, or all differ.
-type Timeline { starts: List<Moment> }
-
-fn any_timeline(edit rng: random.Rng, is_hourly: Bool) -> Timeline {
-  lengths = [1us, 1500ms, 7m, 20m, 1h, 61m, 50h]
-  var starts: List<Moment> = [hour(-1), hour(0)]
-  for _ in 0..slots {
-    length = if is_hourly { 1h } else { lengths[rng.below(lengths.size)] }
-    starts.push(starts[starts.size - 1] + length)
-  }
-
-  Timeline { starts }
-}
-
-// There's a slot -1 too, so that periods can overlap from before the first charge.
-fn Timeline.start(self, slot: Int) -> Moment { @starts[slot + 1] }
-
-// Returns the start of each slot in a span, and what part of the span it is. A one-time charge
-// counts as the slot that it begins.
-fn Timeline.parts(self, start: Moment, end: Moment) -> List<(Moment, F64)> {
-  if start == end { return [(start, 1.0)] }
-  inside = List.filled_by(slots, slot => slot).filter(slot => start <= @start(slot) < end)
-  inside.map(slot => {
-    length = @start(slot + 1) - @start(slot)
-    (@start(slot), length.float_seconds() / (end - start).float_seconds())
-  })
-}
-
-fn any_name(edit rng: random.Rng, names: [Name]) -> Name { names[rng.below(names.size)] }
-
-fn any_period(edit rng: random.Rng, start: Moment, end: Moment?) -> Period {
-  var period = Period { start, end }
-  if rng.below(3) == 0 { period.owner = any_name(edit rng, teams) }
-  if rng.below(3) > 0 { period.parent = any_name(edit rng, resources) }
-  for _ in 0..rng.below(2) * 2 {
-    period.usage.teams[any_name(edit rng, teams)] = rng.below(4)
-    period.usage.resources[any_name(edit rng, resources)] = rng.below(3)
-  }
-
-  period
-}
-
-// Each resource changes once. Its two periods usually meet, but may overlap or leave a gap.
-fn any_inventory(edit rng: random.Rng, timeline: Timeline) -> Inventory {
-  var inventory = Inventory {}
-  for id in resources[..4] {
-    change = rng.below(slots)
-    resumed = change + [-1, 0, 0, 0, 0, 1][rng.below(6)]
-    var history: List<Period> = [
-      any_period(edit rng, timeline.start(0), timeline.start(change)),
-      any_period(edit rng, timeline.start(resumed), none),
-    ]
-    rng.shuffle(edit history)
-    inventory.histories[id] = history
-  }
-
-  inventory
-}
-
-fn any_charge(edit rng: random.Rng, timeline: Timeline, id: Name) -> Charge {
-  first = rng.below(slots)
-  Charge {
-    id,
-    start: timeline.start(first),
-    end: timeline.start(first + rng.below(slots - first + 1)),
-    resource: any_name(edit rng, resources),
-    amount: Money.units(rng.below(20_000) - 5_000),
-  }
-}
 
 // One step of a resource's costs: where to, what part of them, and how a trail words it.
 data Step { to: Recipient, part: F64, text: Text }

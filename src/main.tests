@@ -1,15 +1,20 @@
 // These tests run the real main against fake services, on a simulated network, disk and clock.
 import csv
 import json
+import random
 import tasks
+import time
 import server/scenarios {
   Behavior, CommandResult, FakeResponse, PeerRequest, Peers, checkpoint, peer_address, read_file,
   run_command, start_command, write_file, set_peer, set_peer_behavior,
 }
+import ./allocation
 import ./bill { Charge, Header, Name, Page }
+import ./generated { any_charge, any_inventory, any_timeline }
 import ./inventory { Inventory, Period, Resource }
 import ./money { Money }
-import ./samples { charge, child_of, inventory_of, owned, used_by }
+import ./summary
+import ./samples { bill_of, charge, child_of, inventory_of, owned, used_by }
 
 with scenarios
 
@@ -301,6 +306,53 @@ test "each team's statement is saved under its name" {
     expect csv.rows(search, ',')[2][8..10] == ["3.00", "{trail} search (owner)"]
     expect unassigned.contains("caught in a circle of rules: ci, logs")
   })
+}
+
+fn saved_rows(name: Str) -> List<List<Text>> {
+  csv.rows(read_file("out/2026-12/run-1/{name}") else panic("{name} was saved"), ',')[1..]
+}
+
+fn fine_from(text: Str) -> Int? {
+  (whole, fraction) = text.cut('.')
+  "{whole}{(try fraction).pad_end(12, '0')}".to_int()
+}
+
+// The allocation is compared with a model in allocation.tests. This covers what's on either side of
+// it: the pages, the lookups and their trimming, and the files.
+test "the files have the shares that the whole inventory gives, for any bill" (seed: u64) {
+  set_time_limit(120s)
+  var rng = random.new(seed)
+  timeline = any_timeline(edit rng, is_hourly: false)
+  known = any_inventory(edit rng, timeline)
+  charges = List.filled_by(1 + rng.below(3), at => any_charge(edit rng, timeline, "c{at}"))
+  statements = allocation.allocate(bill_of(charges), known)
+
+  with Peers = Services { charges, known } {
+    with_services(() => {
+      expect run_command(command).exit_code == 0
+      totals = saved_rows("totals.csv")
+      expect totals.size == statements.size
+      for at, statement in statements {
+        expect totals[at][..2] == [statement.team else "", "{statement.total}"]
+        rows = saved_rows(totals[at][5])
+        expect rows.size == statement.shares.size + 2
+        for index, share in statement.shares {
+          row = rows[index]
+          line = charges[share.line]
+          expect row[0] == line.id and row[1] == line.resource and row[5] == "{line.amount}"
+          expect [3, 4, 6, 7].map(column => time.parse(row[column]))
+            == [line.start, line.end, share.start, share.end]
+          expect fine_from(row[8]) == Int(share.amount) and row[9] == share.route.trail
+          expect row[10]
+            == if share.route.payer is :nobody(why) { summary.explain(why) } else { "" }
+        }
+
+        column = rows.filter_map(row => fine_from(row[8]))
+        expect column[..rows.size - 1].sum() == column[rows.size - 1]
+        expect rows[rows.size - 1][8] == "{statement.total}"
+      }
+    })
+  }
 }
 
 test "a later run leaves the earlier statements alone, and keeps nothing of an old draft"
