@@ -59,6 +59,8 @@ pub fn Flow.new(inventory: Inventory, id: Name, start: Moment, limit: Moment) ->
 
 // Returns a fork for each stop, and the payers in the order in which the forks number them.
 fn number(stops: [Stop]) -> (List<Fork>, List<Payer>) {
+  claim result.0.size == stops.size
+    and every at, stop in stops { result.0[at].weights == stop.hops.map(hop => hop.weight) }
   claim every payer in result.1 { goes_to(stops, :payer(payer)) }
 
   var numbers = Map<Recipient, Size>()

@@ -52,6 +52,23 @@ test "a platform that uses itself is a circle, and so are parents of each other"
     == [(:nobody(:circle(["a", "b"])), 1)]
 }
 
+test "a long circle is named in full, and a team that it serves pays just its own share" {
+  ids = List.filled_by(40, at => Name("r{at.zero_pad(2)}"))
+  var histories = List.filled_by(40, at => (ids[at], List<Period>()))
+  for at in 0..40 {
+    histories[at].1.push(used_by([("t{at}", 1)], [(ids[(at + 1) % 40], 3)]))
+  }
+
+  expect flow_of("r17", histories).paid(100) == [(:team("t17"), 25), (:nobody(:circle(ids)), 75)]
+}
+
+test "each of a thousand users pays for its own usage" {
+  usage = List.filled_by(1000, at => (Name("t{at}"), Units(at * at + 1)))
+  whole = usage.sum(user => Fine(user.1))
+  expect flow_of("db", [("db", [used_by(usage)])]).paid(7 * whole)
+    == usage.map(((team, units)) => (Payer.team(team), 7 * Fine(units)))
+}
+
 test "rules that point at each other at different times aren't a circle" {
   histories: List<(Name, List<Period>)> = [
     ("a", [used_by(resources: [("b", 1)], end: 5), owned("ads", 5)]),

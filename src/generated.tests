@@ -39,13 +39,16 @@ pub fn Timeline.parts(self, start: Moment, end: Moment) -> List<(Moment, F64)> {
 
 fn any_name(edit rng: random.Rng, names: [Name]) -> Name { names[rng.below(names.size)] }
 
+// Usage may be counted in anything from seats to bytes.
+fn any_scale(edit rng: random.Rng) -> Int { [1, 1, 1, 1009, 1_000_000_000_000_037][rng.below(5)] }
+
 fn any_period(edit rng: random.Rng, start: Moment, end: Moment?) -> Period {
   var period = Period { start, end }
   if rng.below(3) == 0 { period.owner = any_name(edit rng, teams) }
   if rng.below(3) > 0 { period.parent = any_name(edit rng, resources) }
   for _ in 0..rng.below(2) * 2 {
-    period.usage.teams[any_name(edit rng, teams)] = rng.below(4)
-    period.usage.resources[any_name(edit rng, resources)] = rng.below(3)
+    period.usage.teams[any_name(edit rng, teams)] = rng.below(4) * any_scale(edit rng)
+    period.usage.resources[any_name(edit rng, resources)] = rng.below(3) * any_scale(edit rng)
   }
 
   period
