@@ -10,6 +10,7 @@ fn sheets_for(charges: List<Charge>) -> List<List<Text>> {
   allocation.allocate(whole, inventory).map(statement => {
     var bytes = List<u8>()
     write_statement(december, whole, statement, piece => bytes.extend(piece))
+    expect bytes.starts_with("\u{feff}")
     rows = csv.rows(bytes.utf8_lossy(), ',')
     expect rows[0] == statement_columns
     rows[1..].map(row => row.join("|").replace("2026-12-01T", ""))
@@ -38,6 +39,13 @@ test "a service's text can't run as a formula, and a credit stays a number" {
     .starts_with("'=1+1||'@SUM(A1)|00:00:00Z|10:00:00Z|-2.00|00:00:00Z|10:00:00Z|-2.00|")
 }
 
+test "an id or a name that a spreadsheet would turn into a number is kept as text" {
+  expect sheets_for([Charge { ..charge("007", "1e5", 2), description: "0042" }])[0][0]
+    .starts_with("'007|'1e5|'0042|")
+  statements = [empty_statement("007")]
+  expect csv.rows(totals(december, bill_of([]).header, statements, ["x"]), ',')[1][0] == "'007"
+}
+
 test "every team gets a file of its own, whatever its name" {
   teams: List<Name?> = ["Ads", "ads", "ads 2", "../x", "研究", "unassigned", none]
   expect file_names(teams.map(team => empty_statement(team))) == [
@@ -50,6 +58,7 @@ test "every team gets a file of its own, whatever its name" {
 test "the totals name each team's file" {
   statements = [Statement { ..empty_statement("Ads"), total: -1.5 }, empty_statement(none)]
   sheet = totals(december, bill_of([]).header, statements, file_names(statements))
+  expect sheet.starts_with("\u{feff}")
   expect csv.rows(sheet, ',').map(row => row.join("|")) == [
     "team|total|currency|month|revision|statement",
     "Ads|-1.50|USD|2026-12|r1|team-ads.csv",

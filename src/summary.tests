@@ -1,6 +1,6 @@
 import ./bill { Charge }
 import ./inventory { Period }
-import ./samples { bill_of, charge, inventory_of, owned }
+import ./samples { bill_of, charge, child_of, inventory_of, owned }
 
 fn summary_of(charges: List<Charge>, histories: [(bill.Name, List<Period>)]) -> Text {
   whole = bill_of(charges)
@@ -16,4 +16,42 @@ test "a team's name can't forge a row or control the terminal" {
 test "the reasons add up to the unassigned total" {
   expect summary_of([charge("c1", "vm", 0.03)], [("vm", [owned("ads", 5)])])
     .ends_with("Unassigned costs\n\n 0.02  vm had no owner\n-0.01  rounding\n")
+}
+
+test "each reason is reported once, with all its costs, and the largest comes first" {
+  charges: List<Charge> = [
+    charge("c1", none, 1),
+    charge("c2", "a", 20),
+    charge("c3", "gone", -300),
+    charge("c4", "b", 40),
+    charge("c5", "twice", 5),
+    charge("c6", "idle", 7),
+    charge("c7", none, 2),
+  ]
+  histories: List<(bill.Name, List<Period>)> = [
+    ("a", [child_of("b")]),
+    ("b", [child_of("a")]),
+    ("twice", [owned("ads"), owned("ads")]),
+    ("idle", []),
+  ]
+  expect summary_of(charges, histories).lines()[5..] == [
+    "Unassigned costs",
+    "",
+    "-300.00  gone isn't in the inventory",
+    "  60.00  caught in a circle of rules: a, b",
+    "   7.00  idle had no owner",
+    "   5.00  the inventory's records of twice overlap",
+    "   3.00  the charge names no resource",
+  ]
+}
+
+test "a circle is reported even if a credit brings the unassigned total to nothing" {
+  expect summary_of([charge("c1", "a", 5), charge("c2", none, -5)], [("a", [child_of("a")])])
+    .ends_with(" 5.00  caught in a circle of rules: a\n-5.00  the charge names no resource\n")
+}
+
+test "a revision's name can't control the terminal" {
+  header = Header { revision: "r\u{1b}1", currency: "USD", total: 0 }
+  expect text(YearMonth { year: 2026, month: 12 }, header, []).lines()[0]
+    == "Hosting bill for 2026-12, revision r\u{fffd}1, in USD"
 }
