@@ -188,7 +188,11 @@ test "a page from a server that hasn't caught up with a reissue starts the downl
 
 test "a bill that's always being reissued is given up on"
     with Peers = Services { reissue_after_pages: [1, 2, 3, 4, 5] } {
-  with_services(() => expect_failure(1, "reissued during each of 5 downloads"))
+  with_services(() => {
+    began = Clock.monotonic()
+    expect_failure(1, "reissued during each of 5 downloads")
+    expect 4 * 2s <= Clock.monotonic() - began < 5 * 2s
+  })
 }
 
 test "pages that loop, repeat, fall short or can't be read are refused" {
@@ -210,7 +214,7 @@ test "pages that loop, repeat, fall short or can't be read are refused" {
 }
 
 test "a provider that's down is tried five times, and one that refuses only once" {
-  (status, tries) = each((503, 5), (500, 5), (401, 1), (404, 1))
+  (status, tries) = each((503, 5), (500, 5), (502, 5), (504, 5), (429, 5), (401, 1), (404, 1))
   with_services(() => {
     set_peer("billing", :status(status))
     since = checkpoint()
@@ -279,6 +283,23 @@ test "an inventory that fails isn't taken to say that nobody owns anything" {
   with_services(() => {
     set_peer("inventory", :status(each(404, 403, 503)))
     expect_failure(1, "can't read the inventory")
+  })
+}
+
+test "a lookup is tried five times too, although it's a POST" {
+  with_services(() => {
+    set_peer("inventory", :status(each(500, 502)))
+    since = checkpoint()
+    expect_failure(1, "can't read the inventory")
+    expect since.outgoing_calls("POST /resources/lookup").size == 5
+  })
+}
+
+test "a slow answer is waited for, up to a minute" {
+  (delay, exit_code) = each((59s, 0), (61s, 1))
+  with_services(() => {
+    set_peer_behavior("inventory", Behavior { body: `{"resources":[]}`, delay })
+    expect start_command(command).wait_for_exit(10m) == exit_code
   })
 }
 
