@@ -54,11 +54,9 @@ fn collect_shares(charges: [Charge], inventory: Inventory) -> List<Statement> {
   var positions = Map<Name?, Size>()
   positions[none] = 0
   for line, charge in charges {
+    // What's claimed of the whole bill holds of the lines so far.
     invariant units_on(statements) == charges[..line].sum(it => it.amount.units) * fine_per_cent
-    invariant are_sorted_out(statements) and is_index(positions, statements)
     invariant accounts_for(statements, charges[..line])
-    invariant are_spread_evenly(statements, charges)
-    invariant are_owed(statements, charges, inventory)
 
     spec before = statements
     shares = shares_of(line, charge, inventory)

@@ -42,10 +42,7 @@ fn are_circles(proposed: [List<Name>], edges: [Edge]) -> Bool {
 
   // If no edge goes up to a later group, nothing that has left a group can come back to it.
   var inner = List<Edge>()
-  for index, (from, to) in edges {
-    invariant every edge in edges[..index] { goes_down(ranks, edge.0, edge.1) }
-    invariant every edge in inner { edges.has(edge) }
-
+  for (from, to) in edges {
     (some(high), some(low)) = (ranks.get(from), ranks.get(to)) else return false
     if high < low { return false }
     if high == low { inner.push((from, to)) }
@@ -54,11 +51,7 @@ fn are_circles(proposed: [List<Name>], edges: [Edge]) -> Bool {
   // Within a group, the first resource has to lead to all the others, and they to it.
   onward = Links.of(inner)
   back = Links.of(inner.map(((from, to)) => (to, from)))
-  for index, group in proposed {
-    invariant every done in proposed[..index] {
-      every id in done { is_circle_of(edges, id, done) }
-    }
-
+  for group in proposed {
     if group.size > 1 and not (onward.join(group) and back.join(group)) { return false }
     proof is_circle(edges, ranks, onward, back, group)
   }

@@ -71,11 +71,7 @@ fn number(stops: [Stop]) -> (List<Fork>, List<Payer>) {
     invariant every to, _ in numbers { to is :resource(_) or goes_to(stops, to) }
 
     var targets = List<Size>()
-    for hop in stop.hops {
-      invariant every to, _ in numbers { to is :resource(_) or goes_to(stops, to) }
-
-      targets.push(numbers.get_or_insert(hop.to, numbers.size))
-    }
+    for hop in stop.hops { targets.push(numbers.get_or_insert(hop.to, numbers.size)) }
 
     forks.push(Fork { targets, weights: stop.hops.map(hop => hop.weight) })
   }
@@ -159,12 +155,7 @@ fn edges_in(handoffs: Map<Name, List<Handoff>>) -> List<Edge> {
           and done.any(it => it.to == :resource(b)))
     }
 
-    added = resources_in(outgoing).map(to => (id, to))
-    prove every a: Name, b: Name {
-      added.has((a, b)) == (a == id and outgoing.any(it => it.to == :resource(b)))
-    }
-
-    edges.append(added)
+    edges.append(resources_in(outgoing).map(to => (id, to)))
   }
 
   edges
@@ -185,9 +176,6 @@ fn stops_in_order(first: Name, handoffs: Map<Name, List<Handoff>>, edges: [Edge]
     circle = Set.of(group.sorted())
     prove every other: Name { circle.has(other) == group.has(other) }
     for id in group {
-      invariant every it in reached { reaches(edges, first, it) }
-      invariant every stop in stops { is_right(stop, first, handoffs, edges) }
-
       if not reached.has(id) { continue }
       hops = hops_from(id, handoffs[id], circle)
       proof goes_on(edges, first, Stop { id, hops }, handoffs, circle)

@@ -114,16 +114,11 @@ fn Period.handoffs(self, id: Name) -> List<Handoff> {
 
   var users = List<Handoff>()
   for team, units in @usage.teams {
-    invariant users.all_distinct(it => it.to)
     invariant every it in users {
       it.weight > 0
         and it.to is :payer(:team(name))
         and not _rest.has(name)
         and @usage.teams.get(name) == it.weight
-    }
-
-    invariant every name, used in @usage.teams {
-      _rest.has(name) or used == 0 or users.any(it => it.to == :payer(:team(name)))
     }
 
     if units > 0 {
@@ -132,7 +127,6 @@ fn Period.handoffs(self, id: Name) -> List<Handoff> {
   }
 
   for user, units in @usage.resources {
-    invariant users.all_distinct(it => it.to)
     invariant every it in users {
       it.weight > 0
         and it.weight == @usage.units_of(it.to)

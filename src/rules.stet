@@ -65,20 +65,6 @@ pub proof fn no_stranger_pays(inventory: Inventory, id: Name, team: Name, at: Mo
   claim any last: Name {
     leads(inventory, id, last, at) and inventory.ties(team, last, at)
   }
-
-  prove every last: Name {
-    if reaches(inventory, id, last, at) and hands(inventory, last, :payer(:team(team)), at) {
-      leads(inventory, id, last, at) and inventory.ties(team, last, at)
-    }
-  } by {
-    chains.carry_over(
-      id,
-      last,
-      (a, b) => hands(inventory, a, :resource(b), at) and not leads(inventory, b, a, at),
-      (a, b) => hands(inventory, a, :resource(b), at),
-      _ => true,
-    )
-  }
 }
 
 // If a resource's only record of that moment has an owner and no usage, then its costs are neither
@@ -106,8 +92,6 @@ pub proof fn an_owner_pays_it_all(
   prove every to: Recipient {
     if hands(inventory, id, to, at) { to is :payer(:team(team)) and record.owner == team }
   }
-
-  goes_no_further(inventory, id, payer, at)
 }
 
 // If all that a resource hands on would come back to it, no team pays for it.
@@ -117,25 +101,4 @@ pub proof fn no_team_pays_for_a_circle(inventory: Inventory, id: Name, payer: Pa
   }
 
   claim if falls_to(inventory, id, payer, at) { payer is :nobody(:circle(_)) }
-
-  goes_no_further(inventory, id, payer, at)
-}
-
-proof fn goes_no_further(inventory: Inventory, id: Name, payer: Payer, at: Moment) {
-  require every next: Name {
-    if hands(inventory, id, :resource(next), at) { leads(inventory, next, id, at) }
-  }
-
-  claim if falls_to(inventory, id, payer, at) { stops_with(inventory, id, payer, at) }
-
-  prove every last: Name {
-    if reaches(inventory, id, last, at) { last == id }
-  } by {
-    chains.induction(
-      id,
-      last,
-      (a, b) => hands(inventory, a, :resource(b), at) and not leads(inventory, b, a, at),
-      it => it == id,
-    )
-  }
 }

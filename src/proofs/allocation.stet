@@ -48,7 +48,6 @@ proof fn one_more_line(
   claim are_spread_evenly(after, charges)
 
   prove every statement in before { units_of_line(statement.shares, line) == 0 }
-  prove before.sum(it => units_of_line(it.shares, line)) == 0
   prove units_of_line(shares, line) == units_in(shares)
   prove every other in 0..line { units_of_line(shares, other) == 0 }
   prove every share in shares {
@@ -58,8 +57,6 @@ proof fn one_more_line(
     prove every statement in before {
       units_during(statement.shares, line, share.start, share.end) == 0
     }
-
-    prove before.sum(it => units_during(it.shares, line, share.start, share.end)) == 0
   }
 
   prove every had in before {

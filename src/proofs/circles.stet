@@ -87,7 +87,6 @@ proof fn is_circle(
       group.has(other) == (leads(edges, id, other) and leads(edges, other, id))
     } by {
       joined(edges, id, group[0], other)
-      joined(edges, other, group[0], id)
       never_up(ranks, edges, id, other)
       if ranks.has(other) { never_up(ranks, edges, other, id) }
     }

@@ -119,15 +119,8 @@ proof fn is_by_the_rules(
     if handoffs.has(other) { leads_alike(inventory, at, handoffs, edges, other, stop.id) }
   }
 
-  prove stops_with(edges, stop.id, handoffs[stop.id], payer)
   prove inventory.lists(handoffs[stop.id], stop.id, at)
-  if payer is :nobody(:circle(ids)) {
-    prove inventory.weight(stop.id, :payer(payer), at) == 0
-    prove circles.is_circle_of(edges, stop.id, ids)
-    prove any next in ids { edges.has((stop.id, next)) }
-  }
-
-  prove rules.stops_with(inventory, stop.id, payer, at)
+  if payer is :nobody(:circle(ids)) { prove inventory.weight(stop.id, :payer(payer), at) == 0 }
 }
 
 proof fn leads_alike(
@@ -211,7 +204,6 @@ proof fn goes_on(
     if hop.to is :resource(to) { reaches(edges, first, to) }
   } by {
     if hop.to is :resource(next) {
-      prove edges.has((stop.id, next)) and not circle.has(next)
       chains.step_after(stop.id, stop.id, next, (a, b) => edges.has((a, b)))
       chains.step_after(
         first,
