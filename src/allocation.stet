@@ -4,8 +4,8 @@ part proofs/allocation
 import ./bill { Bill, Charge, Name }
 import ./flow { Flow, Route }
 import ./inventory { Inventory }
-import ./rules
 import ./money { Fine, Money, fine_per_cent }
+import ./rules
 
 // What one payer owes for some of a charge's hours. `line` is the charge's position in the bill.
 pub data Share { line: Size, start: Moment, end: Moment, amount: Fine, route: Route }
@@ -60,7 +60,7 @@ fn collect_shares(charges: [Charge], inventory: Inventory) -> List<Statement> {
 
     spec before = statements
     shares = shares_of(line, charge, inventory)
-    file(edit statements, edit positions, shares)
+    file_shares(edit statements, edit positions, shares)
     proof one_more_line(before, shares, statements, charges, line)
   }
 
@@ -68,7 +68,11 @@ fn collect_shares(charges: [Charge], inventory: Inventory) -> List<Statement> {
 }
 
 // Adds each share to its payer's statement. `positions` says where each team's statement is.
-fn file(edit statements: List<Statement>, edit positions: Map<Name?, Size>, shares: [Share]) {
+fn file_shares(
+  edit statements: List<Statement>,
+  edit positions: Map<Name?, Size>,
+  shares: [Share],
+) {
   proved require are_sorted_out(statements), is_index(positions, statements)
   claim are_sorted_out(statements) and is_index(positions, statements)
   claim adds(old statements, shares, statements)
@@ -126,24 +130,8 @@ fn shares_of(line: Size, charge: Charge, inventory: Inventory) -> List<Share> {
   }
 
   flows = flows_during(inventory, id, charge.start, charge.end)
-  is_one_time = charge.start == charge.end
-  weights = flows.map(flow => if is_one_time { 1 } else { (flow.end - flow.start).micros() })
-
-  stretches = money.split(amount, weights)
-  prove is_one_time or weights.sum() == charge.end.micros() - charge.start.micros() by {
-    prove is_one_time or every n in 1..=flows.size {
-      weights[..n].sum() == flows[n - 1].end.micros() - charge.start.micros()
-    }
-  }
-
-  prove is_one_time or every k, flow in flows {
-    is_proportion(
-      stretches[k],
-      amount,
-      flow.end.micros() - flow.start.micros(),
-      charge.end.micros() - charge.start.micros(),
-    )
-  }
+  stretches = spread(amount, flows, charge.start, charge.end)
+  spec is_one_time = charge.start == charge.end
 
   var shares = List<Share>()
   for at, stretch in stretches {
@@ -169,6 +157,24 @@ fn shares_of(line: Size, charge: Charge, inventory: Inventory) -> List<Share> {
   shares
 }
 
+// Returns the part of the amount that's for each flow's time.
+fn spread(amount: Fine, flows: [Flow], start: Moment, end: Moment) -> List<Fine> {
+  proved require cover(flows, start, end)
+  claim result.size == flows.size and result.sum() == amount
+  claim start == end or every at, flow in flows {
+    is_proportion(result[at], amount, length(flow.start, flow.end), length(start, end))
+  }
+
+  weights = flows.map(flow => if start == end { 1 } else { (flow.end - flow.start).micros() })
+  proof if start != end { lengths_add_up(flows, weights, start, end) }
+  stretches = money.split(amount, weights)
+  prove start == end or every at in 0..flows.size {
+    is_proportion(stretches[at], amount, weights[at], weights.sum())
+  }
+
+  stretches
+}
+
 fn shares_by(line: Size, flow: Flow, stretch: Fine) -> List<Share> {
   claim units_in(result) == stretch
   claim every share in result { flow.routes.has(share.route) }
@@ -189,8 +195,7 @@ fn shares_by(line: Size, flow: Flow, stretch: Fine) -> List<Share> {
 // Returns flows that cover the time exactly, with no gap and no overlap.
 fn flows_during(inventory: Inventory, id: Name, start: Moment, end: Moment) -> List<Flow> {
   proved require start <= end
-  claim not result.is_empty() and result[0].start == start and result[result.size - 1].end == end
-  claim every at in 1..result.size { result[at].start == result[at - 1].end }
+  claim cover(result, start, end)
   claim every flow in result {
     start <= flow.start and flow.end <= end and (flow.start < flow.end or start == end)
   }
@@ -211,6 +216,13 @@ fn flows_during(inventory: Inventory, id: Name, start: Moment, end: Moment) -> L
   }
 
   flows
+}
+
+spec fn cover(flows: [Flow], start: Moment, end: Moment) -> Bool {
+  not flows.is_empty()
+    and flows[0].start == start
+    and flows[flows.size - 1].end == end
+    and every at in 1..flows.size { flows[at].start == flows[at - 1].end }
 }
 
 // ## The terms of allocate's claims
@@ -258,14 +270,21 @@ spec fn is_fair_for_its_time(share: Share, charge: Charge, units: Int) -> Bool {
     return share.start == charge.start and share.end == charge.end
   }
 
-  whole = charge.end.micros() - charge.start.micros()
-  part = share.end.micros() - share.start.micros()
+  amount = charge.amount.units * fine_per_cent
   charge.start <= share.start < share.end <= charge.end
-    and is_proportion(units, charge.amount.units * fine_per_cent, part, whole)
+    and is_proportion(
+      units,
+      amount,
+      length(share.start, share.end),
+      length(charge.start, charge.end),
+    )
 }
+
+spec fn length(start: Moment, end: Moment) -> Int { end.micros() - start.micros() }
 
 spec fn is_proportion(units: Int, amount: Int, part: Int, whole: Int) -> Bool {
   opaque
+
   -whole < units * whole - amount * part < whole
 }
 

@@ -49,7 +49,7 @@ pub fn Flow.new(inventory: Inventory, id: Name, start: Moment, limit: Moment) ->
   (handoffs, end) = explore(inventory, id, start, limit)
   edges = edges_in(handoffs)
   stops = stops_in_order(id, handoffs, edges)
-  (forks, payers) = number(stops)
+  (forks, payers) = forks_for(stops)
   prove every payer in payers { rules.falls_to_during(inventory, id, payer, start, end) } by {
     holds_throughout(inventory, start, end, handoffs, edges, id, stops, payer)
   }
@@ -58,7 +58,7 @@ pub fn Flow.new(inventory: Inventory, id: Name, start: Moment, limit: Moment) ->
 }
 
 // Returns a fork for each stop, and the payers in the order in which the forks number them.
-fn number(stops: [Stop]) -> (List<Fork>, List<Payer>) {
+fn forks_for(stops: [Stop]) -> (List<Fork>, List<Payer>) {
   claim result.0.size == stops.size
     and every at, stop in stops { result.0[at].weights == stop.hops.map(hop => hop.weight) }
   claim every payer in result.1 { goes_to(stops, :payer(payer)) }

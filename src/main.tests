@@ -13,8 +13,8 @@ import ./bill { Charge, Header, Name, Page }
 import ./generated { any_charge, any_inventory, any_timeline }
 import ./inventory { Inventory, Period, Resource }
 import ./money { Money }
-import ./summary
 import ./samples { bill_of, charge, child_of, inventory_of, owned, used_by }
+import ./summary
 
 with scenarios
 

@@ -68,3 +68,13 @@ proof fn one_more_line(
     prove units_during(shares, share.line, share.start, share.end) == 0
   }
 }
+
+proof fn lengths_add_up(flows: [Flow], weights: [Int], start: Moment, end: Moment) {
+  require cover(flows, start, end), weights.size == flows.size
+  require every at, flow in flows { weights[at] == length(flow.start, flow.end) }
+  claim weights.sum() == length(start, end)
+
+  prove every count in 1..=flows.size {
+    weights[..count].sum() == length(start, flows[count - 1].end)
+  }
+}
