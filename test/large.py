@@ -39,7 +39,7 @@ for at, cents in cluster_cents.items():
         owed_cents[team] += Fraction(cents * units, sum(usage[at].values()))
 
 began = time.monotonic()
-run(os.environ["PROGRAM"], charges, histories, "out", page_size=5000)
+run(os.environ["PROGRAM"], charges, histories, "out", page_size=20000)
 print(f"{len(charges):,} lines took {time.monotonic() - began:.1f} s")
 
 
