@@ -60,18 +60,20 @@ fn are_circles(proposed: [List<Name>], edges: [Edge]) -> Bool {
 }
 
 // Returns the position of each resource's group, or none if a resource is listed twice.
-fn ranks_in(proposed: [List<Name>]) -> Map<Name, Int>? {
+fn ranks_in(proposed: [List<Name>]) -> Map<Str, Int>? {
   claim if result is some(ranks) {
     (every rank, group in proposed {
       every id in group { ranks.get(id) == rank }
-    }) and every id, rank in ranks { 0 <= rank < proposed.size and proposed[rank].has(id) }
+    })
+      and every id, rank in ranks {
+        0 <= rank < proposed.size and proposed[rank].any(it => it == id)
+      }
   }
 
-  var found = Map<Name, Int>()
+  var found = Map<Str, Int>()
   for at, members in proposed {
     for member in members {
-      if found.has(member) { return none }
-      found[member] = at
+      if found.put(member, at) is not none { return none }
     }
   }
 

@@ -169,7 +169,7 @@ fn stops_in_order(first: Name, handoffs: Map<Name, List<Handoff>>, edges: [Edge]
 
   proof chains.no_steps(first, (a, b) => edges.has((a, b)) and not circles.leads(edges, b, a))
   var stops = List<Stop>(), reached = Set.of([first])
-  for _, group in reverse circles.groups(handoffs.keys(), edges) {
+  for _, group in reverse circles.groups([first], edges) {
     invariant every id in reached { reaches(edges, first, id) }
     invariant every stop in stops { is_right(stop, first, handoffs, edges) }
 

@@ -1,10 +1,10 @@
 part of circles
 
-spec fn goes_down(ranks: Map<Name, Int>, from: Name, to: Name) -> Bool {
+spec fn goes_down(ranks: Map<Str, Int>, from: Name, to: Name) -> Bool {
   ranks.get(from) is some(high) and ranks.get(to) is some(low) and high >= low
 }
 
-proof fn never_up(ranks: Map<Name, Int>, edges: [Edge], from: Name, to: Name) {
+proof fn never_up(ranks: Map<Str, Int>, edges: [Edge], from: Name, to: Name) {
   require ranks.has(from), every edge in edges { goes_down(ranks, edge.0, edge.1) }
   claim if leads(edges, from, to) { goes_down(ranks, from, to) }
 
@@ -43,13 +43,7 @@ proof fn other_way(links: Links, edges: [Edge], from: Name, to: Name) {
 }
 
 // A group that passes both checks is exactly the circle of each of its resources.
-proof fn is_circle(
-  edges: [Edge],
-  ranks: Map<Name, Int>,
-  onward: Links,
-  back: Links,
-  group: [Name],
-) {
+proof fn is_circle(edges: [Edge], ranks: Map<Str, Int>, onward: Links, back: Links, group: [Name]) {
   require every edge in edges { goes_down(ranks, edge.0, edge.1) }
   require every id in group {
     ranks.has(id) and every other: Name { group.has(other) == (ranks.get(other) == ranks.get(id)) }
