@@ -47,6 +47,14 @@ fn Provider.download_once(self, month: YearMonth) -> Bill? {
       and (last Provider.header returned latest and whole.header == latest)
   }
 
+  // Those pages go on to the end, and are all of its revision.
+  claim if succeeds and result is some(whole) {
+    last Provider.pages returned pages
+      and pages.all(page => page.revision == whole.header.revision)
+      and pages.last() is some(page)
+      and page.next is none
+  }
+
   claim if succeeds and result is not none {
     after Provider.pages returned _ { Provider.header returned _ }
   }
