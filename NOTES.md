@@ -24,6 +24,7 @@
 
 ## Other rules
 - A charge whose start and end are equal goes to whoever pays for the resource at that moment.
+- Times count to the microsecond, and any finer digits are dropped. They aren't rounded to hours.
 - A credit is divided as a charge for the same hours would be, so a team's total may be negative.
 - A charge dated outside the bill's month is divided by who owned the resource on its own dates.
 - Shares are kept in trillionths. Only totals are rounded to cents, and the odd cents go to the

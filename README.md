@@ -86,26 +86,60 @@ leaves out any that it doesn't know. A period needs only its `start`. Usage is i
 
 ## What's proved and what's tested
 
-These are proved for every input on which the calculation finishes:
+### Proved
+These hold for every bill and inventory on which the calculation finishes. They're claims on
+`allocate` in src/allocation.stet, and src/rules.stet defines who pays.
 
 - Team totals plus the unassigned total equal the bill's total, to the cent. Each total is less than
   a cent from the sum of its shares.
-- The shares that are worked out for a charge add up to exactly that charge.
-- Each time that an amount is split, every part is within a trillionth of its exact proportion.
-- A resource hands a moment's costs to a team only if the inventory says that the team owned or used
-  it at that moment. A charge's time is cut into stretches with no gap or overlap.
-- When one resource hands costs to another that's in a circle with it, that share is marked as
-  unassigned. Finding the circles is only tested.
+- Every share on a statement is of a line of the bill. Across all the statements, a line's shares
+  add up to exactly that line.
+- A team has one statement, and only its own shares are on it. Unassigned shares are on no team's.
+- A share's time is within its charge's. All the shares for that time come to its proportion of the
+  charge, within a trillionth, even if a handover is in the middle of an hour.
+- A team has a share only if, at every moment of that share's time, the rules above lead from the
+  charge's resource to that team, by no step that's part of a circle. So the team owned or used
+  that resource, or one that it hands its costs to.
+- A share is unassigned only if its reason is true at every moment of its time: the charge names no
+  resource, or the rules lead to the unknown, unowned or twice-recorded resource that it names, or
+  into a circle of just the resources that it names.
 
-These are checked on every run: the pages are all of one revision, no charge is listed twice, the
-lines add up to the provider's total, and money never moves back to a resource that it has left.
+So when the rules lead to a single payer, as for a machine that has an owner, that payer gets the
+whole amount for that time. **When they lead to several, as for a shared platform, how much each
+gets is only tested,** and so is that each gets a share at all. The steps of it that are proved are
+that a resource's weights are the usage in the inventory, and that each split of an amount is within
+a trillionth of its weights' proportions.
 
-The rest is only tested:
+A library finds the circles. Its answer is checked on every call, by a check that's proved, and the
+program would stop rather than use a wrong one. That it never has to stop is only tested.
 
-- That those steps together give the right team the right amount for the right hours. This is
-  compared with a plain hour-by-hour model on generated inventories, and with exact fractions on a
-  bill of 300,000 lines.
-- Starting over after a reissue, retries, and the lookups in the inventory, against fake services.
-- The trails, and what's written in the files and the summary.
+These are proved of the code around the calculation:
+
+- A bill that's accepted is the pages of one download, read up to one that has no `next`. They all
+  have the revision that the provider gave after the last of them, no charge's id is there twice,
+  and the lines add up to the provider's total. Following the cursors, and that a good bill is
+  accepted, are only tested.
+- A lookup has at most 100 ids. Trimming a history keeps every period that's in force during any
+  charge. That every resource which matters is looked up, and its answer kept, is only tested.
+- The statements that are passed on to be saved are the division of the bill that was downloaded, by
+  the inventory that was looked up for it.
+- A run's folder gets its name only after its files have been saved with no failure, by a rename
+  that replaces nothing. Which files those are, and that the draft which a run clears first is never
+  an earlier run's folder, are only tested.
+
+### Checked on every run
+The circles, as above, and that money never moves back to a resource that it has left. A bill that
+fails the checks on its pages is refused, and so is an inventory's answer that doesn't fit the
+question.
+
+### Only tested
+- How much each of several payers gets, and the trails. They're compared with a plain model that
+  follows every path, on generated inventories with slots of time from a microsecond to two days.
+  The totals are also compared with exact fractions on a bill of 300,000 lines.
+- Which totals get the odd cents, and the order of the statements and their rows.
+- Reading the services' JSON, starting over after a reissue, retries and the lookups, against fake
+  services.
+- What's written in the files and the summary. Generated bills are run through the whole command,
+  and the files are read back.
 - That a run's folder appears whole or not at all, under simulated kills, power cuts, disk and
   network faults, and runs at the same time.
