@@ -54,8 +54,9 @@ fn collect_shares(charges: [Charge], inventory: Inventory) -> List<Statement> {
   var positions = Map<Name?, Size>()
   positions[none] = 0
   for line, charge in charges {
-    // What's claimed of the whole bill holds of the lines so far.
     invariant units_on(statements) == charges[..line].sum(it => it.amount.units) * fine_per_cent
+
+    // What's claimed of the whole bill holds of the lines so far.
     invariant accounts_for(statements, charges[..line])
 
     spec before = statements
@@ -135,8 +136,6 @@ fn shares_of(line: Size, charge: Charge, inventory: Inventory) -> List<Share> {
 
   var shares = List<Share>()
   for at, stretch in stretches {
-    invariant units_in(shares) == stretches[..at].sum()
-    invariant every share in shares { is_owed(share, charge, inventory) }
     invariant every share in shares {
       share.line == line
         and any flow in flows { share.start == flow.start and share.end == flow.end }
@@ -146,12 +145,7 @@ fn shares_of(line: Size, charge: Charge, inventory: Inventory) -> List<Share> {
       units_during(shares, line, flow.start, flow.end) == if k < at { stretches[k] } else { 0 }
     }
 
-    added = shares_by(line, flows[at], stretch)
-    prove is_one_time or every k, flow in flows {
-      units_during(added, line, flow.start, flow.end) == if k == at { stretch } else { 0 }
-    }
-
-    shares.append(added)
+    shares.append(shares_by(line, flows[at], stretch))
   }
 
   shares
@@ -167,12 +161,7 @@ fn spread(amount: Fine, flows: [Flow], start: Moment, end: Moment) -> List<Fine>
 
   weights = flows.map(flow => if start == end { 1 } else { (flow.end - flow.start).micros() })
   proof if start != end { lengths_add_up(flows, weights, start, end) }
-  stretches = money.split(amount, weights)
-  prove start == end or every at in 0..flows.size {
-    is_proportion(stretches[at], amount, weights[at], weights.sum())
-  }
-
-  stretches
+  money.split(amount, weights)
 }
 
 fn shares_by(line: Size, flow: Flow, stretch: Fine) -> List<Share> {

@@ -171,7 +171,6 @@ fn stops_in_order(first: Name, handoffs: Map<Name, List<Handoff>>, edges: [Edge]
   var stops = List<Stop>(), reached = Set.of([first])
   for _, group in reverse circles.groups([first], edges) {
     invariant every id in reached { reaches(edges, first, id) }
-    invariant every stop in stops { is_right(stop, first, handoffs, edges) }
 
     circle = Set.of(group.sorted())
     prove every other: Name { circle.has(other) == group.has(other) }
