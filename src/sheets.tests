@@ -65,3 +65,10 @@ test "the totals name each team's file" {
     "|0.00|USD|2026-12|r1|unassigned.csv",
   ]
 }
+
+test "a revision or a currency that a spreadsheet would turn into a number is kept as text" {
+  name: Name = each("20270105123000", "1.10", "036", "3-1")
+  header = Header { revision: name, currency: name, total: 0 }
+  expect csv.rows(totals(december, header, [empty_statement("ads")], ["x"]), ',')[1]
+    == ["ads", "0.00", "'{name}", "2026-12", "'{name}", "x"]
+}
