@@ -48,7 +48,7 @@ fn file_stem(team: Str) -> Text {
 
 // One row for each statement. Its `total` column adds up to the bill.
 pub fn totals(month: YearMonth, header: Header, statements: [Statement], files: [Text]) -> Text {
-  var sheet = csv.Writer.for_people(',', [:words])
+  var sheet = csv.Writer.for_people(',', [:words, :general, :words, :general, :words])
   sheet.write_row(["team", "total", "currency", "month", "revision", "statement"])
   for at, statement in statements {
     team = statement.team else ""
