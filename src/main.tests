@@ -213,6 +213,19 @@ test "pages that loop, repeat, fall short or can't be read are refused" {
   })
 }
 
+test "a description or a usage that's null is taken as left out" {
+  page = `{"revision":"r1","charges":[{"id":"c1","resource":"vm","description":null,`
+    + `"start":"2026-12-01T00:00:00Z","end":"2026-12-02T00:00:00Z","amount":177.5}]}`
+  answer = `{"resources":[{"id":"vm","history":[`
+    + `{"start":"2026-12-01T00:00:00Z","owner":"ads","usage":null}]}]}`
+  with_services(() => {
+    set_peer_behavior("billing", Behavior { path: "/bills/2026-12/charges", body: page })
+    set_peer_behavior("inventory", Behavior { body: answer })
+    result = run_command(command)
+    expect result.stderr == "" and result.stdout.contains("177.50  ads")
+  })
+}
+
 test "a provider that's down is tried five times, and one that refuses only once" {
   (status, tries) = each((503, 5), (500, 5), (502, 5), (504, 5), (429, 5), (401, 1), (404, 1))
   with_services(() => {
