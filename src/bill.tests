@@ -1,4 +1,4 @@
-import ./samples { charge }
+import ./samples { charge, expect_null_as_missing }
 
 fn header(total: Amount) -> Header { Header { revision: "r1", currency: "USD", total } }
 fn page(charges: List<Charge>) -> Page { Page { revision: "r1", charges } }
@@ -35,4 +35,11 @@ test "a charge has whole cents, and doesn't end before it starts" {
   expect json.try_decode<Charge>(line.replace("1.5", "1.505")) is none
   expect json.try_decode<Charge>(line.replace("1.5", "9.1e16")) is none
   expect json.try_decode<Charge>(line.replace("12-01T11", "11-01T11")) is none
+}
+
+test "any field of the provider's that may be left out may be null" {
+  line = Charge { ..charge("a", "vm", 5), description: "Compute" }
+  expect_null_as_missing(line)
+  expect_null_as_missing(Page { ..page([line]), next: "abc" })
+  expect_null_as_missing(header(5))
 }

@@ -1,4 +1,4 @@
-import ./samples { child_of, hour, inventory_of, owned, used_by }
+import ./samples { child_of, expect_null_as_missing, hour, inventory_of, owned, used_by }
 
 fn recipients(history: List<Period>, at: Int) -> List<Recipient> {
   inventory_of([("vm", history)]).handoffs("vm", hour(at)).map(handoff => handoff.to)
@@ -50,4 +50,12 @@ test "a period can't end before it starts, or have negative usage" {
   expect json.try_decode<Period>(period.replace(":3", ":-3")) is none
   expect json.try_decode<Period>(period.replace(":3", `:3,"a":4`)) is none
   expect json.try_decode<Period>(period.replace("12-01T05", "11-01T05")) is none
+}
+
+test "any field of the inventory's that may be left out may be null" {
+  usage = Usage { teams: Map.of_pairs([("ads", 1)]), resources: Map.of_pairs([("ci", 1)]) }
+  period = Period { ..owned("infra", 0, 5), parent: "project", usage }
+  expect_null_as_missing(usage)
+  expect_null_as_missing(period)
+  expect_null_as_missing(Resource { id: "logs", history: [period] })
 }

@@ -1,4 +1,5 @@
 // Short ways to write the data that tests need. Times are hours from the start of December 2026.
+import json { Json }
 import ./bill { Amount, Bill, Charge, Header, Name, Page }
 import ./money { Money }
 import ./inventory { Inventory, Period, Units, Usage }
@@ -36,4 +37,14 @@ pub fn used_by(
 
 pub fn inventory_of(histories: [(Name, List<Period>)]) -> Inventory {
   Inventory { histories: Map.of_pairs(histories) }
+}
+
+// Many services write null for what they don't have, so it has to read as a missing field does.
+pub fn expect_null_as_missing<T: Json + Owned + Equal>(record: T) {
+  written = json.parse(json.encode(record))
+  for field in written.root().entries() {
+    var missing = written.root().tree(), nulled = written.root().tree()
+    expect missing.remove(field.name) is not none and nulled.put(field.name, :null)
+    expect json.try_decode<T>(nulled.json()) == json.try_decode<T>(missing.json())
+  }
 }
