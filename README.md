@@ -54,7 +54,8 @@ unassigned. So are the costs of an unknown resource, and of hours with no owner 
 ## The services
 
 Both get `Authorization: Bearer TOKEN`, and answer in JSON. Times are RFC 3339, and a span includes
-its start but not its end. Amounts are numbers in whole cents, and credits are negative.
+its start but not its end. Amounts are numbers in whole cents, and credits are negative. A field
+that's optional may be left out or null.
 
 `GET $BILLING_URL/bills/2026-12` describes the bill. The revision changes whenever it's reissued.
 

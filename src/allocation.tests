@@ -1,6 +1,6 @@
 import random
 import ./generated { any_charge, any_inventory, any_timeline, resources }
-import ./inventory { Payer, Period, Reason, Recipient }
+import ./inventory { Payer, Period, Reason, Recipient, Usage }
 import ./samples { bill_of, charge, child_of, hour, inventory_of, owned, used_by }
 
 fn totals(charges: List<Charge>, histories: [(Name, List<Period>)]) -> Text {
@@ -97,8 +97,9 @@ fn model_next(inventory: Inventory, id: Name, at: Moment) -> List<Step> {
   if current.size > 1 { return stuck_at(id, :overlapping_records(id)) }
   period = current.first() else return stuck_at(id, :no_owner(id))
 
-  users = period.usage.teams.map((it, units) => (Recipient.payer(:team(it)), "team {it}", units))
-    + period.usage.resources.map((it, units) => (Recipient.resource(it), "{it}", units))
+  usage = period.usage else Usage {}
+  users = usage.teams.map((it, units) => (Recipient.payer(:team(it)), "team {it}", units))
+    + usage.resources.map((it, units) => (Recipient.resource(it), "{it}", units))
   whole = users.sum(user => Int(user.2))
   if whole > 0 {
     return users.filter(user => user.2 > 0).map(((to, name, units)) => {

@@ -13,7 +13,7 @@ pub type Name = Text where not it.is_empty(), "can't be empty"
 pub data Charge {
   id: Name,
   resource: Name? = none,
-  description: Text = "",
+  description: Text? = none,
   start: Moment,
   end: Moment,
   amount: Amount,

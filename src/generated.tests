@@ -1,7 +1,7 @@
 // Small random bills and inventories, with few names so that circles and shared paths are common.
 import random
 import ./bill { Charge, Name }
-import ./inventory { Inventory, Period }
+import ./inventory { Inventory, Period, Usage }
 import ./money { Money }
 import ./samples { hour }
 
@@ -47,8 +47,10 @@ fn any_period(edit rng: random.Rng, start: Moment, end: Moment?) -> Period {
   if rng.below(3) == 0 { period.owner = any_name(edit rng, teams) }
   if rng.below(3) > 0 { period.parent = any_name(edit rng, resources) }
   for _ in 0..rng.below(2) * 2 {
-    period.usage.teams[any_name(edit rng, teams)] = rng.below(4) * any_scale(edit rng)
-    period.usage.resources[any_name(edit rng, resources)] = rng.below(3) * any_scale(edit rng)
+    var usage = period.usage else Usage {}
+    usage.teams[any_name(edit rng, teams)] = rng.below(4) * any_scale(edit rng)
+    usage.resources[any_name(edit rng, resources)] = rng.below(3) * any_scale(edit rng)
+    period.usage = usage
   }
 
   period

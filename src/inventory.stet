@@ -13,7 +13,7 @@ pub data Period {
   end: Moment? = none,
   owner: Name? = none,
   parent: Name? = none,
-  usage: Usage = Usage {},
+  usage: Usage? = none,
 } where start <= (end else start), "ends before it starts"
 
 pub Period is Json
@@ -25,11 +25,13 @@ pub data Resource is Json { id: Name, history: List<Period> }
 pub fn Resource.related(self) -> List<Name> {
   claim every period in @history {
     (if period.parent is some(parent) { result.has(parent) })
-      and every user, _ in period.usage.resources { result.has(user) }
+      and if period.usage is some(usage) {
+        every user, _ in usage.resources { result.has(user) }
+      }
   }
 
   @history.flat_map(period => {
-    var ids = period.usage.resources.keys()
+    var ids = period.usage?.resources.keys() else []
     if period.parent is some(parent) { ids.push(parent) }
     ids
   })
@@ -112,13 +114,33 @@ fn Period.handoffs(self, id: Name) -> List<Handoff> {
     if @weight(id, to) > 0 { result.any(handoff => handoff.to == to) }
   }
 
+  if @usage is some(usage) {
+    users = usage.handoffs()
+    if not users.is_empty() { return users }
+  }
+
+  if @owner is some(team) { return [Handoff { to: :payer(:team(team)), basis: :owner }] }
+  if @parent is some(parent) { return [Handoff { to: :resource(parent), basis: :parent }] }
+  stuck(:no_owner(id))
+}
+
+fn Usage.handoffs(self) -> List<Handoff> {
+  claim result.all_distinct(handoff => handoff.to)
+  claim every handoff in result {
+    handoff.weight > 0 and handoff.weight == @units_of(handoff.to)
+  }
+
+  claim every to: Recipient {
+    if @units_of(to) > 0 { result.any(handoff => handoff.to == to) }
+  }
+
   var users = List<Handoff>()
-  for team, units in @usage.teams {
+  for team, units in @teams {
     invariant every it in users {
       it.weight > 0
         and it.to is :payer(:team(name))
         and not _rest.has(name)
-        and @usage.teams.get(name) == it.weight
+        and @teams.get(name) == it.weight
     }
 
     if units > 0 {
@@ -126,18 +148,18 @@ fn Period.handoffs(self, id: Name) -> List<Handoff> {
     }
   }
 
-  for user, units in @usage.resources {
+  for user, units in @resources {
     invariant every it in users {
       it.weight > 0
-        and it.weight == @usage.units_of(it.to)
+        and it.weight == @units_of(it.to)
         and not (it.to is :resource(name) and _rest.has(name))
     }
 
-    invariant every name, used in @usage.teams {
+    invariant every name, used in @teams {
       used == 0 or users.any(it => it.to == :payer(:team(name)))
     }
 
-    invariant every name, used in @usage.resources {
+    invariant every name, used in @resources {
       _rest.has(name) or used == 0 or users.any(it => it.to == :resource(name))
     }
 
@@ -146,10 +168,7 @@ fn Period.handoffs(self, id: Name) -> List<Handoff> {
     }
   }
 
-  if not users.is_empty() { return users }
-  if @owner is some(team) { return [Handoff { to: :payer(:team(team)), basis: :owner }] }
-  if @parent is some(parent) { return [Handoff { to: :resource(parent), basis: :parent }] }
-  stuck(:no_owner(id))
+  users
 }
 
 fn stuck(take reason: Reason) -> List<Handoff> {
@@ -160,7 +179,7 @@ fn stuck(take reason: Reason) -> List<Handoff> {
 pub spec fn Inventory.ties(self, team: Name, id: Name, at: Moment) -> Bool {
   @histories.get(id) is some(history) and any period in history {
     period.covers(at)
-      and (period.owner == team or (period.usage.teams.get(team) is some(units) and units > 0))
+      and (period.owner == team or (period.usage?.teams.get(team) is some(units) and units > 0))
   }
 }
 
@@ -175,7 +194,10 @@ pub spec fn Inventory.weight(self, id: Name, to: Recipient, at: Moment) -> Int {
 }
 
 spec fn Period.weight(self, id: Name, to: Recipient) -> Int {
-  if any user: Recipient { @usage.units_of(user) > 0 } { return @usage.units_of(to) }
+  if @usage is some(usage) and any user: Recipient { usage.units_of(user) > 0 } {
+    return usage.units_of(to)
+  }
+
   if @owner is some(team) { return only(to, :payer(:team(team))) }
   if @parent is some(parent) { return only(to, :resource(parent)) }
   only(to, :payer(:nobody(:no_owner(id))))

@@ -85,7 +85,8 @@ pub proof fn an_owner_pays_it_all(
     (period.start <= at and not (period.end is some(end) and end <= at)) == (other == index)
   }
 
-  require record.owner is not none, record.usage.teams.is_empty(), record.usage.resources.is_empty()
+  require record.owner is not none
+  require if record.usage is some(usage) { usage.teams.is_empty() and usage.resources.is_empty() }
 
   claim if falls_to(inventory, id, payer, at) { payer is :team(team) and record.owner == team }
 

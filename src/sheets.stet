@@ -92,7 +92,7 @@ fn share_row(charge: Charge, share: Share) -> List<Text> {
   [
     charge.id,
     charge.resource else "",
-    charge.description,
+    charge.description else "",
     "{Timestamp.of(charge.start)}",
     "{Timestamp.of(charge.end)}",
     "{charge.amount}",
