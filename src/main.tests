@@ -28,7 +28,9 @@ shared type Services {
   pages_served: Int = 0,
   reissue_after_pages: List<Int> = [],
   old_cursor: OldCursor = :refuse,
-  stale_page: Int? = none,  // After serving this many pages, it serves one of the last revision.
+  stale_page: Int? = none,    // After serving this many pages, it serves one of the last revision.
+  header_lag: Duration = 0s,  // For this long after a reissue, it describes the last revision.
+  reissued_at: MonotonicTime? = none,
   looked_up: List<Name> = [],
 
   // If there are any, these take the place of the usual charges.
@@ -62,7 +64,9 @@ fn usual_inventory() -> Inventory {
 
 fn Services.header(self) -> FakeResponse {
   total = (@charges else charges_in(@revision)).sum(line => Money(line.amount))
-  header = Header { revision: "r{@revision}", currency: "USD", total }
+  is_stale = @reissued_at is some(then) and Clock.monotonic() - then < @header_lag
+  revision = if is_stale { @revision - 1 } else { @revision }
+  header = Header { revision: "r{revision}", currency: "USD", total }
   FakeResponse { body: json.encode(header) }
 }
 
@@ -79,7 +83,11 @@ fn Services.page(edit self, cursor: Str) -> FakeResponse {
   if first + 2 < charges.size { page.next = "{revision}&+/{first + 2}" }
 
   @pages_served += 1
-  if @reissue_after_pages.has(@pages_served) { @revision += 1 }
+  if @reissue_after_pages.has(@pages_served) {
+    @revision += 1
+    @reissued_at = Clock.monotonic()
+  }
+
   FakeResponse { body: json.encode(page) }
 }
 
@@ -179,6 +187,15 @@ test "a reissue after any page starts the download over"
 
 test "a page from a server that hasn't caught up with a reissue starts the download over"
     with Peers = Services { revision: 2, stale_page: each(0, 1, 2) } {
+  with_services(() => {
+    result = run_command(command)
+    expect result.exit_code == 0 and result.stderr.count("starting over") == 1
+    expect result.stdout.contains("revision r2, in USD\n\n 91.03  ads\n 46.63  search\n 39.84  (un")
+  })
+}
+
+test "a cursor that's refused before the bill's description shows the reissue starts it over"
+    with Peers = Services { reissue_after_pages: [1], header_lag: 500ms } {
   with_services(() => {
     result = run_command(command)
     expect result.exit_code == 0 and result.stderr.count("starting over") == 1
