@@ -203,6 +203,25 @@ test "a cursor that's refused before the bill's description shows the reissue st
   })
 }
 
+test "whenever and however a reissue shows, the run ends with one whole issue"
+    with Peers = Services {
+      reissue_after_pages: [each(1, 2, 3)],
+      old_cursor: each(OldCursor.all),
+      header_lag: each(100ms, 1990ms),
+    } {
+  with_services(() => {
+    result = run_command(command)
+    expect result.exit_code == 0
+
+    // The old issue is only right if the provider went on serving it to the end.
+    if Peers.old_cursor is :serve_old_page or Peers.reissue_after_pages == [3] {
+      expect result.stdout == first_summary
+    } else {
+      expect result.stdout.contains("r2, in USD\n\n 91.03  ads\n 46.63  search\n 39.84  (un")
+    }
+  })
+}
+
 test "a bill that's always being reissued is given up on"
     with Peers = Services { reissue_after_pages: [1, 2, 3, 4, 5] } {
   with_services(() => {
