@@ -36,5 +36,6 @@
 - In the CSV files, text that a spreadsheet would run or turn into a number gets a `'` before it.
 - After a reissue the download waits 2 s and starts over, and it gives up after five downloads. A
   reissue that comes after the download has ended needs a new run.
+- If a page can't be had, the provider gets 2 s to show that it was reissued before the run fails.
 - A call is tried up to five times, for 60 s each, and an answer may be up to 1 GiB.
 - A bill is refused if its charges and credits, without their signs, come to over 90 quadrillion.

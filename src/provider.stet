@@ -29,7 +29,7 @@ pub fn Provider.download(self, month: YearMonth) -> Bill {
   for attempt in 0..max_downloads {
     if attempt > 0 {
       Log.line("hosting-bill: the bill was reissued, so the download is starting over")
-      if tasks.sleep(pause_after_reissue) is not :woke { fail error.other("it was interrupted") }
+      let_reissue_spread()
     }
 
     if @download_once(month) is some(whole) { return whole }
@@ -62,11 +62,19 @@ fn Provider.download_once(self, month: YearMonth) -> Bill? {
   header = @header(month)
   pages = @pages(month, header.revision) catch e {
     if @header(month) != header { return none }
+
+    // The server that refused a page may have heard of a reissue before the header's did.
+    let_reissue_spread()
+    if @header(month) != header { return none }
     fail e
   }
 
   if @header(month) != header { return none }
   bill.assemble(header, pages) catch :mixed_revisions { none }
+}
+
+fn let_reissue_spread() {
+  if tasks.sleep(pause_after_reissue) is not :woke { fail error.other("it was interrupted") }
 }
 
 fn Provider.header(self, month: YearMonth) -> Header { service.ask<Header>(@api, "/bills/{month}") }
