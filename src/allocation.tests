@@ -1,6 +1,7 @@
 import random
+import tasks
 import ./generated { any_charge, any_inventory, any_timeline, resources }
-import ./inventory { Payer, Period, Reason, Recipient, Usage }
+import ./inventory { Payer, Period, Reason, Recipient, Units, Usage }
 import ./samples { bill_of, charge, child_of, hour, inventory_of, owned, used_by }
 
 fn totals(charges: List<Charge>, histories: [(Name, List<Period>)]) -> Text {
@@ -79,6 +80,20 @@ test "the largest bill is divided, over the longest time and by the largest usag
     [charge("c1", "db", amount, -17_000_000, 69_000_000)],
     [("db", [used_by([("a", most), ("b", most)], start: -17_000_000)])],
   ) == "a {half}, b {half}, - 0.00"
+}
+
+// ## Large inventories
+
+fn totals_within(megabytes: Int, charges: [Charge], histories: [(Name, List<Period>)]) -> Text {
+  limits = tasks.Limits { memory: megabytes << 20 }
+  tasks.isolated(limits: limits, () => totals(copy charges, histories))
+}
+
+test "a cluster that's used by 3,000 of its own children doesn't need their square in memory" {
+  users = List.filled_by(3000, at => (Name("namespace-{at}"), Units(1)))
+  var histories = users.map(((id, _)) => (id, List.filled(1, child_of("cluster"))))
+  histories.push(("cluster", [used_by(resources: users)]))
+  expect totals_within(30, [charge("c1", "cluster", 5)], histories) == "- 5.00"
 }
 
 // ## A plain model
