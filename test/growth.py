@@ -1,0 +1,79 @@
+#!/usr/bin/env python3
+"""Checks that no shape of inventory takes far more work than its input and statements call for.
+
+The measure is CPU time for each byte that's read or written, as a multiple of a plain bill's on the
+same machine. The shapes are large enough that work which grows as a square is well over the limit.
+"""
+import json
+import os
+import pathlib
+import resource
+import shutil
+
+from services import charge, period, run
+
+max_multiple = 15
+users = [f"namespace-{number}" for number in range(4000)]
+
+
+def used_by(ids):
+    return [period(usage={"resources": {id: 1 for id in ids}})]
+
+
+def plain():
+    charges = [charge(f"c{at}", f"vm-{at}", 100) for at in range(50_000)]
+    return charges, {line["resource"]: [period(owner="ads")] for line in charges}
+
+
+def cluster(machines, histories):
+    """A month's line for each machine of a cluster."""
+    charges = [charge(f"c{at}", f"vm-{at}", 100) for at in range(machines)]
+    return charges, {**histories, **{line["resource"]: [period(parent="cluster")] for line in charges}}
+
+
+def many_users():
+    return cluster(40, {"cluster": used_by(users), **{id: [period(owner="ads")] for id in users}})
+
+
+def many_unknown_users():
+    return cluster(40, {"cluster": used_by(users)})
+
+
+def circle_left_by_many_steps():
+    return cluster(40, {"cluster": used_by(users), **{id: [period(parent="cluster")] for id in users}})
+
+
+def circle_entered_at_many_resources():
+    children = {id: [period(parent="mesh")] for id in users}
+    return cluster(40, {"cluster": used_by(users), "mesh": used_by(users), **children})
+
+
+def many_small_circles():
+    return cluster(40, {"cluster": used_by(users), **{id: used_by([id]) for id in users}})
+
+
+def seconds_per_byte(shape):
+    charges, histories = shape()
+    before = resource.getrusage(resource.RUSAGE_CHILDREN).ru_utime
+    run(os.environ["PROGRAM"], charges, histories, "out", page_size=20000)
+    seconds = resource.getrusage(resource.RUSAGE_CHILDREN).ru_utime - before
+    written = sum(path.stat().st_size for path in pathlib.Path("out").rglob("*.csv"))
+    shutil.rmtree("out")
+    return seconds / (len(json.dumps([charges, histories])) + written)
+
+
+usual = seconds_per_byte(plain)
+too_slow = []
+for shape in [
+    many_users,
+    many_unknown_users,
+    circle_left_by_many_steps,
+    circle_entered_at_many_resources,
+    many_small_circles,
+]:
+    multiple = seconds_per_byte(shape) / usual
+    print(f"{multiple:6.1f}  {shape.__name__}")
+    if multiple > max_multiple:
+        too_slow.append(shape.__name__)
+
+assert not too_slow, too_slow
