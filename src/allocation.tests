@@ -158,7 +158,7 @@ fn Costs.pass_on(edit self, inventory: Inventory, id: Name, at: Moment, amount: 
     match step.to {
       :payer(payer) => @add(at, payer, part, hops)
       :resource(next) if model_leads(inventory, next, id, at) => {
-        @add(at, :nobody(:circle(model_circle(inventory, id, at))), part, hops)
+        @add(at, :nobody(:circle(Frozen.of(model_circle(inventory, id, at)))), part, hops)
       }
       :resource(next) => @pass_on(inventory, next, at, part, hops)
     }

@@ -63,20 +63,34 @@ fn forks_for(stops: [Stop]) -> (List<Fork>, List<Payer>) {
     and every at, stop in stops { result.0[at].weights == stop.hops.map(hop => hop.weight) }
   claim every payer in result.1 { goes_to(stops, :payer(payer)) }
 
-  var numbers = Map<Recipient, Size>()
-  for at, stop in stops { numbers[:resource(stop.id)] = at }
+  var stop_numbers = Map<Str, Size>()
+  for at, stop in stops { stop_numbers[stop.id] = at }
 
-  var forks = List<Fork>()
+  var forks = List<Fork>(), payers = List<Payer>(), positions = Map<Payer, Size>()
   for stop in stops {
-    invariant every to, _ in numbers { to is :resource(_) or goes_to(stops, to) }
-
     var targets = List<Size>()
-    for hop in stop.hops { targets.push(numbers.get_or_insert(hop.to, numbers.size)) }
+    for hop in stop.hops {
+      match hop.to {
+        :resource(id) => targets.push(stop_numbers[id])
+        :payer(payer) => {
+          position = positions.get_or_insert(abridged(payer), payers.size)
+          if position == payers.size { payers.push(payer) }
+          targets.push(stops.size + position)
+        }
+      }
+    }
 
     forks.push(Fork { targets, weights: stop.hops.map(hop => hop.weight) })
   }
 
-  (forks, numbers.filter_map((to, _) => if to is :payer(payer) { payer } else { none }))
+  (forks, payers)
+}
+
+// Thousands of hops may go into a circle of thousands. No resource is in two of a flow's circles,
+// so one name is enough to tell them apart.
+fn abridged(payer: Payer) -> Payer {
+  :nobody(:circle(ids)) = payer else return payer
+  :nobody(:circle(Frozen.of(copy ids.first_items(1))))
 }
 
 // Returns the part of the amount that ends up at each route.
@@ -172,11 +186,12 @@ fn stops_in_order(first: Name, handoffs: Map<Name, List<Handoff>>, edges: [Edge]
   for _, group in reverse circles.groups([first], edges) {
     invariant every id in reached { reaches(edges, first, id) }
 
-    circle = Set.of(group.sorted())
+    names = Frozen.of(group.sorted())
+    circle = Set.of(names.value)
     prove every other: Name { circle.has(other) == group.has(other) }
     for id in group {
       if not reached.has(id) { continue }
-      hops = hops_from(id, handoffs[id], circle)
+      hops = hops_from(id, handoffs[id], circle, names)
       proof goes_on(edges, first, Stop { id, hops }, handoffs, circle)
       for hop in hops {
         if hop.to is :resource(to) { reached.add(to) }
@@ -190,14 +205,20 @@ fn stops_in_order(first: Name, handoffs: Map<Name, List<Handoff>>, edges: [Edge]
 }
 
 // `circle` has this resource, and any others that it can both reach and be reached from. What's
-// handed to one of those would come back, so it's left unassigned.
-fn hops_from(id: Name, handoffs: [Handoff], circle: Set<Name>) -> List<Hop> {
+// handed to one of those would come back, so it's left unassigned. `names` lists them for a reason.
+fn hops_from(
+  id: Name,
+  handoffs: [Handoff],
+  circle: Set<Name>,
+  names: Frozen<List<Name>>,
+) -> List<Hop> {
+  proved require every other: Name { names.has(other) == circle.has(other) }
   claim are_cut_at(circle, handoffs, result)
 
   whole = handoffs.sum(handoff => i128(handoff.weight))
   handoffs.map(handoff => {
     is_caught = handoff.to is :resource(next) and circle.has(next)
-    to: Recipient = if is_caught { :payer(:nobody(:circle(circle.keys()))) } else { handoff.to }
+    to: Recipient = if is_caught { :payer(:nobody(:circle(names))) } else { handoff.to }
     Hop { to, weight: handoff.weight, text: describe(id, handoff, whole) }
   })
 }

@@ -10,6 +10,8 @@ fn Flow.paid(self, amount: Fine) -> List<(Payer, Fine)> {
   List.filled_by(parts.size, at => (@routes[at].payer, parts[at]))
 }
 
+fn in_circle(ids: List<Name>) -> Payer { :nobody(:circle(Frozen.of(ids))) }
+
 test "a resource inherits its owner from its parents, until one of them changes" {
   flow = flow_of("vm", [
     ("vm", [child_of("project")]),
@@ -41,15 +43,26 @@ test "only the share that would go round a circle is left unassigned" {
     ("logs", [used_by([("ads", 3)], [("ci", 1)])]),
     ("ci", [used_by([("search", 1)], [("logs", 1)])]),
   ])
-  expect flow.paid(100) == [(:team("ads"), 75), (:nobody(:circle(["ci", "logs"])), 25)]
+  expect flow.paid(100) == [(:team("ads"), 75), (in_circle(["ci", "logs"]), 25)]
   expect flow.routes[1].trail == "node > logs (parent); logs > ci (used 1 of 4)"
 }
 
 test "a platform that uses itself is a circle, and so are parents of each other" {
-  expect flow_of("a", [("a", [used_by(resources: [("a", 1)])])]).paid(1)
-    == [(:nobody(:circle(["a"])), 1)]
+  expect flow_of("a", [("a", [used_by(resources: [("a", 1)])])]).paid(1) == [(in_circle(["a"]), 1)]
   expect flow_of("a", [("a", [child_of("b")]), ("b", [child_of("a")])]).paid(1)
-    == [(:nobody(:circle(["a", "b"])), 1)]
+    == [(in_circle(["a", "b"]), 1)]
+}
+
+test "two circles are kept apart, and two ways into one make one route" {
+  flow = flow_of("db", [
+    ("db", [used_by(resources: [("a", 1), ("b", 2), ("c", 4)])]),
+    ("a", [child_of("c")]),
+    ("b", [child_of("b")]),
+    ("c", [child_of("a")]),
+  ])
+  expect Map.of_pairs(flow.paid(7))
+    == Map.of_pairs([(in_circle(["a", "c"]), Fine(5)), (in_circle(["b"]), 2)])
+  expect flow.routes.size == 2
 }
 
 test "a long circle is named in full, and a team that it serves pays just its own share" {
@@ -59,7 +72,7 @@ test "a long circle is named in full, and a team that it serves pays just its ow
     histories[at].1.push(used_by([("t{at}", 1)], [(ids[(at + 1) % 40], 3)]))
   }
 
-  expect flow_of("r17", histories).paid(100) == [(:team("t17"), 25), (:nobody(:circle(ids)), 75)]
+  expect flow_of("r17", histories).paid(100) == [(:team("t17"), 25), (in_circle(ids), 75)]
 }
 
 test "each of a thousand users pays for its own usage" {

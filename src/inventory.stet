@@ -78,7 +78,7 @@ pub type Reason =
   | not_in_inventory(Name)
   | no_owner(Name)
   | overlapping_records(Name)
-  | circle(List<Name>)
+  | circle(Frozen<List<Name>>)
 
 pub type Payer = team(Name) | nobody(Reason)
 pub type Recipient = payer(Payer) | resource(Name)
