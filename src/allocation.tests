@@ -96,6 +96,16 @@ test "a cluster that's used by 3,000 of its own children doesn't need their squa
   expect totals_within(30, [charge("c1", "cluster", 5)], histories) == "- 5.00"
 }
 
+test "two months with a record for every minute don't take their square in time" {
+  history = List.filled_by(1488 * 60, at => {
+    start = hour(0) + 1m * at
+    Period { start, end: start + 1m, owner: if at % 3 == 0 { "ads" } else { "search" } }
+  })
+
+  expect totals([charge("c1", "runner", 300, 0, 1488)], [("runner", history)])
+    == "ads 100.00, search 200.00, - 0.00"
+}
+
 // ## A plain model
 // It takes one slot of time after another, follows every path, and counts in floats.
 
