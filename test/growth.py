@@ -14,6 +14,7 @@ from services import charge, period, run
 
 max_multiple = 15
 users = [f"namespace-{number}" for number in range(4000)]
+minutes = [(number / 60, (number + 1) / 60) for number in range(744 * 60)]
 
 
 def used_by(ids):
@@ -52,6 +53,24 @@ def many_small_circles():
     return cluster(40, {"cluster": used_by(users), **{id: used_by([id]) for id in users}})
 
 
+def long_history():
+    return cluster(1, {"cluster": [period(start, end, owner="ads") for start, end in minutes]})
+
+
+def long_history_newest_first_and_many_lines():
+    charges = [charge(f"c{at}", "vm", 1, start, end) for at, (start, end) in enumerate(minutes)]
+    return charges, {"vm": [period(start, end, owner="ads") for start, end in reversed(minutes)]}
+
+
+def records_that_are_never_closed():
+    return cluster(1, {"cluster": [period(start, owner="ads") for start, _ in minutes]})
+
+
+def one_record_that_overlaps_many():
+    brief = [period(start, end, owner="search") for start, end in minutes[::2]]
+    return cluster(1, {"cluster": [period(owner="ads"), *brief]})
+
+
 def seconds_per_byte(shape):
     charges, histories = shape()
     before = resource.getrusage(resource.RUSAGE_CHILDREN).ru_utime
@@ -70,6 +89,10 @@ for shape in [
     circle_left_by_many_steps,
     circle_entered_at_many_resources,
     many_small_circles,
+    long_history,
+    long_history_newest_first_and_many_lines,
+    records_that_are_never_closed,
+    one_record_that_overlaps_many,
 ]:
     multiple = seconds_per_byte(shape) / usual
     print(f"{multiple:6.1f}  {shape.__name__}")
