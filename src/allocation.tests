@@ -118,7 +118,7 @@ fn stuck_at(id: Name, reason: Reason) -> List<Step> {
 
 fn model_next(inventory: Inventory, id: Name, at: Moment) -> List<Step> {
   history = inventory.histories.get(id) else return stuck_at(id, :not_in_inventory(id))
-  current = history.filter(it => it.start <= at and at < (it.end else hour(9999)))
+  current = history.periods.filter(it => it.start <= at and at < (it.end else hour(9999)))
   if current.size > 1 { return stuck_at(id, :overlapping_records(id)) }
   period = current.first() else return stuck_at(id, :no_owner(id))
 

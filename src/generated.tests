@@ -1,6 +1,7 @@
 // Small random bills and inventories, with few names so that circles and shared paths are common.
 import random
 import ./bill { Charge, Name }
+import ./history { History }
 import ./inventory { Inventory, Period, Usage }
 import ./money { Money }
 import ./samples { hour }
@@ -62,12 +63,12 @@ pub fn any_inventory(edit rng: random.Rng, timeline: Timeline) -> Inventory {
   for id in resources[..4] {
     change = rng.below(slots)
     resumed = change + [-1, 0, 0, 0, 0, 1][rng.below(6)]
-    var history: List<Period> = [
+    var periods: List<Period> = [
       any_period(edit rng, timeline.start(0), timeline.start(change)),
       any_period(edit rng, timeline.start(resumed), none),
     ]
-    rng.shuffle(edit history)
-    inventory.histories[id] = history
+    rng.shuffle(edit periods)
+    inventory.histories[id] = History(periods)
   }
 
   inventory

@@ -1,6 +1,7 @@
 // What the inventory knows of each resource, and whom that makes a resource hand its costs to.
 import json { Json }
 import ./bill { Name }
+import ./history { History }
 
 pub type Units = Int where it >= 0
 
@@ -66,11 +67,11 @@ proof fn keeps_those_in_force(history: [Period], first: Moment, last: Moment, at
   claim identical(in_force(touching(history, first, last), at), in_force(history, at))
 }
 
-spec fn in_force(history: [Period], at: Moment) -> [Period] {
+pub spec fn in_force(history: [Period], at: Moment) -> [Period] {
   history.filter(period => period.covers(at))
 }
 
-pub data Inventory { histories: Map<Name, List<Period>> = Map() }
+pub data Inventory { histories: Map<Name, History> = Map() }
 
 // Why no team pays for a cost. The names are of the resources where it got stuck.
 pub type Reason =
@@ -87,7 +88,7 @@ pub type Basis = owner | parent | usage | stuck
 // A resource's costs are divided among its handoffs, in proportion to their weights.
 pub data Handoff { to: Recipient, basis: Basis, weight: Int = 1 }
 
-fn Period.covers(self, at: Moment) -> Bool {
+pub fn Period.covers(self, at: Moment) -> Bool {
   claim result == (@start <= at and not (@end is some(end) and end <= at))
 
   @start <= at and (@end is none or (@end is some(end) and at < end))
@@ -177,7 +178,7 @@ fn stuck(take reason: Reason) -> List<Handoff> {
 
 // Whether the inventory says that the team itself owned or used the resource at that moment.
 pub spec fn Inventory.ties(self, team: Name, id: Name, at: Moment) -> Bool {
-  @histories.get(id) is some(history) and any period in history {
+  @histories.get(id) is some(history) and any period in history.periods {
     period.covers(at)
       and (period.owner == team or (period.usage?.teams.get(team) is some(units) and units > 0))
   }
@@ -187,7 +188,7 @@ pub spec fn Inventory.ties(self, team: Name, id: Name, at: Moment) -> Bool {
 // moment's costs to a recipient, which is 0 for one that gets none of them.
 pub spec fn Inventory.weight(self, id: Name, to: Recipient, at: Moment) -> Int {
   history = @histories.get(id) else return only(to, :payer(:nobody(:not_in_inventory(id))))
-  current = in_force(history, at)
+  current = in_force(history.periods, at)
   if current.size == 0 { return only(to, :payer(:nobody(:no_owner(id)))) }
   if current.size > 1 { return only(to, :payer(:nobody(:overlapping_records(id)))) }
   current[0].weight(id, to)
@@ -236,18 +237,17 @@ pub fn Inventory.handoffs(self, id: Name, at: Moment) -> List<Handoff> {
   claim result.all_distinct(handoff => handoff.to)
 
   history = @histories.get(id) else return stuck(:not_in_inventory(id))
-  found = history.find_where(period => period.covers(at)) else return stuck(:no_owner(id))
-  if history[found + 1..].any(period => period.covers(at)) {
-    return stuck(:overlapping_records(id))
+  match history.count_at(at) {
+    0 => stuck(:no_owner(id))
+    1 => history.only_period_at(at).handoffs(id)
+    else => stuck(:overlapping_records(id))
   }
-
-  history[found].handoffs(id)
 }
 
 // Whether the same periods of a resource are in force from `start` up to `end`.
 pub spec fn Inventory.is_steady(self, id: Name, start: Moment, end: Moment) -> Bool {
   if @histories.get(id) is some(history) {
-    every period in history {
+    every period in history.periods {
       every at: Moment {
         if start <= at < end { period.covers(at) == period.covers(start) }
       }
@@ -269,7 +269,7 @@ pub proof fn Inventory.stays_listed(
   claim @lists(handoffs, id, at)
 
   if @histories.get(id) is some(history) {
-    filter_same(history, period => period.covers(at), period => period.covers(start))
+    filter_same(history.periods, period => period.covers(at), period => period.covers(start))
   }
 }
 
@@ -279,11 +279,5 @@ pub fn Inventory.next_change(self, id: Name, after: Moment, limit: Moment) -> Mo
   claim @is_steady(id, after, result)
 
   history = @histories.get(id) else return limit
-  var next = limit
-  for period in history {
-    if after < period.start < next { next = period.start }
-    if period.end is some(end) and after < end < next { next = end }
-  }
-
-  next
+  history.next_change(after, limit)
 }

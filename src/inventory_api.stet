@@ -5,6 +5,7 @@ import settings
 import tasks
 import web
 import ./bill { Charge, Name }
+import ./history { History }
 import ./inventory { Inventory, Resource }
 import ./service
 
@@ -46,7 +47,7 @@ pub fn InventoryApi.look_up(self, charges: [Charge]) -> Inventory {
         var resource = whole
         resource.trim(first, last)
         wanted.extend(resource.related())
-        inventory.histories[resource.id] = resource.history
+        inventory.histories[resource.id] = History(resource.history)
       }
     }
   }

@@ -11,6 +11,7 @@ import server/scenarios {
 import ./allocation
 import ./bill { Charge, Header, Name, Page }
 import ./generated { any_charge, any_inventory, any_timeline }
+import ./history { History }
 import ./inventory { Inventory, Period, Resource }
 import ./money { Money }
 import ./samples { bill_of, charge, child_of, inventory_of, owned, used_by }
@@ -98,7 +99,11 @@ fn Services.look_up(edit self, question: Str) -> FakeResponse {
 
   if ids.size > 100 { return FakeResponse { status: 413 } }
   @looked_up.extend(ids)
-  found = ids.filter_map(id => Resource { id, history: try @known.histories.get(id) })
+  found = ids.filter_map(id => Resource {
+    id,
+    history: (try @known.histories.get(id)).periods.reversed(),
+  })
+
   FakeResponse { body: json.object().put("resources", found).finish() }
 }
 
@@ -310,8 +315,8 @@ test "a bill with no lines needs no lookup" with Peers = Services { charges: [] 
 fn services_with_machines(count: Size) -> Services {
   var known = Inventory {}
   for at in 0..count {
-    known.histories["vm-{at}"] = [child_of("project-{at}")]
-    known.histories["project-{at}"] = [owned("ads")]
+    known.histories["vm-{at}"] = History([child_of("project-{at}")])
+    known.histories["project-{at}"] = History([owned("ads")])
   }
 
   Services { charges: List.filled_by(count, at => charge("c{at}", "vm-{at}", 1)), known }

@@ -76,9 +76,9 @@ pub proof fn an_owner_pays_it_all(
   payer: Payer,
   at: Moment,
 ) {
-  require inventory.histories.get(id) is some(history) and index < history.size
+  require inventory.histories.get(id) is some(history) and index < history.periods.size
 
-  spec history = inventory.histories[id]
+  spec history = inventory.histories[id].periods
   spec record = history[index]
 
   require every other, period in history {

@@ -2,6 +2,7 @@
 import json { Json }
 import ./bill { Amount, Bill, Charge, Header, Name, Page }
 import ./money { Money }
+import ./history { History }
 import ./inventory { Inventory, Period, Units, Usage }
 
 pub fn hour(number: Int) -> Moment { Moment.from_seconds(1_796_083_200) + 1h * number }
@@ -36,7 +37,7 @@ pub fn used_by(
 }
 
 pub fn inventory_of(histories: [(Name, List<Period>)]) -> Inventory {
-  Inventory { histories: Map.of_pairs(histories) }
+  Inventory { histories: Map.of(histories, ((id, periods)) => (id, History(periods))) }
 }
 
 // Many services write null for what they don't have, so it has to read as a missing field does.
