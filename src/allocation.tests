@@ -96,6 +96,19 @@ test "a cluster that's used by 3,000 of its own children doesn't need their squa
   expect totals_within(30, [charge("c1", "cluster", 5)], histories) == "- 5.00"
 }
 
+// A trail through it names each of its users twice, and comes to about 200 KB.
+fn busy_cluster() -> List<(Name, List<Period>)> {
+  users = List.filled_by(100, at => (Name("{"namespace-".repeat(100)}{at}"), Units(1)))
+  var histories = users.map(((id, _)) => (id, List.filled(1, owned("ads"))))
+  histories.push(("cluster", [used_by(resources: users)]))
+  histories
+}
+
+test "the hours of a cluster with many users don't each need their own copy of the trail" {
+  charges = List.filled_by(744, at => charge("c{at}", "cluster", 1, at, at + 1))
+  expect totals_within(30, charges, busy_cluster()) == "ads 744.00, - 0.00"
+}
+
 test "two months with a record for every minute don't take their square in time" {
   history = List.filled_by(1488 * 60, at => {
     start = hour(0) + 1m * at
