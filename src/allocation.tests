@@ -109,6 +109,23 @@ test "the hours of a cluster with many users don't each need their own copy of t
   expect totals_within(30, charges, busy_cluster()) == "ads 744.00, - 0.00"
 }
 
+test "nor do they in any order of the bill, among other machines' and across a handover" {
+  var histories = busy_cluster()
+  for at in 0..3 { histories.push(("vm-{at}", [child_of("cluster")])) }
+  histories[0].1 = [owned("ads", 0, 100), owned("search", 100)]
+
+  var charges = List.filled_by(600, at => charge("c{at}", "vm-{at % 3}", 1, at / 3, at / 3 + 1))
+  var rng = random.new(1)
+  match each("by hour", "by machine", "newest first", "shuffled") {
+    "by machine" => charges.sort_by(line => line.resource else "")
+    "newest first" => charges.reverse()
+    "shuffled" => rng.shuffle(edit charges)
+    else => {}
+  }
+
+  expect totals_within(30, charges, histories) == "ads 597.00, search 3.00, - 0.00"
+}
+
 test "two months with a record for every minute don't take their square in time" {
   history = List.filled_by(1488 * 60, at => {
     start = hour(0) + 1m * at
