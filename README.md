@@ -42,7 +42,7 @@ It exits with 0 if the statements were saved, even if some costs are unassigned.
 service failed or its answer was wrong, 2 for a wrong argument or setting, 3 if saving failed, and 4
 if the statements were saved but the summary couldn't be printed.
 
-A bill of 2.2 million lines took about 20 s and 1.4 GB of memory on a four-core machine.
+A bill of 2.2 million lines took about 18 s and 1.5 GB of memory on a four-core machine.
 
 ## How costs are divided
 

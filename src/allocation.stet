@@ -2,13 +2,13 @@
 part proofs/allocation
 
 import ./bill { Bill, Charge, Name }
-import ./flow { Flow, Route }
+import ./flow { Finder, Flow, Route }
 import ./inventory { Inventory }
 import ./money { Fine, Money, fine_per_cent }
 import ./rules
 
 // What one payer owes for some of a charge's hours. `line` is the charge's position in the bill.
-pub data Share { line: Size, start: Moment, end: Moment, amount: Fine, route: Route }
+pub data Share { line: Size, start: Moment, end: Moment, amount: Fine, route: Frozen<Route> }
 
 // The shares are in the bill's order. The statement with no team has the unassigned costs.
 pub data Statement { team: Name?, shares: List<Share>, total: Money }
@@ -53,19 +53,31 @@ fn collect_shares(charges: [Charge], inventory: Inventory) -> List<Statement> {
   var statements: List<Statement> = [Statement { team: none, shares: [], total: 0 }]
   var positions = Map<Name?, Size>()
   positions[none] = 0
-  for line, charge in charges {
+  for line, shares in take shares_by_line(charges, inventory) {
     invariant units_on(statements) == charges[..line].sum(it => it.amount.units) * fine_per_cent
 
     // What's claimed of the whole bill holds of the lines so far.
     invariant accounts_for(statements, charges[..line])
 
     spec before = statements
-    shares = shares_of(line, charge, inventory)
     file_shares(edit statements, edit positions, shares)
     proof one_more_line(before, shares, statements, charges, line)
   }
 
   statements
+}
+
+// Divides one resource's charges after another, in order of time, so that they can share a flow.
+fn shares_by_line(charges: [Charge], inventory: Inventory) -> List<List<Share>> {
+  claim result.size == charges.size
+    and every line, charge in charges { are_shares_of(result[line], line, charge, inventory) }
+
+  var lines = List.filled_by(charges.size, line => Size(line))
+  lines.sort_by(line => (charges[line].resource else "", charges[line].start))
+
+  var finder = Finder(inventory), shares = List.filled(charges.size, List<Share>())
+  for line in lines { shares[line] = shares_of(line, charges[line], edit finder) }
+  shares
 }
 
 // Adds each share to its payer's statement. `positions` says where each team's statement is.
@@ -117,20 +129,17 @@ pub fn sum_of(shares: [Share]) -> Fine {
 }
 
 // A charge is spread evenly over its time, and each stretch of it is divided by the flow of then.
-fn shares_of(line: Size, charge: Charge, inventory: Inventory) -> List<Share> {
-  claim units_in(result) == charge.amount.units * fine_per_cent
-  claim every share in result { share.line == line and is_owed(share, charge, inventory) }
-  claim every share in result {
-    is_fair_for_its_time(share, charge, units_during(result, line, share.start, share.end))
-  }
+fn shares_of(line: Size, charge: Charge, edit finder: Finder) -> List<Share> {
+  claim identical(finder.inventory, old finder.inventory)
+  claim are_shares_of(result, line, charge, finder.inventory)
 
   amount = money.to_fine(charge.amount)
   id = charge.resource else {
-    route = Route { payer: :nobody(:no_resource), trail: "" }
+    route = Frozen.of(Route { payer: :nobody(:no_resource), trail: "" })
     return [Share { line, start: charge.start, end: charge.end, amount, route }]
   }
 
-  flows = flows_during(inventory, id, charge.start, charge.end)
+  flows = flows_during(edit finder, id, charge.start, charge.end)
   stretches = spread(amount, flows, charge.start, charge.end)
   spec is_one_time = charge.start == charge.end
 
@@ -149,6 +158,14 @@ fn shares_of(line: Size, charge: Charge, inventory: Inventory) -> List<Share> {
   }
 
   shares
+}
+
+spec fn are_shares_of(shares: [Share], line: Int, charge: Charge, inventory: Inventory) -> Bool {
+  units_in(shares) == charge.amount.units * fine_per_cent and every share in shares {
+    share.line == line
+      and is_owed(share, charge, inventory)
+      and is_fair_for_its_time(share, charge, units_during(shares, line, share.start, share.end))
+  }
 }
 
 // Returns the part of the amount that's for each flow's time.
@@ -182,8 +199,9 @@ fn shares_by(line: Size, flow: Flow, stretch: Fine) -> List<Share> {
 }
 
 // Returns flows that cover the time exactly, with no gap and no overlap.
-fn flows_during(inventory: Inventory, id: Name, start: Moment, end: Moment) -> List<Flow> {
+fn flows_during(edit finder: Finder, id: Name, start: Moment, end: Moment) -> List<Flow> {
   proved require start <= end
+  claim identical(finder.inventory, old finder.inventory)
   claim cover(result, start, end)
   claim every flow in result {
     start <= flow.start and flow.end <= end and (flow.start < flow.end or start == end)
@@ -195,13 +213,13 @@ fn flows_during(inventory: Inventory, id: Name, start: Moment, end: Moment) -> L
 
   claim every flow in result {
     every route in flow.routes {
-      rules.falls_to_during(inventory, id, route.payer, flow.start, flow.end)
+      rules.falls_to_during(finder.inventory, id, route.payer, flow.start, flow.end)
     }
   }
 
-  var flows: List<Flow> = [Flow(inventory, id, start, end)]
+  var flows: List<Flow> = [finder.flow(id, start, end)]
   while flows[flows.size - 1].end < end {
-    flows.push(Flow(inventory, id, flows[flows.size - 1].end, end))
+    flows.push(finder.flow(id, flows[flows.size - 1].end, end))
   }
 
   flows

@@ -28,17 +28,50 @@ data Fork { targets: List<Size>, weights: List<Int> } where targets.size == weig
 
 // How the costs of one resource are divided from `start` up to `end`. The first fork is that
 // resource's. Money only moves to later forks, so each is visited once however many ways lead to
-// it.
+// it. A trail may be long, so the routes are shared by all the charges that follow them.
 pub type Flow {
   pub readonly start: Moment,
   pub readonly end: Moment,
-  pub readonly routes: List<Route>,
-  forks: List<Fork>,
+  pub readonly routes: Frozen<List<Frozen<Route>>>,
+  forks: Frozen<List<Fork>>,
 } where not forks.is_empty(), every at, fork in forks { fork.targets.all(target => target > at) }
+
+// Finds an inventory's flows. A flow may pass through thousands of resources, so the latest is kept
+// for as long as it holds. It pays to ask about one resource at a time, in order of time.
+pub type Finder { pub readonly inventory: read Inventory, latest: (Name, Flow)? }
+  claim if @latest is some((id, flow)) {
+    every route in flow.routes {
+      rules.falls_to_during(@inventory, id, route.payer, flow.start, flow.end)
+    }
+  }
+
+pub fn Finder.new(inventory: Inventory) -> Finder { Finder { inventory, latest: none } }
+
+// This is about the last time that a Moment holds.
+const far_future = Moment.from_seconds(576_460_752_303)
 
 // Returns the flow that's in force at `start`. It ends when a resource on its way changes, or at
 // `limit`.
-pub fn Flow.new(inventory: Inventory, id: Name, start: Moment, limit: Moment) -> Flow {
+pub fn Finder.flow(edit self, id: Name, start: Moment, limit: Moment) -> Flow {
+  claim identical(@inventory, old @inventory)
+  claim result.start == start
+    and result.end <= limit
+    and (result.end > start or result.end == limit)
+  claim every route in result.routes {
+    rules.falls_to_during(@inventory, id, route.payer, start, result.end)
+  }
+
+  whole = match @latest {
+    some((known, flow)) if known == id and flow.start <= start < flow.end => flow
+    else => Flow(@inventory, id, start, max(limit, far_future))
+  }
+
+  @latest = (id, whole)
+  Flow { ..whole, start, end: min(whole.end, limit) }
+}
+
+// The same, worked out afresh.
+fn Flow.new(inventory: Inventory, id: Name, start: Moment, limit: Moment) -> Flow {
   claim result.start == start
     and result.end <= limit
     and (result.end > start or result.end == limit)
@@ -54,7 +87,7 @@ pub fn Flow.new(inventory: Inventory, id: Name, start: Moment, limit: Moment) ->
     holds_throughout(inventory, start, end, handoffs, edges, id, stops, payer)
   }
 
-  Flow { start, end, routes: routes_to(payers, stops, forks), forks }
+  Flow { start, end, routes: Frozen.of(routes_to(payers, stops, forks)), forks: Frozen.of(forks) }
 }
 
 // Returns a fork for each stop, and the payers in the order in which the forks number them.
@@ -251,7 +284,7 @@ fn describe(id: Name, handoff: Handoff, whole: i128) -> Text {
 }
 
 // A trail lists hops and not paths, since there may be exponentially many paths.
-fn routes_to(payers: [Payer], stops: [Stop], forks: [Fork]) -> List<Route> {
+fn routes_to(payers: [Payer], stops: [Stop], forks: [Fork]) -> List<Frozen<Route>> {
   claim result.map(route => route.payer) == payers
 
   var incoming = List.filled(stops.size + payers.size, List<(Int, Str)>())
@@ -265,6 +298,6 @@ fn routes_to(payers: [Payer], stops: [Stop], forks: [Fork]) -> List<Route> {
   List.filled_by(payers.size, index => {
     on_the_way = upstream.reachable([stops.size + index]).sorted()
     texts = on_the_way.flat_map(number => incoming[number].map(((_, text)) => text))
-    Route { payer: payers[index], trail: texts.join("; ") }
+    Frozen.of(Route { payer: payers[index], trail: texts.join("; ") })
   })
 }
