@@ -56,7 +56,6 @@ pub fn History.count_at(self, at: Moment) -> Int {
   ended = @ended_by(at)
   proof counts_a_prefix(@periods, started, period => period.start <= at)
   proof counts_a_prefix(@ends, ended, end => end <= at)
-  prove ends_of(@periods).count(end => end <= at) == ended
   proof started_less_ended(@periods, at)
   started - ended
 }

@@ -267,10 +267,6 @@ pub proof fn Inventory.stays_listed(
 ) {
   require @lists(handoffs, id, start), @is_steady(id, start, end), at == start or start <= at < end
   claim @lists(handoffs, id, at)
-
-  if @histories.get(id) is some(history) {
-    filter_same(history.periods, period => period.covers(at), period => period.covers(start))
-  }
 }
 
 // Returns when one of a resource's periods next starts or ends, or `limit` if that's sooner.
