@@ -238,7 +238,7 @@ fn stops_in_order(first: Name, handoffs: Map<Name, List<Handoff>>, edges: [Edge]
 }
 
 // `circle` has this resource, and any others that it can both reach and be reached from. What's
-// handed to one of those would come back, so it's left unassigned. `names` lists them for a reason.
+// handed to one of those would come back, so it's left unassigned. `names` has the same, in order.
 fn hops_from(
   id: Name,
   handoffs: [Handoff],

@@ -29,7 +29,8 @@ def plain():
 def cluster(machines, histories):
     """A month's line for each machine of a cluster."""
     charges = [charge(f"c{at}", f"vm-{at}", 100) for at in range(machines)]
-    return charges, {**histories, **{line["resource"]: [period(parent="cluster")] for line in charges}}
+    children = {line["resource"]: [period(parent="cluster")] for line in charges}
+    return charges, {**histories, **children}
 
 
 def many_users():
@@ -41,7 +42,8 @@ def many_unknown_users():
 
 
 def circle_left_by_many_steps():
-    return cluster(40, {"cluster": used_by(users), **{id: [period(parent="cluster")] for id in users}})
+    children = {id: [period(parent="cluster")] for id in users}
+    return cluster(40, {"cluster": used_by(users), **children})
 
 
 def circle_entered_at_many_resources():
