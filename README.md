@@ -42,7 +42,8 @@ It exits with 0 if the statements were saved, even if some costs are unassigned.
 service failed or its answer was wrong, 2 for a wrong argument or setting, 3 if saving failed, and 4
 if the statements were saved but the summary couldn't be printed.
 
-A bill of 2.2 million lines took about 18 s and 1.5 GB of memory on a four-core machine.
+A bill of 2.2 million lines took about 18 s and 1.5 GB of memory on a four-core machine. Each
+row has its whole trail, so a platform with thousands of users makes statements of gigabytes.
 
 ## How costs are divided
 
@@ -142,5 +143,7 @@ question.
   services.
 - What's written in the files and the summary. Generated bills are run through the whole command,
   and the files are read back.
+- That time keeps in proportion to what's read and written, even with a circle of 4,000 resources or
+  a record for every minute, and that a machine's hourly lines share one trail in memory.
 - That a run's folder appears whole or not at all, under simulated kills, power cuts, disk and
   network faults, and runs at the same time.
