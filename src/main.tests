@@ -369,6 +369,97 @@ test "an inventory's answer is refused unless it fits the question" {
   })
 }
 
+// ## Odd records
+
+// These services send their records word for word, so a record can be one that no type would write.
+shared type Verbatim {
+  total: Money,
+  charges: List<Text>,
+  resources: Map<Text, Text>,
+  last_next: Text? = none,  // what the last page has for its `next`
+}
+
+Verbatim is Peers {
+  fn respond(edit self, request: PeerRequest) -> FakeResponse {
+    body = match request.route {
+      ["GET", "bills", _] => json.encode(Header { revision: "r1", currency: "USD", total: @total })
+      ["GET", "bills", _, "charges"] => @page(request.query.get("cursor") else "0")
+      else => {
+        question = json.try_decode<Map<Text, List<Text>>>(request.body) else panic("it has ids")
+        found = question["ids"].filter_map(id => copy try @resources.get(id))
+        json.object().raw_list("resources", found).finish()
+      }
+    }
+
+    FakeResponse { body }
+  }
+}
+
+fn Verbatim.page(self, cursor: Str) -> Text {
+  first = cursor.to_int() else panic("it's a cursor that we gave")
+  next = if first + 50 < @charges.size { "{first + 50}" } else { @last_next }
+  page = json.object().put("revision", "r1").put("next", next)
+  page.raw_list("charges", @charges[first..].first_items(50)).finish()
+}
+
+// Returns the record with these fields added or replaced, as in `"owner":"ads","end":null`.
+fn with_fields(record: Str, fields: Str) -> Text {
+  var members = json.decode<Map<Text, json.RawJson>>(record) catch e { panic("{e}") }
+  more = json.decode<Map<Text, json.RawJson>>("\{{fields}}") catch e { panic("{e}") }
+  for name, value in more { members[name] = value }
+  json.encode(members)
+}
+
+fn sent_charge(id: Name, resource: Name, amount: Money, fields: Str = "") -> Text {
+  with_fields(json.encode(charge(id, resource, amount, 0, 744)), fields)
+}
+
+fn sent_period(start: Str, end: Str?, fields: Str = "") -> Text {
+  times = json.object().put("start", "{start}T00:00:00Z")
+  with_fields(times.opt_text("end", end.map(date => "{date}T00:00:00Z")).finish(), fields)
+}
+
+fn sent_resources(histories: [(Text, List<Text>)]) -> Map<Text, Text> {
+  Map.of(histories, ((id, periods)) => {
+    (id, json.object().put("id", id).raw_list("history", periods).finish())
+  })
+}
+
+fn expect_totals(totals: [(Str, Str)]) {
+  result = run_command(command)
+  expect result.stderr == "" and result.exit_code == 0
+  expect saved_rows("totals.csv").map(row => "{row[0]} {row[1]}")
+    == totals.map(((team, total)) => "{team} {total}")
+}
+
+fn services_with_empty_fields() -> Verbatim {
+  Verbatim {
+    total: 40,
+    charges: [sent_charge("c1", "vm-1", 10, `"resource":""`), sent_charge("c2", "vm-1", 30)],
+    resources: sent_resources([
+      ("vm-1", [sent_period("2026-01-01", none, `"end":"","owner":"","parent":"project-7"`)]),
+      ("project-7", [sent_period("2026-01-01", none, `"owner":"ads","parent":""`)]),
+    ]),
+    last_next: "",
+  }
+}
+
+test "an empty resource, cursor, end, owner or parent is taken as left out"
+    with Peers = services_with_empty_fields() {
+  with_services(() => {
+    expect_totals([("ads", "30.00"), ("", "10.00")])
+    expect saved_rows("unassigned.csv")[0][10] == "the charge names no resource"
+  })
+}
+
+test "an empty cursor doesn't pass part of a bill off as the whole" {
+  var services = services_with_empty_fields()
+  services.charges.truncate(1)
+  with Peers = edit services {
+    with_services(() => expect_failure(1, "its lines add up to 10.00, but its total is 40.00"))
+  }
+}
+
 // ## The statements
 
 test "each team's statement is saved under its name" {
