@@ -1,4 +1,4 @@
-import ./samples { charge, expect_null_as_missing }
+import ./samples { charge, expect_empty_as_missing, expect_null_as_missing }
 
 fn header(total: Amount) -> Header { Header { revision: "r1", currency: "USD", total } }
 fn page(charges: List<Charge>) -> Page { Page { revision: "r1", charges } }
@@ -42,4 +42,18 @@ test "any field of the provider's that may be left out may be null" {
   expect_null_as_missing(line)
   expect_null_as_missing(Page { ..page([line]), next: "abc" })
   expect_null_as_missing(header(5))
+}
+
+test "any name or time of the provider's that's empty reads as if it were left out" {
+  line = charge("a", "vm", 5)
+  expect_empty_as_missing(line)
+  expect_empty_as_missing(Page { ..page([line]), next: "abc" })
+  expect_empty_as_missing(header(5))
+}
+
+test "a required name can't be empty, nor a required list null" {
+  expect json.try_decode<Charge>(json.encode(charge("c1", "vm", 5)).replace("c1", "")) is none
+  expect json.try_decode<Header>(json.encode(header(5)).replace(each("r1", "USD"), "")) is none
+  expect json.try_decode<Page>(`{"revision":"","charges":[]}`) is none
+  expect json.try_decode<Page>(`{"revision":"r1","charges":null}`) is none
 }

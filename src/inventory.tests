@@ -1,4 +1,6 @@
-import ./samples { child_of, expect_null_as_missing, hour, inventory_of, owned, used_by }
+import ./samples {
+  child_of, expect_empty_as_missing, expect_null_as_missing, hour, inventory_of, owned, used_by,
+}
 
 fn recipients(history: List<Period>, at: Int) -> List<Recipient> {
   inventory_of([("vm", history)]).handoffs("vm", hour(at)).map(handoff => handoff.to)
@@ -58,4 +60,14 @@ test "any field of the inventory's that may be left out may be null" {
   expect_null_as_missing(usage)
   expect_null_as_missing(period)
   expect_null_as_missing(Resource { id: "logs", history: [period] })
+}
+
+test "any name or time of the inventory's that's empty reads as if it were left out" {
+  period = Period { ..owned("infra", 0, 5), parent: "project" }
+  expect_empty_as_missing(period)
+  expect_empty_as_missing(Resource { id: "logs", history: [period] })
+}
+
+test "a user's name can't be empty" {
+  expect json.try_decode<Usage>(each(`{"teams":{"":1}}`, `{"resources":{"":0}}`)) is none
 }

@@ -49,3 +49,15 @@ pub fn expect_null_as_missing<T: Json + Owned + Equal>(record: T) {
     expect json.try_decode<T>(nulled.json()) == json.try_decode<T>(missing.json())
   }
 }
+
+// Others write "" for a name or a time that they don't have. So a field that may be left out may be
+// empty, and one that's required may not.
+pub fn expect_empty_as_missing<T: Json + Owned + Equal>(record: T) {
+  written = json.parse(json.encode(record))
+  for field in written.root().entries() {
+    if field.value.as_text() is none { continue }
+    var missing = written.root().tree(), emptied = written.root().tree()
+    expect missing.remove(field.name) is not none and emptied.put(field.name, :text(""))
+    expect json.try_decode<T>(emptied.json()) == json.try_decode<T>(missing.json())
+  }
+}
