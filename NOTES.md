@@ -3,8 +3,8 @@
 ## Open questions
 1. **What do the two services really look like?** SPEC.md names no provider and no inventory, so
    README.md defines a small JSON API for each. Fields that it doesn't name are skipped, so usage
-   under a third heading, such as `projects`, is ignored and the other users pay for it. An empty
-   name or cursor, a null for a list that's required, or one bad period however old fails the run.
+   under a third heading, such as `projects`, is ignored and the other users pay for it. One bad
+   period however old fails the run.
    The inventory has no revision, so an edit between two lookups goes unnoticed.
 2. **How much of a cost is "caught in a circle"?** We leave unassigned each share that would be
    handed to a resource from which the rules lead back. A team that uses a platform in the circle

@@ -56,7 +56,9 @@ unassigned. So are the costs of an unknown resource, and of hours with no owner 
 
 Both get `Authorization: Bearer TOKEN`, and answer in JSON. Times are RFC 3339, and a span includes
 its start but not its end. Amounts are numbers in whole cents, and credits are negative. A field
-that's optional may be left out or null.
+that's optional may be left out or null. Empty text means the same in `resource`, `next`, `owner`,
+`parent` and a period's `end`. An id, a revision, a currency or a user's name can't be empty, and a
+required list can't be null.
 
 `GET $BILLING_URL/bills/2026-12` describes the bill. The revision changes whenever it's reissued.
 

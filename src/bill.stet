@@ -17,15 +17,52 @@ pub data Charge {
   start: Moment,
   end: Moment,
   amount: Amount,
+} where start <= end
+
+// A charge as the provider writes it, where an empty `resource` means none.
+pub data SentCharge {
+  id: Name,
+  resource: Text? = none,
+  description: Text? = none,
+  start: Moment,
+  end: Moment,
+  amount: Amount,
 } where start <= end, "ends before it starts"
 
-pub Charge is Json
+pub SentCharge is Json
+
+pub Charge is StandIn {
+  fn stand_in(self) -> SentCharge {
+    Charge { id, resource, description, start, end, amount } = self
+    SentCharge { id, resource, description, start, end, amount }
+  }
+
+  fn from_stand_in(take sent: SentCharge) -> Charge? {
+    SentCharge { id, resource, description, start, end, amount } = take sent
+    Charge { id, resource: unless_empty(resource), description, start, end, amount }
+  }
+}
+
+// Both services may write "" for a name that they leave out.
+pub fn unless_empty(take sent: Text?) -> Name? { Name.of(try sent) }
 
 // What the provider says of a whole bill. Each time that it's reissued, it gets a new revision.
 pub data Header is Json { revision: Name, currency: Name, total: Amount }
 
 // `next` is the cursor for the following page, if there is one.
-pub data Page is Json { revision: Name, charges: List<Charge>, next: Name? = none }
+pub data Page { revision: Name, charges: List<Charge>, next: Name? = none }
+
+pub data SentPage is Json { revision: Name, charges: List<Charge>, next: Text? = none }
+
+pub Page is StandIn {
+  fn stand_in(self) -> SentPage {
+    SentPage { revision: @revision, charges: @charges, next: @next }
+  }
+
+  fn from_stand_in(take sent: SentPage) -> Page? {
+    Page { revision: sent.revision, charges: sent.charges, next: unless_empty(sent.next) }
+  }
+}
 
 pub type Bill { pub readonly header: Header, pub readonly charges: List<Charge> }
   claim @charges.sum(charge => charge.amount.units) == @header.total.units

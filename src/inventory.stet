@@ -1,6 +1,6 @@
 // What the inventory knows of each resource, and whom that makes a resource hand its costs to.
 import json { Json }
-import ./bill { Name }
+import ./bill { Name, unless_empty }
 import ./history { History }
 
 pub type Units = Int where it >= 0
@@ -15,9 +15,51 @@ pub data Period {
   owner: Name? = none,
   parent: Name? = none,
   usage: Usage? = none,
-} where start <= (end else start), "ends before it starts"
+} where start <= (end else start)
 
-pub Period is Json
+// A period as the inventory writes it, where an empty `end`, `owner` or `parent` means none.
+pub data SentPeriod {
+  start: Moment,
+  end: End? = none,
+  owner: Text? = none,
+  parent: Text? = none,
+  usage: Usage? = none,
+} where start <= (end?.moment else start), "ends before it starts"
+
+pub SentPeriod is Json
+
+pub Period is StandIn {
+  fn stand_in(self) -> SentPeriod {
+    Period { start, end, owner, parent, usage } = self
+    SentPeriod { start, end: end.map(moment => End { moment }), owner, parent, usage }
+  }
+
+  fn from_stand_in(take sent: SentPeriod) -> Period? {
+    SentPeriod { start, end, owner, parent, usage } = take sent
+    Period {
+      start,
+      end: end?.moment,
+      owner: unless_empty(owner),
+      parent: unless_empty(parent),
+      usage,
+    }
+  }
+}
+
+// A time, or "" for none.
+pub data End { moment: Moment? }
+
+pub End is Shown, FromText {
+  misfit = "must be a date and time, such as 2026-01-02T03:04:05Z"
+
+  fn text(self) -> Text { @moment.map(moment => "{moment}") else "" }
+
+  // This reads what a `start` may be. `time.parse` would refuse 9999-12-31T23:59:59-05:00.
+  fn read(text: Str) -> End? {
+    if text.is_empty() { return End { moment: none } }
+    End { moment: try json.try_decode<Moment>(json.quote(text)) }
+  }
+}
 
 // The periods may be in any order, and may have gaps or overlap.
 pub data Resource is Json { id: Name, history: List<Period> }

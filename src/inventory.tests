@@ -71,3 +71,10 @@ test "any name or time of the inventory's that's empty reads as if it were left 
 test "a user's name can't be empty" {
   expect json.try_decode<Usage>(each(`{"teams":{"":1}}`, `{"resources":{"":0}}`)) is none
 }
+
+test "a period may end at any time that it may start at" {
+  time = each("9999-12-31T23:59:59-05:00", "2026-12-01T00:00:00.1234567Z", "2026-12-01", " ")
+  moment = json.try_decode<Moment>(json.quote(time))
+  period = json.object().put("start", hour(0)).put("end", time).finish()
+  expect json.try_decode<Period>(period) == moment.map(end => Period { start: hour(0), end })
+}
