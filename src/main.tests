@@ -432,6 +432,13 @@ fn expect_totals(totals: [(Str, Str)]) {
     == totals.map(((team, total)) => "{team} {total}")
 }
 
+// The message has to have all of these words.
+fn expect_refusal(words: [Str]) {
+  result = run_command(command)
+  for word in words { expect result.stderr.contains(word) }
+  expect result.exit_code == 1 and result.stdout == "" and files_of_run(1).is_empty()
+}
+
 fn services_with_empty_fields() -> Verbatim {
   Verbatim {
     total: 40,
@@ -457,6 +464,35 @@ test "an empty cursor doesn't pass part of a bill off as the whole" {
   services.charges.truncate(1)
   with Peers = edit services {
     with_services(() => expect_failure(1, "its lines add up to 10.00, but its total is 40.00"))
+  }
+}
+
+// Ads has owned 300 machines all year. vm-217 also has these periods, and its charge these fields.
+fn services_with_odd_machine(periods: List<Text> = [], fields: Str = "") -> Verbatim {
+  usual = sent_period("2026-01-01", none, `"owner":"ads"`)
+  var charges = List.filled_by(300, at => sent_charge("c{at}", "vm-{at}", 10))
+  var histories = List.filled_by(300, at => (Text("vm-{at}"), List.filled(1, usual)))
+  charges[217] = with_fields(charges[217], fields)
+  histories[217].1.extend(periods)
+  Verbatim { total: 3000, charges, resources: sent_resources(histories) }
+}
+
+test "a refusal names the bad charge, and says what's wrong with it" {
+  (fields, fault) =
+    each((`"end":"2026-11-30T00:00:00Z"`, "ends before it starts"), (`"amount":9.995`, "amount"))
+  with Peers = services_with_odd_machine(fields: fields) {
+    with_services(() => expect_refusal(["c217", fault]))
+  }
+}
+
+test "a refusal names the resource that has a bad period, and says what's wrong with it" {
+  (period, fault) = each(
+    (sent_period("2026-12-20", "2026-12-10"), "ends before it starts"),
+    (sent_period("2027-02-01", "2026-11-01"), "ends before it starts"),
+    (sent_period("2025-11-19", "2025-11-20", `"start":"yesterday"`), "must be a date and time"),
+  )
+  with Peers = services_with_odd_machine([period]) {
+    with_services(() => expect_refusal(["vm-217", fault]))
   }
 }
 
