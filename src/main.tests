@@ -496,6 +496,57 @@ test "a refusal names the resource that has a bad period, and says what's wrong 
   }
 }
 
+// No field of any record may be `true` or `[true]`, or be there twice. The fault comes before the
+// id.
+fn spoiled(record: Str, field: Str) -> Text {
+  var members = json.decode<Map<Text, json.RawJson>>(record) catch e { panic("{e}") }
+  right = members.swap_remove(field).map(value => value.json()) else "null"
+  value = each("true", "[true]", "{right},\"{field}\":{right}")
+  "\{\"{field}\":{value},{json.encode(members)[1..]}"
+}
+
+// The second record of each answer is the one to spoil.
+fn services_with_three_machines() -> Verbatim {
+  history: List<Text> = [sent_period("2026-01-01", none, `"owner":"ads"`)]
+  Verbatim {
+    total: 3,
+    charges: ["x", "é 1", "y"].map(name => sent_charge("line {name}", "vm {name}", 1)),
+    resources: sent_resources([("vm x", history), ("vm é 1", history), ("vm y", history)]),
+  }
+}
+
+test "whichever field of a charge is wrong, the refusal names both" {
+  field = each("id", "resource", "description", "start", "end", "amount")
+  var services = services_with_three_machines()
+  services.charges[1] = spoiled(services.charges[1], field)
+  with Peers = edit services {
+    with_services(() => expect_refusal([
+      if field == "id" { "charges[1]" } else { "line é 1" },
+      field,
+    ]))
+  }
+}
+
+test "whichever field of a resource is wrong, the refusal names both" {
+  field = each("id", "history")
+  var services = services_with_three_machines()
+  services.resources["vm é 1"] = spoiled(services.resources["vm é 1"], field)
+  with Peers = edit services {
+    with_services(() => expect_refusal([
+      if field == "id" { "resources[1]" } else { "vm é 1" },
+      field,
+    ]))
+  }
+}
+
+test "whichever field of a period is wrong, the refusal names it and the resource" {
+  field = each("start", "end", "owner", "parent", "usage")
+  period = spoiled(sent_period("2026-12-01", "2026-12-02"), field)
+  var services = services_with_three_machines()
+  services.resources["vm é 1"] = with_fields(services.resources["vm é 1"], "\"history\":[{period}]")
+  with Peers = edit services { with_services(() => expect_refusal(["vm é 1", field])) }
+}
+
 // ## The statements
 
 test "each team's statement is saved under its name" {
