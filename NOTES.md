@@ -35,6 +35,7 @@
    exactly once.
 6. Statements come from one whole issue of the bill, and never from a mix or a part.
 7. A run's statements appear all together or not at all, and no run changes an earlier one's.
+8. A run that's refused for a bad record says which record, and saves nothing.
 
 ## Other rules
 - A charge whose start and end are equal goes to whoever pays for the resource at that moment.

@@ -88,6 +88,12 @@ leaves out any that it doesn't know. A period needs only its `start`. Usage is i
      "usage": {"teams": {"ads": 50, "search": 45}, "resources": {"ci": 5}}}]}]}
 ```
 
+### Bad records
+
+A bad charge, resource or period fails the run, with exit 1 and nothing saved. The message gives the
+charge's or the resource's id, and says what's wrong. If the id itself is missing or bad, it gives
+the record's place in the answer. Of several bad records, it names one.
+
 ## What's proved and what's tested
 
 ### Proved

@@ -1,6 +1,8 @@
 // How both services are called. Every call only reads, so one that fails can be made again.
+import error
 import json { Json }
 import web
+import ./bill { Name }
 
 // A page's size is the service's choice, so this is only meant to stop an answer that never ends.
 const max_response_bytes = 1 << 30
@@ -12,5 +14,29 @@ pub fn client(url: Url, take auth: web.Auth) -> web.Client {
 
 pub fn ask<T: Json + Owned>(api: web.Client, path: Url, call: web.Request = web.Request {}) -> T {
   reading = web.Request { ..call, effect: :reads, decompress: true, max_body: max_response_bytes }
-  api.request(path, reading).parse_json<T>()
+  response = api.request(path, reading)
+  response.parse_json<T>() catch e { fail blame_record<T>(response.body) else e }
+}
+
+data Identified is Json { id: Name }
+
+// Nobody sees the answers, so a fault at `charges[17].amount` is reported under that charge's id.
+// Returns none if the fault isn't in a record, or the record has no good id.
+fn blame_record<T: Json + Owned>(answer: [u8]) -> error.Error? {
+  fault = try json.find_read_error<T>(answer)
+  (list, rest) = fault.path.cut('[')
+  (index, field) = (try rest).cut(']')
+
+  // The records are left unparsed, since the fault may be one that the parser would refuse.
+  shallow = json.Options { max_depth: 2, keep_deeper_raw: true, allow_duplicates: true }
+  doc = json.parse_with(answer, shallow) catch _ { return none }
+  records = try (try doc.root().as_object()).first_where(member => member.name == list)
+  record = records.value.item(try index.to_int()).decode<Identified>() catch _ { return none }
+  bad_record(record.id, (try field).trim_prefix("."), fault.reason)
+}
+
+// `field` is where in the record the fault is, or empty if it's in the record as a whole.
+fn bad_record(id: Name, field: Str, reason: LogLine) -> error.Error {
+  if field.is_empty() { return error.other("the record of {id} is wrong: {reason}") }
+  error.other("the record of {id} is wrong at {field}: {reason}")
 }
