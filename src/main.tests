@@ -547,6 +547,25 @@ test "whichever field of a period is wrong, the refusal names it and the resourc
   with Peers = edit services { with_services(() => expect_refusal(["vm é 1", field])) }
 }
 
+test "bad periods from before the bill are skipped" {
+  periods: List<Text> = [
+    sent_period("2025-11-21", "2025-11-20"),
+    sent_period("2025-10-01", "2025-11-01", `"usage":{"teams":{"ads":-1}}`),
+  ]
+  with Peers = services_with_odd_machine(periods) {
+    with_services(() => expect_totals([("ads", "3000.00"), ("", "0.00")]))
+  }
+}
+
+test "a period that starts as the bill ends doesn't bring in its parent's bad record" {
+  next_month = sent_period("2027-01-01", none, `"parent":"broken"`)
+  var services = services_with_odd_machine([next_month])
+  services.resources["broken"] = `{"id":"broken","history":[{"start":"soon"}]}`
+  with Peers = edit services {
+    with_services(() => expect_totals([("ads", "3000.00"), ("", "0.00")]))
+  }
+}
+
 // ## The statements
 
 test "each team's statement is saved under its name" {
