@@ -14,7 +14,7 @@ import ./generated { any_charge, any_inventory, any_timeline }
 import ./history { History }
 import ./inventory { Inventory, Period, Resource }
 import ./money { Money }
-import ./samples { bill_of, charge, child_of, inventory_of, owned, used_by }
+import ./samples { bill_of, charge, child_of, hour, inventory_of, owned, used_by }
 import ./summary
 
 with scenarios
@@ -563,6 +563,84 @@ test "a period that starts as the bill ends doesn't bring in its parent's bad re
   services.resources["broken"] = `{"id":"broken","history":[{"start":"soon"}]}`
   with Peers = edit services {
     with_services(() => expect_totals([("ads", "3000.00"), ("", "0.00")]))
+  }
+}
+
+const period_faults: List<Text> = [
+  `"owner":7`,
+  `"parent":["project"]`,
+  `"owner":"ads","owner":"search"`,
+  `"usage":""`,
+  `"usage":{"teams":{"ads":-1}}`,
+  `"usage":{"teams":{"ads":1,"ads":2}}`,
+  `"usage":{"resources":{"":1}}`,
+  `"usage":{"resources":{"broken":1e999}}`,
+  "\"usage\":{"[".repeat(200)}{"]".repeat(200)}",
+]
+
+// These are few and close, so that times often tie, or miss by a microsecond.
+fn close_times() -> List<Moment> {
+  [hour(-5), hour(0) - 1us, hour(0), hour(0) + 1us, hour(5) - 1us, hour(5), hour(5) + 1us, hour(9)]
+}
+
+// The rules of README.md, asked of one moment at a time.
+fn is_in_bills_time(charges: [Charge], at: Moment) -> Bool {
+  charges.any(line => line.start <= at)
+    and charges.any(line => at < line.end or (line.start == at and line.end == at))
+}
+
+fn is_between(start: Moment, end: Moment?, at: Moment) -> Bool {
+  if end is some(other) { start <= at < other or other <= at < start } else { start <= at }
+}
+
+test "a period stops the run if it's bad and in the bill's time, and outside it changes nothing" (
+  seed: u64,
+) {
+  set_time_limit(120s)
+  var rng = random.new(seed)
+  times = close_times()
+  charges = List.filled_by(1 + rng.below(3), at => {
+    (a, b) = (times[2 + rng.below(4)], times[2 + rng.below(4)])
+    resource: Name? = if at < 2 { "vm" } else { none }
+    Charge { id: "c{at}", resource, start: min(a, b), end: max(a, b), amount: 1 }
+  })
+
+  start = times[rng.below(times.size)]
+  end = times.get(rng.below(times.size + 1))
+  is_inside = times.any(at => is_in_bills_time(charges, at) and is_between(start, end, at))
+
+  // Its times may be its only fault. If it's outside it may be good, and still mustn't be followed.
+  var fields = period_faults[rng.below(period_faults.size)]
+  is_outside = not is_inside and not is_in_bills_time(charges, start)
+  if (is_outside or start > (end else start)) and rng.below(2) == 0 { fields = `"parent":"broken"` }
+
+  written_end = end.map(moment => json.encode(moment)) else [`""`, "null"][rng.below(2)]
+  period = "\{{fields},\"start\":{json.encode(start)},\"end\":{written_end}}"
+  var histories: List<(Text, List<Text>)> = [
+    ("vm", [sent_period("2026-01-01", none, `"parent":"project"`)]),
+    ("project", [sent_period("2026-01-01", none, `"owner":"ads"`)]),
+    ("broken", ["null"]),
+  ]
+  services = Verbatim {
+    total: Money(charges.size),
+    charges: charges.map(line => json.encode(line)),
+    resources: sent_resources(histories),
+  }
+
+  odd = rng.below(2)
+  histories[odd].1.insert(rng.below(2), period)
+  with Peers = take services {
+    with_services(() => {
+      expect run_command(command).exit_code == 0
+      Peers.resources = sent_resources(histories)
+      result = run_command(command)
+      if is_inside {
+        expect result.exit_code == 1 and result.stderr.contains("the record of {histories[odd].0} ")
+        expect files_of_run(2).is_empty()
+      } else {
+        expect result.stderr == "" and files_of_run(2) == files_of_run(1)
+      }
+    })
   }
 }
 
