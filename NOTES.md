@@ -3,8 +3,7 @@
 ## Open questions
 1. **What do the two services really look like?** SPEC.md names no provider and no inventory, so
    README.md defines a small JSON API for each. Fields that it doesn't name are skipped, so usage
-   under a third heading, such as `projects`, is ignored and the other users pay for it. One bad
-   period however old fails the run.
+   under a third heading, such as `projects`, is ignored and the other users pay for it.
    The inventory has no revision, so an edit between two lookups goes unnoticed.
 2. **How much of a cost is "caught in a circle"?** We leave unassigned each share that would be
    handed to a resource from which the rules lead back. A team that uses a platform in the circle
@@ -36,6 +35,8 @@
 6. Statements come from one whole issue of the bill, and never from a mix or a part.
 7. A run's statements appear all together or not at all, and no run changes an earlier one's.
 8. A run that's refused for a bad record says which record, and saves nothing.
+9. A period whose times can be read, and lie outside the bill's time, never stops a run or changes a
+   statement.
 
 ## Other rules
 - A charge whose start and end are equal goes to whoever pays for the resource at that moment.
@@ -46,6 +47,10 @@
   totals that are nearest to their next cent. The unassigned total takes part like a team's.
 - A circle is judged moment by moment, and may include parents. A platform that uses itself is one.
 - Where two of a resource's periods overlap, those hours are unassigned even if the two agree.
+- A period that ends before it starts covers its earlier time but not its later one. A bad period
+  whose two times are equal covers no moment, so it's always skipped.
+- An answer that isn't JSON in UTF-8 has no times that can be read, so it fails the run even if the
+  fault is in an old period.
 - Team names are compared exactly. A file's name has the team's letters and digits in lower case,
   with a number added if that's taken.
 - In the CSV files, text that a spreadsheet would run or turn into a number gets a `'` before it,

@@ -94,6 +94,11 @@ A bad charge, resource or period fails the run, with exit 1 and nothing saved. T
 charge's or the resource's id, and says what's wrong. If the id itself is missing or bad, it gives
 the record's place in the answer. Of several bad records, it names one.
 
+A bad period is skipped instead, whatever else is wrong with it, if its times can be read and it
+covers no moment of the bill's time. The bill's time runs from the earliest start of its charges up
+to their latest end, and includes that end only if a one-time charge falls on it. For this test, a
+period that ends before it starts covers the time between its two times.
+
 ## What's proved and what's tested
 
 ### Proved
@@ -131,6 +136,8 @@ These are proved of the code around the calculation:
   accepted, are only tested.
 - A lookup has at most 100 ids. Trimming a history keeps every period that's in force during any
   charge. That every resource which matters is looked up, and its answer kept, is only tested.
+- The bill's time is worked out as defined above, and so is whether a period's two times cover any
+  moment of it. Reading those times, and then skipping or refusing the period, are only tested.
 - The statements that are passed on to be saved are the division of the bill that was downloaded, by
   the inventory that was looked up for it.
 - A run's folder gets its name only after its files have been saved with no failure, by a rename

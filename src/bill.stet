@@ -46,6 +46,26 @@ pub Charge is StandIn {
 // Both services may write "" for a name that they leave out.
 pub fn unless_empty(take sent: Text?) -> Name? { Name.of(try sent) }
 
+// Every moment from `first` to `last`, including both.
+pub data Span { first: Moment, last: Moment }
+
+// Returns the bill's time. It runs from the earliest start up to the latest end, and only includes
+// that end if a one-time charge falls on it.
+pub fn time_of(charges: [Charge]) -> Span? {
+  claim (result is none) == charges.is_empty()
+  claim if result is some(time) {
+    every at: Moment {
+      (time.first <= at <= time.last)
+        == ((any charge in charges { charge.start <= at })
+          and any charge in charges { at < charge.end or at <= charge.start })
+    }
+  }
+
+  first = try charges.map(charge => charge.start).min()
+  last = try charges.map(charge => max(charge.start, charge.end - 1us)).max()
+  Span { first, last }
+}
+
 // What the provider says of a whole bill. Each time that it's reissued, it gets a new revision.
 pub data Header is Json { revision: Name, currency: Name, total: Amount }
 

@@ -1,4 +1,4 @@
-import ./samples { charge, expect_empty_as_missing, expect_null_as_missing }
+import ./samples { charge, expect_empty_as_missing, expect_null_as_missing, hour }
 
 fn header(total: Amount) -> Header { Header { revision: "r1", currency: "USD", total } }
 fn page(charges: List<Charge>) -> Page { Page { revision: "r1", charges } }
@@ -56,4 +56,11 @@ test "a required name can't be empty, nor a required list null" {
   expect json.try_decode<Header>(json.encode(header(5)).replace(each("r1", "USD"), "")) is none
   expect json.try_decode<Page>(`{"revision":"","charges":[]}`) is none
   expect json.try_decode<Page>(`{"revision":"r1","charges":null}`) is none
+}
+
+test "the bill's time includes its end only if a one-time charge falls on it" {
+  lines = [charge("a", "vm", 1, 4, 9), charge("b", none, 1, 2, 3), charge("c", "vm", 1, 9, 9)]
+  expect time_of(lines[..2]) == Span { first: hour(2), last: hour(9) - 1us }
+  expect time_of(lines) == Span { first: hour(2), last: hour(9) }
+  expect time_of(lines[2..]) == Span { first: hour(9), last: hour(9) }
 }

@@ -62,7 +62,7 @@ pub End is Shown, FromText {
 }
 
 // The periods may be in any order, and may have gaps or overlap.
-pub data Resource is Json { id: Name, history: List<Period> }
+pub data Resource { id: Name, history: List<Period> }
 
 // Returns every resource that this one ever names as its parent or its user.
 pub fn Resource.related(self) -> List<Name> {
@@ -136,8 +136,7 @@ pub fn Period.covers(self, at: Moment) -> Bool {
   @start <= at and (@end is none or (@end is some(end) and at < end))
 }
 
-// Whether the period covers any moment from `first` to `last`. That includes `last`, which may be
-// when a one-time charge was made.
+// Whether the period covers any moment from `first` to `last`. That includes `last`.
 fn Period.touches(self, first: Moment, last: Moment) -> Bool {
   claim every at: Moment {
     if first <= at <= last and @covers(at) { result }

@@ -59,13 +59,10 @@ test "any field of the inventory's that may be left out may be null" {
   period = Period { ..owned("infra", 0, 5), parent: "project", usage }
   expect_null_as_missing(usage)
   expect_null_as_missing(period)
-  expect_null_as_missing(Resource { id: "logs", history: [period] })
 }
 
 test "any name or time of the inventory's that's empty reads as if it were left out" {
-  period = Period { ..owned("infra", 0, 5), parent: "project" }
-  expect_empty_as_missing(period)
-  expect_empty_as_missing(Resource { id: "logs", history: [period] })
+  expect_empty_as_missing(Period { ..owned("infra", 0, 5), parent: "project" })
 }
 
 test "a user's name can't be empty" {

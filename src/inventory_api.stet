@@ -1,12 +1,12 @@
 // The inventory service's API.
 import error
-import json { Json }
+import json { Json, RawJson }
 import settings
 import tasks
 import web
-import ./bill { Charge, Name }
+import ./bill { Charge, Name, Span }
 import ./history { History }
-import ./inventory { Inventory, Resource }
+import ./inventory { End, Inventory, Period, Resource }
 import ./service
 
 const ids_per_call = 100
@@ -23,29 +23,35 @@ data Question is Json { ids: List<Name> }
 
 // A resource that the inventory doesn't know is left out. If a 404 meant that, a wrong URL would
 // pass for a bill that nobody owns.
-data Answer is Json { resources: List<Resource> }
+data Answer is Json { resources: List<SentResource> }
+
+// The periods are read one at a time, since a bad one may not matter.
+data SentResource is Json { id: Name, history: List<RawJson> }
 
 // Looks up the charges' resources, their parents and their users, and so on, asking for each only
-// once. A history may go back years, so only the periods around the charges are kept and followed.
+// once. A history may go back years, so only the periods in the bill's time are kept and followed.
 pub fn InventoryApi.look_up(self, charges: [Charge]) -> Inventory {
-  // What's kept covers every charge, in whatever order the bill lists them.
+  // What's kept covers every moment of every charge, in whatever order the bill lists them.
   claim before Resource.trim(_, from, to) {
-    every charge in charges { from <= charge.start and charge.end <= to }
+    every charge in charges {
+      every at: Moment {
+        if at == charge.start or charge.start <= at < charge.end { from <= at <= to }
+      }
+    }
   }
 
-  first = charges.map(charge => charge.start).min() else return Inventory {}
-  last = charges.map(charge => charge.end).max() else return Inventory {}
+  time = bill.time_of(charges) else return Inventory {}
 
   var inventory = Inventory {}, asked = 0
   var wanted = Set.of(charges.filter_map(charge => charge.resource))
   while asked < wanted.size {
     batches = wanted.keys()[asked..].chunks(ids_per_call).map(batch => copy batch)
     asked = wanted.size
-    answers = tasks.map(batches, max_tasks: calls_at_once, batch => @fetch(batch))
+    answers = tasks.map(batches, max_tasks: calls_at_once, batch => @fetch(batch, time))
     for resources in take answers {
       for whole in take resources {
         var resource = whole
-        resource.trim(first, last)
+        resource.trim(time.first, time.last)
         wanted.extend(resource.related())
         inventory.histories[resource.id] = History(resource.history)
       }
@@ -55,7 +61,7 @@ pub fn InventoryApi.look_up(self, charges: [Charge]) -> Inventory {
   inventory
 }
 
-fn InventoryApi.fetch(self, ids: [Name]) -> List<Resource> {
+fn InventoryApi.fetch(self, ids: [Name], time: Span) -> List<Resource> {
   // This is the service's limit, whatever size of batch we choose.
   proved require ids.size <= 100
 
@@ -69,5 +75,39 @@ fn InventoryApi.fetch(self, ids: [Name]) -> List<Resource> {
     }
   }
 
-  answer.resources
+  answer.resources.map(sent => Resource {
+    id: sent.id,
+    history: sent.history.filter_map(period => read_period(sent.id, period, time)),
+  })
+}
+
+// Returns none for a bad period that covers no moment of the bill's time, and fails for any other.
+fn read_period(id: Name, sent: RawJson, time: Span) -> Period? {
+  sent.decode<Period>() catch fault {
+    times = sent.decode<Times>() catch e {
+      fail service.bad_record("a period in the history of {id}", e.path, e.reason)
+    }
+
+    if not times.meet(time) { return none }
+    fail service.bad_record("the period of {id} from {times.start}", fault.path, fault.reason)
+  }
+}
+
+// What's needed of a bad period to tell whether it matters.
+data Times is Json { start: Moment, end: End? = none }
+
+// Whether any moment of the span is between these times, whichever of them comes first.
+fn Times.meet(self, time: Span) -> Bool {
+  claim result == any at: Moment {
+    time.first <= at <= time.last
+      and if @end?.moment is some(end) {
+        @start <= at < end or end <= at < @start
+      } else {
+        @start <= at
+      }
+  }
+
+  end = @end?.moment else return max(@start, time.first) <= time.last
+  earliest = max(min(@start, end), time.first)
+  earliest <= time.last and earliest < max(@start, end)
 }

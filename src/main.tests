@@ -12,7 +12,7 @@ import ./allocation
 import ./bill { Charge, Header, Name, Page }
 import ./generated { any_charge, any_inventory, any_timeline }
 import ./history { History }
-import ./inventory { Inventory, Period, Resource }
+import ./inventory { Inventory, Period }
 import ./money { Money }
 import ./samples { bill_of, charge, child_of, hour, inventory_of, owned, used_by }
 import ./summary
@@ -99,9 +99,9 @@ fn Services.look_up(edit self, question: Str) -> FakeResponse {
 
   if ids.size > 100 { return FakeResponse { status: 413 } }
   @looked_up.extend(ids)
-  found = ids.filter_map(id => Resource {
-    id,
-    history: (try @known.histories.get(id)).periods.reversed(),
+  found = ids.filter_map(id => {
+    history = (try @known.histories.get(id)).periods.reversed()
+    json.object().put("id", id).put("history", history).finish_raw()
   })
 
   FakeResponse { body: json.object().put("resources", found).finish() }
@@ -635,7 +635,7 @@ test "a period stops the run if it's bad and in the bill's time, and outside it 
       Peers.resources = sent_resources(histories)
       result = run_command(command)
       if is_inside {
-        expect result.exit_code == 1 and result.stderr.contains("the record of {histories[odd].0} ")
+        expect result.exit_code == 1 and result.stderr.contains(" of {histories[odd].0} ")
         expect files_of_run(2).is_empty()
       } else {
         expect result.stderr == "" and files_of_run(2) == files_of_run(1)

@@ -32,11 +32,11 @@ fn blame_record<T: Json + Owned>(answer: [u8]) -> error.Error? {
   doc = json.parse_with(answer, shallow) catch _ { return none }
   records = try (try doc.root().as_object()).first_where(member => member.name == list)
   record = records.value.item(try index.to_int()).decode<Identified>() catch _ { return none }
-  bad_record(record.id, (try field).trim_prefix("."), fault.reason)
+  bad_record("the record of {record.id}", (try field).trim_prefix("."), fault.reason)
 }
 
 // `field` is where in the record the fault is, or empty if it's in the record as a whole.
-fn bad_record(id: Name, field: Str, reason: LogLine) -> error.Error {
-  if field.is_empty() { return error.other("the record of {id} is wrong: {reason}") }
-  error.other("the record of {id} is wrong at {field}: {reason}")
+pub fn bad_record(record: LogLine, field: Str, reason: LogLine) -> error.Error {
+  if field.is_empty() { return error.other("{record} is wrong: {reason}") }
+  error.other("{record} is wrong at {field}: {reason}")
 }
