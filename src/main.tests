@@ -644,6 +644,43 @@ test "a period stops the run if it's bad and in the bill's time, and outside it 
   }
 }
 
+const usage_by_projects = `"usage":{"teams":{"ads":10},"projects":{"p7":90}}`
+
+fn services_with_logs(periods: List<Text>) -> Verbatim {
+  resources = sent_resources([("logs", periods)])
+  Verbatim { total: 1000, charges: [sent_charge("c1", "logs", 1000)], resources }
+}
+
+test "usage under an unknown heading is refused, and isn't left for others to pay" {
+  (usage, heading) =
+    each((usage_by_projects, "projects"), (`"usage":{"ads":10,"search":90}`, "usage.ads"))
+  with Peers =
+      services_with_logs([sent_period("2026-12-01", none, "\"owner\":\"infra\",{usage}")]) {
+    with_services(() => expect_refusal(["logs", heading]))
+  }
+}
+
+fn services_with_projects_in_other_months() -> Verbatim {
+  december = `"usage":{"teams":{"ads":10,"search":30}},"cost_center":"x"`
+  services_with_logs([
+    sent_period("2026-11-01", "2026-12-01", usage_by_projects),
+    sent_period("2026-12-01", "2027-01-01", december),
+    sent_period("2027-01-01", none, usage_by_projects),
+  ])
+}
+
+test "an unknown heading in another month is skipped, and so is an unknown field beside usage"
+    with Peers = services_with_projects_in_other_months() {
+  with_services(() => expect_totals([("ads", "250.00"), ("search", "750.00"), ("", "0.00")]))
+}
+
+test "a one-time charge at the bill's end makes the next month's heading matter" {
+  var services = services_with_projects_in_other_months()
+  services.charges.push(sent_charge("c2", "logs", 5, `"start":"2027-01-01T00:00:00Z"`))
+  services.total += 5
+  with Peers = edit services { with_services(() => expect_refusal(["logs", "projects"])) }
+}
+
 // ## The statements
 
 test "each team's statement is saved under its name" {
