@@ -1,3 +1,4 @@
+import random
 import ./samples {
   child_of, expect_empty_as_missing, expect_null_as_missing, hour, inventory_of, owned, used_by,
 }
@@ -74,4 +75,36 @@ test "a period may end at any time that it may start at" {
   moment = json.try_decode<Moment>(json.quote(time))
   period = json.object().put("start", hour(0)).put("end", time).finish()
   expect json.try_decode<Period>(period) == moment.map(end => Period { start: hour(0), end })
+}
+
+// Headings and users may repeat, and what's under a heading may be a bare number, or nothing.
+test "a usage is either refused, or every unit that's written in it counts" (seed: u64) {
+  var rng = random.new(seed), fields = List<Text>(), written = 0
+  headings = ["teams", "resources", "teams", "resources", "projects", "Teams", "team", "ads", ""]
+  var seen = Set<Str>(), is_good = true
+  for _ in 0..rng.below(4) {
+    heading = headings[rng.below(headings.size)]
+    (a, b, other) = (rng.below(50), rng.below(50), ["ci", "ci", "ads"][rng.below(3)])
+    shapes: List<(Text, Int, Bool)> = [
+      ("\{\"ads\":{a}}", a, true),
+      ("\{\"ads\":{a},\"{other}\":{b}}", a + b, other != "ads"),
+      ("\{}", 0, true),
+      ("null", 0, true),
+      ("{a}", a, false),
+    ]
+    (value, units, is_good_value) = shapes[rng.below(shapes.size)]
+    fields.push("\"{heading}\":{value}")
+    written += units
+    if not (seen.add(heading) and heading is "teams" | "resources" and is_good_value) {
+      is_good = false
+    }
+  }
+
+  period = "\{\"start\":\"{hour(0)}\",\"usage\":\{{fields.join(",")}}}"
+  usage = json.try_decode<Period>(period)?.usage
+  if usage is some(kept) {
+    expect kept.handoffs().sum(handoff => handoff.weight) == written
+  }
+
+  expect (usage is not none) == is_good
 }

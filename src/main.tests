@@ -571,6 +571,7 @@ const period_faults: List<Text> = [
   `"parent":["project"]`,
   `"owner":"ads","owner":"search"`,
   `"usage":""`,
+  `"usage":{"teams":{"ads":1},"projects":{"p7":9}}`,
   `"usage":{"teams":{"ads":-1}}`,
   `"usage":{"teams":{"ads":1,"ads":2}}`,
   `"usage":{"resources":{"":1}}`,
