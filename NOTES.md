@@ -2,8 +2,7 @@
 
 ## Open questions
 1. **What do the two services really look like?** SPEC.md names no provider and no inventory, so
-   README.md defines a small JSON API for each. Fields that it doesn't name are skipped, so usage
-   under a third heading, such as `projects`, is ignored and the other users pay for it.
+   README.md defines a small JSON API for each.
    The inventory has no revision, so an edit between two lookups goes unnoticed.
 2. **How much of a cost is "caught in a circle"?** We leave unassigned each share that would be
    handed to a resource from which the rules lead back. A team that uses a platform in the circle
@@ -37,6 +36,7 @@
 8. A run that's refused for a bad record says which record, and saves nothing.
 9. A period whose times can be read, and lie outside the bill's time, never stops a run or changes a
    statement.
+10. No team pays more because some of a platform's usage was passed over.
 
 ## Other rules
 - A charge whose start and end are equal goes to whoever pays for the resource at that moment.

@@ -90,6 +90,9 @@ leaves out any that it doesn't know. A period needs only its `start`. Usage is i
 
 ### Bad records
 
+A period is bad if its `usage` has any field but `teams` and `resources`, since nobody can tell who
+is behind another heading. The message names the heading. Unknown fields anywhere else are skipped.
+
 A bad charge, resource or period fails the run, with exit 1 and nothing saved. The message gives the
 charge's or the resource's id, and says what's wrong. If the id itself is missing or bad, it gives
 the record's place in the answer. Of several bad records, it names one.

@@ -6,7 +6,30 @@ import ./history { History }
 pub type Units = Int where it >= 0
 
 // How much each team and each other resource used a shared platform, in any one unit.
-pub data Usage is Json { teams: Map<Name, Units> = Map(), resources: Map<Name, Units> = Map() }
+pub data Usage { teams: Map<Name, Units> = Map(), resources: Map<Name, Units> = Map() }
+
+// Unknown fields are skipped elsewhere. If one were here, the other users would pay for its usage.
+pub type Heading = Text where it == "teams" or it == "resources", "isn't teams or resources"
+pub type SentUsage = Map<Heading, Map<Name, Units>?>
+
+pub Usage is StandIn {
+  fn stand_in(self) -> SentUsage { Map.of_pairs([("teams", @teams), ("resources", @resources)]) }
+
+  fn from_stand_in(take sent: SentUsage) -> Usage? {
+    // Whatever headings a Heading allows, none of their users is lost.
+    claim result is some(usage) and every heading, listed in old sent {
+      if listed is some(users) {
+        users == if heading == "teams" { usage.teams } else { usage.resources }
+      }
+    }
+
+    var rest = sent
+    Usage {
+      teams: (rest.swap_remove("teams") else none) else Map(),
+      resources: (rest.swap_remove("resources") else none) else Map(),
+    }
+  }
+}
 
 // What was true of a resource from `start` up to `end`, or from then on if there's no `end`.
 pub data Period {
