@@ -1,27 +1,7 @@
 # Notes
 
 ## Open questions
-1. **What do the two services really look like?** SPEC.md names no provider and no inventory, so
-   README.md defines a small JSON API for each.
-   The inventory has no revision, so an edit between two lookups goes unnoticed.
-2. **How much of a cost is "caught in a circle"?** We leave unassigned each share that would be
-   handed to a resource from which the rules lead back. A team that uses a platform in the circle
-   directly still pays its own share. The other reading leaves the whole platform unassigned.
-   A third unassigns only what really comes back. If `ci` uses 99% of a cluster, and the cluster
-   uses 0.1% of `ci`, we leave 99% of the cluster unassigned, and that reading about 0.1%.
-3. **Does a platform's child follow the platform's sharing rule?** We say yes, unless the child has
-   an owner or usage of its own. So a cluster's nodes are paid for by the cluster's users.
-   A child with no owner that uses its own parent is then a circle. It could instead inherit the
-   platform's owner.
-4. **Who pays for a platform that nobody used?** Its owner, or else whoever pays for its parent.
-5. **Who pays for a line that names no resource,** such as tax or support? Nobody: it's unassigned.
-6. **Should a statement be smaller than a row for each share, each with its whole trail?** Twenty
-   machines billed by the hour, in a cluster with 2,000 users, make 1.9 GB of statements. Twenty
-   monthly lines make 1.3 GB, and need 1.6 GB of memory, if 1,000 users each change hands once.
-   Excel holds about a million rows, and 32,767 characters in a cell. Trails could go in a file of
-   their own, and rows that differ only in their hours could be joined.
-7. **Should every id with a digit be marked as text in the CSV files?** We don't mark `vm-1`, and so
-   nor `MAR12`, which a spreadsheet shows as a date.
+There are none.
 
 ## Rules that must always hold
 1. Team totals plus unassigned costs equal the bill, to the cent.
@@ -39,6 +19,15 @@
 10. No team pays more because some of a platform's usage was passed over.
 
 ## Other rules
+- The two services' APIs are as README.md defines them.
+- A share is caught in a circle if it would be handed to a resource from which the rules lead back,
+  even when little would come back, since a circle is for people to fix. A team that uses a platform
+  in the circle directly still pays its own share.
+- A platform's child follows the platform's sharing rule, unless it has an owner or usage of its own.
+  So a child with no owner that uses its own parent is a circle.
+- A platform that nobody used is paid for by its owner, or else by whoever pays for its parent.
+- A line that names no resource, such as tax or support, stays unassigned.
+- A statement keeps a row for each share, with its whole trail, however large that makes it.
 - A charge whose start and end are equal goes to whoever pays for the resource at that moment.
 - Times count to the microsecond, and any finer digits are dropped. They aren't rounded to hours.
 - A credit is divided as a charge for the same hours would be, so a team's total may be negative.
@@ -49,12 +38,13 @@
 - Where two of a resource's periods overlap, those hours are unassigned even if the two agree.
 - A period that ends before it starts covers its earlier time but not its later one. A bad period
   whose two times are equal covers no moment, so it's always skipped.
+- An unknown heading in a usage makes its period bad even if it's null or has nothing under it.
 - An answer that isn't JSON in UTF-8 has no times that can be read, so it fails the run even if the
   fault is in an old period.
 - Team names are compared exactly. A file's name has the team's letters and digits in lower case,
   with a number added if that's taken.
-- In the CSV files, text that a spreadsheet would run or turn into a number gets a `'` before it,
-  but see question 7.
+- In the CSV files, text that a spreadsheet would run or turn into a number gets a `'` before it.
+  An id such as `vm-1` doesn't, and so nor does `MAR12`, which a spreadsheet shows as a date.
 - After a reissue the download waits 2 s and starts over, and it gives up after five downloads. A
   reissue that comes after the download has ended needs a new run.
 - If a page can't be had, the provider gets 2 s to show that it was reissued before the run fails.

@@ -88,6 +88,9 @@ leaves out any that it doesn't know. A period needs only its `start`. Usage is i
      "usage": {"teams": {"ads": 50, "search": 45}, "resources": {"ci": 5}}}]}]}
 ```
 
+The inventory has no revision, so an edit to it during a run can go unnoticed. The statements may
+then use some records from before the edit and some from after.
+
 ### Bad records
 
 A period is bad if its `usage` has any field but `teams` and `resources`, since nobody can tell who
@@ -158,7 +161,8 @@ question.
   The totals are also compared with exact fractions on a bill of 300,000 lines.
 - Which totals get the odd cents, and the order of the statements and their rows.
 - Reading the services' JSON, starting over after a reissue, retries and the lookups, against fake
-  services.
+  services. That includes empty fields, unknown headings and naming a bad record. Runs with and
+  without a generated period are compared, to see that one outside the bill's time changes nothing.
 - What's written in the files and the summary. Generated bills are run through the whole command,
   and the files are read back.
 - That time keeps in proportion to what's read and written, even with a circle of 4,000 resources or
