@@ -661,6 +661,11 @@ test "usage under an unknown heading is refused, and isn't left for others to pa
   }
 }
 
+test "a heading is named as people write it, even if the inventory escapes its letters" {
+  period = `{"start":"2026-12-01T00:00:00Z","usage":{"\u00e9quipes":{"ads":1}}}`
+  with Peers = services_with_logs([period]) { with_services(() => expect_refusal(["équipes"])) }
+}
+
 fn services_with_projects_in_other_months() -> Verbatim {
   december = `"usage":{"teams":{"ads":10,"search":30}},"cost_center":"x"`
   services_with_logs([
