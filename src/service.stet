@@ -38,5 +38,7 @@ fn blame_record<T: Json + Owned>(answer: [u8]) -> error.Error? {
 // `field` is where in the record the fault is, or empty if it's in the record as a whole.
 pub fn bad_record(record: LogLine, field: Str, reason: LogLine) -> error.Error {
   if field.is_empty() { return error.other("{record} is wrong: {reason}") }
-  error.other("{record} is wrong at {field}: {reason}")
+
+  // A json.Error's path has each name as it was sent, which may be with escapes.
+  error.other("{record} is wrong at {json.unquote("\"{field}\"") else field}: {reason}")
 }
