@@ -23,8 +23,8 @@ There are none.
 - A share is caught in a circle if it would be handed to a resource from which the rules lead back,
   even when little would come back, since a circle is for people to fix. A team that uses a platform
   in the circle directly still pays its own share.
-- A platform's child follows the platform's sharing rule, unless it has an owner or usage of its own.
-  So a child with no owner that uses its own parent is a circle.
+- A platform's child follows the platform's sharing rule, unless it has an owner or usage of its
+  own. So a child with no owner that uses its own parent is a circle.
 - A platform that nobody used is paid for by its owner, or else by whoever pays for its parent.
 - A line that names no resource, such as tax or support, stays unassigned.
 - A statement keeps a row for each share, with its whole trail, however large that makes it.
