@@ -4,8 +4,9 @@
 There are none.
 
 ## Rules that must always hold
-1. Team totals plus unassigned costs equal the bill, to the cent.
-2. A team pays for a resource only for the hours in which it owned or used it.
+1. Team totals plus unassigned costs equal the bill, to the cent, with any policy or none.
+2. A team pays for a resource only for the hours in which it owned or used it. The one
+   exception is a share that a policy gives it.
 3. A shared platform's users pay in proportion to their usage, and rounding never moves a whole
    cent from one team to another.
 4. Costs caught in a circle of sharing rules are reported, and no team pays for them.
@@ -17,6 +18,10 @@ There are none.
 9. A period whose times can be read, and lie outside the bill's time, never stops a run or changes a
    statement.
 10. No team pays more because some of a platform's usage was passed over.
+11. A policy only moves costs that would be unassigned without it. It never changes what the
+    inventory gives a team, or assigns costs caught in a circle.
+12. Every share that a policy gives names its rule.
+13. A run with a bad policy calls neither service, and saves nothing.
 
 ## Other rules
 - The two services' APIs are as README.md defines them.
@@ -26,7 +31,8 @@ There are none.
 - A platform's child follows the platform's sharing rule, unless it has an owner or usage of its
   own. So a child with no owner that uses its own parent is a circle.
 - A platform that nobody used is paid for by its owner, or else by whoever pays for its parent.
-- A line that names no resource, such as tax or support, stays unassigned.
+- A line that names no resource, such as tax or support, stays unassigned unless a line rule takes
+  it.
 - A statement keeps a row for each share, with its whole trail, however large that makes it.
 - A charge whose start and end are equal goes to whoever pays for the resource at that moment.
 - Times count to the microsecond, and any finer digits are dropped. They aren't rounded to hours.
@@ -50,3 +56,15 @@ There are none.
 - If a page can't be had, the provider gets 2 s to show that it was reissued before the run fails.
 - A call is tried up to five times, for 60 s each, and an answer may be up to 1 GiB.
 - A bill is refused if its charges and credits, without their signs, come to over 90 quadrillion.
+- A policy leaves the rows that the inventory gives a team exactly as they are. That team's total can
+  still move by a cent, since all the totals are rounded together.
+- In a policy, a field that may be left out may be null, and `"by_cost": false` is the same as leaving
+  it out. Empty text isn't a time.
+- A policy's weight may be written as 2.0 or 2e3, but not in quotes. Like usage, it has to be below
+  2^63.
+- A base for `by_cost` is the sum of shares as the statements show them, in trillionths. All that's
+  unassigned makes one base, whatever its reasons.
+- The part of a `by_cost` charge that stays unassigned names its rule too. A rule that gave only such
+  parts is unused, and one whose shares for teams come to nothing shows 0.00.
+- The summary rounds each rule's sum by itself, with half a cent going away from zero. A policy with
+  no rules adds no section.
