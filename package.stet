@@ -3,5 +3,6 @@ stet 55 sha384:26ddffcae810c9e652173bd82c143449b901fbec22662ef3d37be99e9c436ea6b
 // All that this program may access. If its code needs more, stet check says what to add.
 limits src/main.stet
   may connect to $BILLING_URL with BILLING_TOKEN, $INVENTORY_URL with INVENTORY_TOKEN
+  may read $--policy
   may edit $--out
-  only src/publish may use files
+  only src/policy_file, src/publish may use files

@@ -1,4 +1,4 @@
-// hosting-bill MONTH --out FOLDER
+// hosting-bill MONTH --out FOLDER [--policy FILE]
 //
 // Divides a month's hosting bill among teams. BILLING_URL and INVENTORY_URL say where the two
 // services are, and BILLING_TOKEN and INVENTORY_TOKEN are their tokens.
@@ -7,6 +7,7 @@ import io
 import time
 import ./allocation
 import ./inventory_api
+import ./policy_file
 import ./provider
 import ./publish
 import ./summary
@@ -15,9 +16,12 @@ import ./summary
 data Options {
   month: time.YearMonth,  // the month of the bill, such as 2026-12
   out: cli.File,          // save the statements in FOLDER/MONTH/run-N
+  policy: cli.File?,      // assign what the inventory can't by the rules in FILE
 }
 
-Options is cli.Cli { month as "MONTH", out as "--out FOLDER" }
+Options is cli.Cli {
+  month as "MONTH", out as "--out FOLDER", policy as "--policy FILE"
+}
 
 table Problem | exit_code: u8 {
   bad_answer  | 1
@@ -30,7 +34,7 @@ data Failure { problem: Problem, message: LogLine }
 
 fn run(options: Options) {
   // What's saved is the division of the bill that was downloaded, by what was looked up for it.
-  claim before publish.save(_, _, saved_bill, saved) {
+  claim before publish.save(_, _, saved_bill, saved, _) {
     (last provider.Provider.download returned downloaded and identical(downloaded, saved_bill))
       and (last inventory_api.InventoryApi.look_up(_, lines) returned known
         and lines == saved_bill.charges
@@ -38,6 +42,10 @@ fn run(options: Options) {
         and identical(divided, saved_bill)
         and identical(by, known)
         and made == saved)
+  }
+
+  given = options.policy.map(file => policy_file.load(file.path())) catch e {
+    fail Failure { problem: :bad_setting, message: "can't use the policy: {e}" }
   }
 
   (billing, resources) = (provider.configured(), inventory_api.configured()) catch e {
@@ -53,7 +61,13 @@ fn run(options: Options) {
   }
 
   statements = allocation.allocate(bill, inventory)
-  folder = publish.save(options.out.path(), options.month, bill, statements) catch e {
+  folder = publish.save(
+    options.out.path(),
+    options.month,
+    bill,
+    statements,
+    given?.source,
+  ) catch e {
     fail Failure { problem: :not_saved, message: "can't save the statements: {e}" }
   }
 

@@ -6,7 +6,7 @@ import tasks
 import time
 import server/scenarios {
   Behavior, CommandResult, FakeResponse, PeerRequest, Peers, checkpoint, peer_address, read_file,
-  run_command, start_command, write_file, set_peer, set_peer_behavior,
+  read_file_bytes, run_command, start_command, write_file, set_peer, set_peer_behavior,
 }
 import ./allocation
 import ./bill { Charge, Header, Name, Page }
@@ -796,6 +796,53 @@ test "a summary that can't be printed exits with 4, and the statements stay" {
     process = start_command(command)
     process.close_output()
     expect process.wait_for_exit(1m) == 4 and files_of_run(1).size == 4
+  })
+}
+
+// ## Policies
+
+const policy_command = "{command} --policy policy.json"
+
+fn rules_for_vm_9(first_end: Str) -> Text {
+  `{"resources": [{"id": "vm-9", "teams": {"ads": 1}, "end": "`
+    + first_end
+    + `T00:00:00Z"},`
+    + `{"id": "vm-9", "teams": {"ads": 1}, "start": "2026-12-11T00:00:00Z"}]}`
+}
+
+test "a bad policy exits with 2 before either service is called, and saves nothing" {
+  (source, message) = each(
+    ("", "no such file"),
+    (`{"line": []}`, "wrong at line:"),
+    (
+      `{"lines": [{"starts_with": "A", "by_cost": true}, {"starts_with": "B", "teams": {"ads": 0}}]}`,
+      "line rule 2 is wrong at teams.ads",
+    ),
+    (
+      `{"lines": [{"starts_with": "A", "by_cost": true, "teams": {"ads": 1}}]}`,
+      "line rule 1 can't",
+    ),
+    (`{"lines": [{"starts_with": "A"}]}`, "line rule 1 needs"),
+    (`{"lines": [{"starts_with": "A", "teams": {"ads": 1, "ads": 2}}]}`, "line rule 1 is wrong"),
+    (rules_for_vm_9("2026-12-12"), "resource rule 1 and resource rule 2"),
+  )
+  with_services(() => {
+    if not source.is_empty() { write_file("policy.json", source) }
+    since = checkpoint()
+    expect_failure(2, message, policy_command)
+    expect since.outgoing_calls("").is_empty()
+    expect read_file("out/2026-12/run-1/policy.json") is none
+  })
+}
+
+test "a run's folder has an exact copy of its policy, and none if it had none" {
+  with_services(() => {
+    source = "\u{feff} {rules_for_vm_9("2026-12-11")}\r\n"
+    write_file("policy.json", source)
+    expect run_command(policy_command).exit_code == 0
+    expect read_file_bytes("out/2026-12/run-1/policy.json") == source.bytes
+    expect run_command(command).exit_code == 0 and files_of_run(2) == files_of_run(1)
+    expect read_file("out/2026-12/run-2/policy.json") is none
   })
 }
 

@@ -1,11 +1,20 @@
 // A policy as finance writes it. Nothing in it is skipped, since a slip would move money unnoticed.
 import error
+import io
 import json { Node }
 import ./bill { Name }
 import ./policy { LineRule, Policy, ResourceRule, RuleId, Split, Teams, Weight }
 
+// `source` is kept so that a run saves the policy that it used, even if the file has changed since.
+pub data PolicyFile { source: List<u8>, policy: Policy }
+
+pub fn load(path: Path) -> PolicyFile {
+  source = io.read(path)
+  PolicyFile { source, policy: parse(source) }
+}
+
 // Fails with a message for the policy's author, which names the rule if one is at fault.
-pub fn parse(source: [u8]) -> Policy {
+fn parse(source: [u8]) -> Policy {
   policy_in(source) catch json.Error(fault) { fail describe("it", fault.path, fault.reason) }
 }
 

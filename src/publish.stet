@@ -7,7 +7,13 @@ import ./sheets
 
 // Returns the folder, which is OUT/MONTH/run-N. An earlier run's statements may have been sent out
 // already, so they're never replaced.
-pub fn save(out: Path, month: YearMonth, bill: Bill, statements: [Statement]) -> Path {
+pub fn save(
+  out: Path,
+  month: YearMonth,
+  bill: Bill,
+  statements: [Statement],
+  policy: [u8]?,
+) -> Path {
   // A folder only gets its name once its files have all been written, and never in another's place.
   claim before io.rename_new(from, _, _) { last write_files(folder: from) returned _ }
   claim if succeeds { io.rename_new(to: result) returned _ }
@@ -16,7 +22,7 @@ pub fn save(out: Path, month: YearMonth, bill: Bill, statements: [Statement]) ->
   // lock.
   claim io.remove_tree.calls.size <= 1 and write_files.calls.size <= 1
   claim before io.remove_tree(_, _) { io.lock returned _ }
-  claim before write_files(written, _, _, _) { io.remove_tree(path: written) returned _ }
+  claim before write_files(written, _, _, _, _) { io.remove_tree(path: written) returned _ }
   claim never uses files except [
     files.read,
     io.make_folders,
@@ -34,14 +40,15 @@ pub fn save(out: Path, month: YearMonth, bill: Bill, statements: [Statement]) ->
   draft: Path = "{runs}/.draft"
   io.remove_tree(draft)
   folder: Path = "{runs}/run-{last_run(io.list_names(runs)) + 1}"
-  write_files(draft, month, bill, statements)
+  write_files(draft, month, bill, statements, policy)
   io.rename_new(draft, folder)
   folder
 }
 
-fn write_files(folder: Path, month: YearMonth, bill: Bill, statements: [Statement]) {
+fn write_files(folder: Path, month: YearMonth, bill: Bill, statements: [Statement], policy: [u8]?) {
   claim if succeeds {
-    io.save_with.calls.size == statements.size and io.save.calls.size == 1
+    io.save_with.calls.size == statements.size
+      and io.save.calls.size == if policy is none { 1 } else { 2 }
   }
 
   claim if succeeds { io.save_with never failed and io.save never failed }
@@ -53,6 +60,7 @@ fn write_files(folder: Path, month: YearMonth, bill: Bill, statements: [Statemen
   }
 
   io.save("{folder}/totals.csv", sheets.totals(month, bill.header, statements, names))
+  if policy is some(source) { io.save("{folder}/policy.json", source) }
 }
 
 fn last_run(names: [Text]) -> Int {
