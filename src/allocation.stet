@@ -1,20 +1,52 @@
 // Divides a whole bill into a statement for each team, and one of what's left unassigned.
 part proofs/allocation
 
+import ./assignment { Ruling }
 import ./bill { Bill, Charge, Name }
 import ./flow { Finder, Flow, Route }
-import ./inventory { Inventory }
+import ./inventory { Inventory, Payer }
 import ./money { Fine, Money, fine_per_cent }
+import ./policy { Policy }
 import ./rules
 
 // What one payer owes for some of a charge's hours. `line` is the charge's position in the bill.
-pub data Share { line: Size, start: Moment, end: Moment, amount: Fine, route: Frozen<Route> }
+// `route` is where the inventory leads. If that's to nobody, a policy's ruling may go on from
+// there.
+pub data Share {
+  line: Size,
+  start: Moment,
+  end: Moment,
+  amount: Fine,
+  route: Frozen<Route>,
+  ruling: Frozen<Ruling>? = none,
+}
+
+pub fn Share.payer(self) -> read Payer {
+  if @ruling is some(ruling) { ruling.payer } else { @route.payer }
+}
+
+fn Share.team(self) -> Name? {
+  if @payer() is :team(team) { team } else { none }
+}
+
+// A ruling takes the place of the "nobody" that the route's trail ends with.
+pub fn Share.trail(self) -> Text {
+  ruling = @ruling else return @route.trail
+  "{@route.trail.trim_suffix("nobody")}{ruling.text}"
+}
+
+// The time from `start` up to `end`.
+pub data Stretch { start: Moment, end: Moment }
 
 // The shares are in the bill's order. The statement with no team has the unassigned costs.
 pub data Statement { team: Name?, shares: List<Share>, total: Money }
 
 // Returns the teams' statements in order of name, and then the one with no team.
-pub fn allocate(bill: Bill, inventory: Inventory) -> List<Statement> {
+pub fn allocate(
+  bill: Bill,
+  inventory: Inventory,
+  policy: Policy = Policy.empty(),
+) -> List<Statement> {
   claim result.sum(statement => statement.total.units) == bill.header.total.units
   claim every statement in result {
     -fine_per_cent
@@ -36,24 +68,27 @@ pub fn allocate(bill: Bill, inventory: Inventory) -> List<Statement> {
   // by no step that's in a circle. If it's unassigned, the reason that it gives is true.
   claim are_owed(result, bill.charges, inventory)
 
-  var statements = collect_shares(bill.charges, inventory)
+  var statements = collect_shares(bill.charges, inventory, policy)
   statements.sort_by(statement => (statement.team is none, statement.team else ""))
   set_totals(edit statements)
   statements
 }
 
 // Returns statements that have their shares, but no totals yet.
-fn collect_shares(charges: [Charge], inventory: Inventory) -> List<Statement> {
+fn collect_shares(charges: [Charge], inventory: Inventory, policy: Policy) -> List<Statement> {
   claim units_on(result) == charges.sum(charge => charge.amount.units) * fine_per_cent
   claim are_sorted_out(result)
   claim accounts_for(result, charges)
   claim are_spread_evenly(result, charges)
   claim are_owed(result, charges, inventory)
 
+  var lines = shares_by_line(charges, inventory)
+  assignment.apply(edit lines, policy)
+
   var statements: List<Statement> = [Statement { team: none, shares: [], total: 0 }]
   var positions = Map<Name?, Size>()
   positions[none] = 0
-  for line, shares in take shares_by_line(charges, inventory) {
+  for line, shares in take lines {
     invariant units_on(statements) == charges[..line].sum(it => it.amount.units) * fine_per_cent
 
     // What's claimed of the whole bill holds of the lines so far.
@@ -94,7 +129,7 @@ fn file_shares(
     invariant are_sorted_out(statements) and is_index(positions, statements)
     invariant adds(old statements, shares[..index], statements)
 
-    team = share.route.team()
+    team = share.team()
     at = positions.get_or_insert(team, statements.size)
     if at == statements.size { statements.push(Statement { team, shares: [], total: 0 }) }
     statements[at].shares.push(share)
@@ -140,21 +175,22 @@ fn shares_of(line: Size, charge: Charge, edit finder: Finder) -> List<Share> {
   }
 
   flows = flows_during(edit finder, id, charge.start, charge.end)
-  stretches = spread(amount, flows, charge.start, charge.end)
+  stretches = flows.map(flow => Stretch { start: flow.start, end: flow.end })
+  amounts = spread(amount, stretches, charge.start, charge.end)
   spec is_one_time = charge.start == charge.end
 
   var shares = List<Share>()
-  for at, stretch in stretches {
+  for at, part in amounts {
     invariant every share in shares {
       share.line == line
         and any flow in flows { share.start == flow.start and share.end == flow.end }
     }
 
     invariant is_one_time or every k, flow in flows {
-      units_during(shares, line, flow.start, flow.end) == if k < at { stretches[k] } else { 0 }
+      units_during(shares, line, flow.start, flow.end) == if k < at { amounts[k] } else { 0 }
     }
 
-    shares.append(shares_by(line, flows[at], stretch))
+    shares.append(shares_by(line, flows[at], part))
   }
 
   shares
@@ -168,16 +204,16 @@ spec fn are_shares_of(shares: [Share], line: Int, charge: Charge, inventory: Inv
   }
 }
 
-// Returns the part of the amount that's for each flow's time.
-fn spread(amount: Fine, flows: [Flow], start: Moment, end: Moment) -> List<Fine> {
-  proved require cover(flows, start, end)
-  claim result.size == flows.size and result.sum() == amount
-  claim start == end or every at, flow in flows {
-    is_proportion(result[at], amount, length(flow.start, flow.end), length(start, end))
+// Returns the part of the amount that's for each stretch.
+pub fn spread(amount: Fine, stretches: [Stretch], start: Moment, end: Moment) -> List<Fine> {
+  proved require cover(stretches, start, end)
+  claim result.size == stretches.size and result.sum() == amount
+  claim start == end or every at, stretch in stretches {
+    is_proportion(result[at], amount, length(stretch.start, stretch.end), length(start, end))
   }
 
-  weights = flows.map(flow => if start == end { 1 } else { (flow.end - flow.start).micros() })
-  proof if start != end { lengths_add_up(flows, weights, start, end) }
+  weights = stretches.map(it => if start == end { 1 } else { (it.end - it.start).micros() })
+  proof if start != end { lengths_add_up(stretches, weights, start, end) }
   money.split(amount, weights)
 }
 
@@ -202,7 +238,7 @@ fn shares_by(line: Size, flow: Flow, stretch: Fine) -> List<Share> {
 fn flows_during(edit finder: Finder, id: Name, start: Moment, end: Moment) -> List<Flow> {
   proved require start <= end
   claim identical(finder.inventory, old finder.inventory)
-  claim cover(result, start, end)
+  claim cover(result.map(flow => Stretch { start: flow.start, end: flow.end }), start, end)
   claim every flow in result {
     start <= flow.start and flow.end <= end and (flow.start < flow.end or start == end)
   }
@@ -225,11 +261,11 @@ fn flows_during(edit finder: Finder, id: Name, start: Moment, end: Moment) -> Li
   flows
 }
 
-spec fn cover(flows: [Flow], start: Moment, end: Moment) -> Bool {
-  not flows.is_empty()
-    and flows[0].start == start
-    and flows[flows.size - 1].end == end
-    and every at in 1..flows.size { flows[at].start == flows[at - 1].end }
+pub spec fn cover(stretches: [Stretch], start: Moment, end: Moment) -> Bool {
+  not stretches.is_empty()
+    and stretches[0].start == start
+    and stretches[stretches.size - 1].end == end
+    and every at in 1..stretches.size { stretches[at].start == stretches[at - 1].end }
 }
 
 // ## The terms of allocate's claims
@@ -237,7 +273,7 @@ spec fn cover(flows: [Flow], start: Moment, end: Moment) -> Bool {
 spec fn are_sorted_out(statements: [Statement]) -> Bool {
   statements.all_distinct(statement => statement.team) and every statement in statements {
     every share in statement.shares {
-      match share.route.payer {
+      match share.payer() {
         :team(team) => statement.team == team
         :nobody(_) => statement.team is none
       }

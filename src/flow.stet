@@ -12,10 +12,6 @@ import ./rules
 // Who pays, and a description of every hop by which the money got to them.
 pub data Route { payer: Payer, trail: Text }
 
-pub fn Route.team(self) -> Name? {
-  if @payer is :team(team) { team } else { none }
-}
-
 // A handoff that's really made. It differs from the inventory's only where that would go in a
 // circle.
 data Hop { to: Recipient, weight: Int, text: Text }

@@ -7,6 +7,7 @@ import io
 import time
 import ./allocation
 import ./inventory_api
+import ./policy { Policy }
 import ./policy_file
 import ./provider
 import ./publish
@@ -38,7 +39,7 @@ fn run(options: Options) {
     (last provider.Provider.download returned downloaded and identical(downloaded, saved_bill))
       and (last inventory_api.InventoryApi.look_up(_, lines) returned known
         and lines == saved_bill.charges
-        and last allocation.allocate(divided, by) returned made
+        and last allocation.allocate(divided, by, _) returned made
         and identical(divided, saved_bill)
         and identical(by, known)
         and made == saved)
@@ -60,7 +61,8 @@ fn run(options: Options) {
     fail Failure { problem: :bad_answer, message: "can't read the inventory: {e}" }
   }
 
-  statements = allocation.allocate(bill, inventory)
+  rules = given?.policy else Policy.empty()
+  statements = allocation.allocate(bill, inventory, rules)
   folder = publish.save(
     options.out.path(),
     options.month,

@@ -846,6 +846,81 @@ test "a run's folder has an exact copy of its policy, and none if it had none" {
   })
 }
 
+// Unless these histories say otherwise, ads owns vm-1 and search owns vm-2.
+fn december(charges: List<Charge>, histories: List<(Name, List<Period>)> = []) -> Services {
+  usual: List<(Name, List<Period>)> = [("vm-1", [owned("ads")]), ("vm-2", [owned("search")])]
+  Services { charges, known: inventory_of(usual + histories) }
+}
+
+fn monthly(id: Name, resource: Name?, amount: bill.Amount, description: Text? = none) -> Charge {
+  Charge { ..charge(id, resource, amount, 0, 744), description }
+}
+
+// Returns the summary.
+fn expect_policy_totals(source: Str, totals: Str) -> Text {
+  write_file("policy.json", source)
+  result = run_command(policy_command)
+  expect result.stderr == "" and result.exit_code == 0
+  expect saved_rows("totals.csv").map(row => Text("{row[0]} {row[1]}".trim())).join(", ") == totals
+  result.stdout
+}
+
+// Each is a charge, the share's times, its amount, its trail and why it's unassigned.
+fn saved_shares(name: Str) -> List<Text> {
+  saved_rows(name)
+    .filter(row => not row[0].is_empty())
+    .map(row => { "{row[0]}|{row[6..].join("|")}".replace("T00:00:00Z", "") })
+}
+
+test "a resource rule takes just those of its hours that have no owner"
+    with Peers = december([monthly("c1", "vm-3", 310)], [("vm-3", [owned("search", 0, 240)])]) {
+  source = `{"resources": [{"id": "vm-3", "teams": {"ads": 1, "data": 3},`
+    + `"start": "2026-12-06T00:00:00Z", "end": "2026-12-21T00:00:00Z"}]}`
+  with_services(() => {
+    printed = expect_policy_totals(source, "ads 25.00, data 75.00, search 100.00, 110.00")
+    expect printed.contains("110.00  vm-3 had no owner\n")
+    expect saved_shares("team-data.csv") == [
+      "c1|2026-12-11|2026-12-21|75.00|vm-3 > team data (policy resource rule 1, weight 3 of 4)|",
+    ]
+    expect saved_shares("unassigned.csv")
+      == ["c1|2026-12-21|2027-01-01|110.00|vm-3 > nobody|vm-3 had no owner"]
+  })
+}
+
+test "a resource rule takes what's handed to its resource, in rows of its own"
+    with Peers = december(
+      [monthly("c1", "disk-1", 62), monthly("c2", "logs", 400)],
+      [("disk-1", [child_of("vm-9")]), ("logs", [used_by([("search", 3)], [("vm-9", 1)])])],
+    ) {
+  source = `{"resources": [{"id": "disk-1", "teams": {"data": 1}},`
+    + `{"id": "vm-9", "teams": {"search": 1}}]}`
+  with_services(() => {
+    _ = expect_policy_totals(source, "search 462.00, 0.00")
+    expect read_file("out/2026-12/run-1/team-data.csv") is none
+    (month, ruled) =
+      ("2026-12-01|2027-01-01", "vm-9 > team search (policy resource rule 2, weight 1 of 1)")
+    expect saved_shares("team-search.csv") == [
+      "c1|{month}|62.00|disk-1 > vm-9 (parent); {ruled}|",
+      "c2|{month}|300.00|logs > team search (used 3 of 4)|",
+      "c2|{month}|100.00|logs > vm-9 (used 1 of 4); {ruled}|",
+    ]
+  })
+}
+
+test "a resource rule takes the hours whose records overlap, which are unassigned without it"
+    with Peers =
+      december([monthly("c1", "vm-4", 310)], [("vm-4", [owned("ads"), owned("search", 480)])]) {
+  source = `{"resources": [{"id": "vm-4", "teams": {"search": 1}}]}`
+  with_services(() => {
+    _ = expect_policy_totals(source, "ads 200.00, search 110.00, 0.00")
+    expect read_file("out/2026-12/run-1/policy.json") == source
+    without = run_command(command).stdout
+    expect without.contains("\n\n200.00  ads\n110.00  (unassigned)\n")
+    expect not without.lower_ascii().contains("rule")
+    expect read_file("out/2026-12/run-2/policy.json") is none
+  })
+}
+
 // ## The command line
 
 test "a wrong month or a missing setting exits with 2" {

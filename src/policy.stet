@@ -62,6 +62,26 @@ pub fn Policy.new(take resources: List<ResourceRule>, take lines: List<LineRule>
   Policy { resources, lines, by_resource }
 }
 
+pub fn Policy.empty() -> Policy { Policy { resources: [], lines: [], by_resource: Map() } }
+
+// Returns the position of the rule that's in force for a resource at that moment.
+pub fn Policy.resource_rule(self, id: Name, at: Moment) -> Size? {
+  next = try @first_unended(id, at)
+  if @resources[next].start is some(start) and at < start { none } else { next }
+}
+
+// Returns when one of a resource's rules next starts or ends, or `limit` if that's sooner.
+pub fn Policy.next_change(self, id: Name, after: Moment, limit: Moment) -> Moment {
+  rule = @resources[@first_unended(id, after) else return limit]
+  if rule.start is some(start) and after < start { return min(start, limit) }
+  min(rule.end else limit, limit)
+}
+
+fn Policy.first_unended(self, id: Name, at: Moment) -> Size? {
+  positions = try @by_resource.get(id)
+  positions.get(positions.partition_point(rule => is_at_or_before(@resources[rule].end, at)))
+}
+
 fn is_at_or_before(end: Moment?, start: Moment?) -> Bool {
   end is some(last) and start is some(first) and last <= first
 }

@@ -4,6 +4,7 @@ import ./bill { Amount, Bill, Charge, Header, Name, Page }
 import ./money { Money }
 import ./history { History }
 import ./inventory { Inventory, Period, Units, Usage }
+import ./policy { ResourceRule }
 
 pub fn hour(number: Int) -> Moment { Moment.from_seconds(1_796_083_200) + 1h * number }
 
@@ -38,6 +39,11 @@ pub fn used_by(
 
 pub fn inventory_of(histories: [(Name, List<Period>)]) -> Inventory {
   Inventory { histories: Map.of(histories, ((id, periods)) => (id, History(periods))) }
+}
+
+pub fn rule_for(id: Name, team: Name, start: Int? = none, end: Int? = none) -> ResourceRule {
+  (from, to) = (start.map(number => hour(number)), end.map(number => hour(number)))
+  ResourceRule { id, start: from, end: to, teams: Map.of_pairs([(team, 1)]) }
 }
 
 // Many services write null for what they don't have, so it has to read as a missing field does.

@@ -99,8 +99,8 @@ fn share_row(charge: Charge, share: Share) -> List<Text> {
     "{Timestamp.of(share.start)}",
     "{Timestamp.of(share.end)}",
     money.fine_text(share.amount),
-    share.route.trail,
-    if share.route.payer is :nobody(reason) { summary.explain(reason) } else { "" },
+    share.trail(),
+    if share.payer() is :nobody(reason) { summary.explain(reason) } else { "" },
   ]
 }
 

@@ -35,7 +35,7 @@ pub fn explain(reason: Reason) -> Text {
 fn reason_rows(unassigned: Statement) -> List<List<Text>> {
   var amounts = Map<Reason, Fine>()
   for share in unassigned.shares {
-    if share.route.payer is :nobody(reason) { amounts.get_or_insert(reason, 0) += share.amount }
+    if share.payer() is :nobody(reason) { amounts.get_or_insert(reason, 0) += share.amount }
   }
 
   largest_first = amounts.entry_list().sorted_by(entry => -entry.value.abs())

@@ -69,12 +69,12 @@ proof fn one_more_line(
   }
 }
 
-proof fn lengths_add_up(flows: [Flow], weights: [Int], start: Moment, end: Moment) {
-  require cover(flows, start, end), weights.size == flows.size
-  require every at, flow in flows { weights[at] == length(flow.start, flow.end) }
+proof fn lengths_add_up(stretches: [Stretch], weights: [Int], start: Moment, end: Moment) {
+  require cover(stretches, start, end), weights.size == stretches.size
+  require every at, stretch in stretches { weights[at] == length(stretch.start, stretch.end) }
   claim weights.sum() == length(start, end)
 
-  prove every count in 1..=flows.size {
-    weights[..count].sum() == length(start, flows[count - 1].end)
+  prove every count in 1..=stretches.size {
+    weights[..count].sum() == length(start, stretches[count - 1].end)
   }
 }

@@ -1,0 +1,78 @@
+// Applies a policy to the shares that the inventory has left unassigned. It comes after the
+// inventory's division, and not within it, so it can't move even a trillionth of any other share.
+import ./allocation { Share, Stretch }
+import ./bill { Name }
+import ./inventory { Payer }
+import ./money
+import ./policy { Policy, RuleId, Teams }
+
+// One payer's part of what a rule divides. `text` is how a trail ends.
+pub data Ruling { rule: RuleId, payer: Payer, weight: Int, text: Text }
+
+// All of one rule's parts. They're shared by the shares that it gives, which may be millions.
+type Rulings = List<Frozen<Ruling>>
+
+// `lines` has the shares of each line of the bill.
+pub fn apply(edit lines: List<List<Share>>, policy: Policy) {
+  if policy.resources.is_empty() { return }
+
+  rulings = List.filled_by(
+    policy.resources.size,
+    at => by_weight(:resource(at), policy.resources[at].teams),
+  )
+  for edit shares in lines {
+    shares = shares.flat_map(share => fill_gap(share, policy, rulings))
+  }
+}
+
+fn by_weight(rule: RuleId, teams: Teams) -> Rulings {
+  whole = teams.values().sum(weight => i128(weight))
+  teams.map((team, weight) => ruling(rule, :team(team), weight, "weight {weight} of {whole}"))
+}
+
+fn ruling(rule: RuleId, take payer: Payer, weight: Int, proportion: Str) -> Frozen<Ruling> {
+  whom = if payer is :team(team) { "team {team}" } else { "nobody" }
+  Frozen.of(Ruling { rule, payer, weight, text: "{whom} (policy {rule}, {proportion})" })
+}
+
+// Returns the resource whose rules may take costs from this payer.
+fn gap_in(payer: Payer) -> read Name? {
+  match payer {
+    :nobody(:not_in_inventory(id) | :no_owner(id) | :overlapping_records(id)) => id
+    :nobody(:no_resource | :circle(_)) | :team(_) => none
+  }
+}
+
+// Returns what takes the share's place. `rulings` has those of each resource rule.
+fn fill_gap(share: Share, policy: Policy, rulings: [Rulings]) -> List<Share> {
+  id = gap_in(share.route.payer) else return [share]
+  stretches = cut_by_rules(policy, id, share.start, share.end)
+  amounts = allocation.spread(share.amount, stretches, share.start, share.end)
+
+  var shares = List<Share>()
+  for at, stretch in stretches {
+    piece = Share { ..share, start: stretch.start, end: stretch.end, amount: amounts[at] }
+    match policy.resource_rule(id, stretch.start) {
+      some(rule) => shares.append(divide(piece, rulings[rule]))
+      none => shares.push(piece)
+    }
+  }
+
+  shares
+}
+
+// Cuts the time wherever one of the resource's rules starts or ends.
+fn cut_by_rules(policy: Policy, id: Name, start: Moment, end: Moment) -> List<Stretch> {
+  var stretches: List<Stretch> = [Stretch { start, end: policy.next_change(id, start, end) }]
+  while stretches[stretches.size - 1].end < end {
+    from = stretches[stretches.size - 1].end
+    stretches.push(Stretch { start: from, end: policy.next_change(id, from, end) })
+  }
+
+  stretches
+}
+
+fn divide(share: Share, rulings: [Frozen<Ruling>]) -> List<Share> {
+  parts = money.split(share.amount, rulings.map(it => it.weight))
+  List.filled_by(parts.size, at => Share { ..share, amount: parts[at], ruling: rulings[at] })
+}

@@ -1,0 +1,41 @@
+import ./bill { Charge }
+import ./inventory { Period }
+import ./policy { ResourceRule }
+import ./samples { bill_of, charge, child_of, inventory_of, owned, rule_for, used_by }
+
+fn totals(charges: List<Charge>, histories: [(Name, List<Period>)], given: Policy) -> Text {
+  statements = allocation.allocate(bill_of(charges), inventory_of(histories), given)
+  statements.map(statement => "{statement.team else "-"} {statement.total}").join(", ")
+}
+
+test "each of a resource's rules takes its own hours, in whatever order they're listed" {
+  rules: List<ResourceRule> = [
+    rule_for("vm", "c", 6),
+    rule_for("vm", "a", none, 1),
+    rule_for("vm", "b", 4, 6),
+  ]
+  expect totals([charge("c1", "vm", -100)], [], Policy(rules, []))
+    == "a -10.00, b -20.00, c -40.00, - -30.00"
+}
+
+test "a one-time charge goes by the rule that starts then, and not one that ends then" {
+  given = Policy([rule_for("vm", "a", 1, 3), rule_for("vm", "b", 3, 5)], [])
+  charges = List.filled_by(3, at => charge("c{at}", "vm", 1, 1 + 2 * at, 1 + 2 * at))
+  expect totals(charges, [], given) == "a 1.00, b 1.00, - 1.00"
+}
+
+test "a rule doesn't take costs that are caught in a circle" {
+  expect totals(
+    [charge("c1", "vm", 5)],
+    [("vm", [child_of("vm")])],
+    Policy([rule_for("vm", "a")], []),
+  ) == "- 5.00"
+}
+
+test "a rule that starts part of the way through doesn't cut or move another user's share" {
+  whole = bill_of([charge("c1", "logs", 0.01, 0, 7)])
+  inventory = inventory_of([("logs", [used_by([("ads", 1)], [("vm", 2)])])])
+  given = Policy([rule_for("vm", "data", 1, 3)], [])
+  expect allocation.allocate(whole, inventory, given)[0].shares
+    == allocation.allocate(whole, inventory)[0].shares
+}
