@@ -83,7 +83,7 @@ fn collect_shares(charges: [Charge], inventory: Inventory, policy: Policy) -> Li
   claim are_owed(result, charges, inventory)
 
   var lines = shares_by_line(charges, inventory)
-  assignment.apply(edit lines, policy)
+  assignment.apply(edit lines, charges, policy)
 
   var statements: List<Statement> = [Statement { team: none, shares: [], total: 0 }]
   var positions = Map<Name?, Size>()

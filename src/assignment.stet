@@ -1,7 +1,7 @@
 // Applies a policy to the shares that the inventory has left unassigned. It comes after the
 // inventory's division, and not within it, so it can't move even a trillionth of any other share.
 import ./allocation { Share, Stretch }
-import ./bill { Name }
+import ./bill { Charge, Name }
 import ./inventory { Payer }
 import ./money
 import ./policy { Policy, RuleId, Teams }
@@ -12,16 +12,31 @@ pub data Ruling { rule: RuleId, payer: Payer, weight: Int, text: Text }
 // All of one rule's parts. They're shared by the shares that it gives, which may be millions.
 type Rulings = List<Frozen<Ruling>>
 
-// `lines` has the shares of each line of the bill.
-pub fn apply(edit lines: List<List<Share>>, policy: Policy) {
-  if policy.resources.is_empty() { return }
+// `lines` has the shares of each of the charges.
+pub fn apply(edit lines: List<List<Share>>, charges: [Charge], policy: Policy) {
+  if not policy.resources.is_empty() { apply_resource_rules(edit lines, policy) }
+  if not policy.lines.is_empty() { apply_line_rules(edit lines, charges, policy) }
+}
 
-  rulings = List.filled_by(
-    policy.resources.size,
-    at => by_weight(:resource(at), policy.resources[at].teams),
-  )
+fn apply_resource_rules(edit lines: List<List<Share>>, policy: Policy) {
+  rules = policy.resources
+  rulings = List.filled_by(rules.size, at => by_weight(:resource(at), rules[at].teams))
   for edit shares in lines {
     shares = shares.flat_map(share => fill_gap(share, policy, rulings))
+  }
+}
+
+fn apply_line_rules(edit lines: List<List<Share>>, charges: [Charge], policy: Policy) {
+  rulings = List.filled_by(policy.lines.size, at => match policy.lines[at].split {
+    :teams(teams) => by_weight(:line(at), teams)
+    :by_cost => Rulings()
+  })
+
+  for line, charge in charges {
+    if charge.resource is not none { continue }
+    rule = policy.line_rule(charge.description) else continue
+    if rulings[rule].is_empty() { continue }
+    lines[line] = lines[line].flat_map(share => divide(share, rulings[rule]))
   }
 }
 

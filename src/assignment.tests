@@ -1,6 +1,5 @@
-import ./bill { Charge }
 import ./inventory { Period }
-import ./policy { ResourceRule }
+import ./policy { LineRule, ResourceRule }
 import ./samples { bill_of, charge, child_of, inventory_of, owned, rule_for, used_by }
 
 fn totals(charges: List<Charge>, histories: [(Name, List<Period>)], given: Policy) -> Text {
@@ -38,4 +37,33 @@ test "a rule that starts part of the way through doesn't cut or move another use
   given = Policy([rule_for("vm", "data", 1, 3)], [])
   expect allocation.allocate(whole, inventory, given)[0].shares
     == allocation.allocate(whole, inventory)[0].shares
+}
+
+fn to_team(starts_with: Text, team: Name) -> LineRule {
+  LineRule { starts_with, split: :teams(Map.of_pairs([(team, 1)])) }
+}
+
+test "a charge with no resource takes the first rule that begins its description exactly" {
+  (description, team) = each(
+    ("Support plan", "a"),
+    ("Support", "a"),
+    ("Suppor", "b"),
+    ("support", "c"),
+    (" Support", "c"),
+    ("", "c"),
+  )
+  given =
+    Policy([], [to_team("Support", "a"), to_team("Sup", "b"), to_team("", "c"), to_team("s", "d")])
+  expect totals([Charge { ..charge("c1", none, -3), description }], [], given)
+    == "{team} -3.00, - 0.00"
+}
+
+test "only empty text matches a charge with no description, and no rule one with a resource" {
+  charges: List<Charge> = [
+    charge("c1", none, 1),
+    Charge { ..charge("c2", "gone", 2), description: "Tax" },
+  ]
+  expect totals(charges, [], Policy([], [to_team("Tax", "a")])) == "- 3.00"
+  expect totals(charges, [], Policy([], [to_team("Tax", "a"), to_team("", "b")]))
+    == "b 1.00, - 2.00"
 }

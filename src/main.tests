@@ -921,6 +921,16 @@ test "a resource rule takes the hours whose records overlap, which are unassigne
   })
 }
 
+test "the odd cent of a line rule's many small charges doesn't keep going to one team"
+    with Peers = december(List.filled_by(300, at => monthly("c{at}", none, 0.01, "Fee"))) {
+  source = `{"lines": [{"starts_with": "Fee", "teams": {"ads": 1, "data": 1, "search": 1}}]}`
+  with_services(() => {
+    _ = expect_policy_totals(source, "ads 1.00, data 1.00, search 1.00, 0.00")
+    expect saved_shares("team-ads.csv")[0]
+      == "c0|2026-12-01|2027-01-01|0.003333333333|team ads (policy line rule 1, weight 1 of 3)|"
+  })
+}
+
 // ## The command line
 
 test "a wrong month or a missing setting exits with 2" {

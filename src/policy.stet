@@ -82,6 +82,11 @@ fn Policy.first_unended(self, id: Name, at: Moment) -> Size? {
   positions.get(positions.partition_point(rule => is_at_or_before(@resources[rule].end, at)))
 }
 
+// Returns the position of the first line rule that matches the description.
+pub fn Policy.line_rule(self, description: Str?) -> Size? {
+  @lines.find_where(rule => (description else "").starts_with(rule.starts_with))
+}
+
 fn is_at_or_before(end: Moment?, start: Moment?) -> Bool {
   end is some(last) and start is some(first) and last <= first
 }
