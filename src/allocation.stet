@@ -25,7 +25,7 @@ pub fn Share.payer(self) -> read Payer {
   if @ruling is some(ruling) { ruling.payer } else { @route.payer }
 }
 
-fn Share.team(self) -> Name? {
+pub fn Share.team(self) -> Name? {
   if @payer() is :team(team) { team } else { none }
 }
 
@@ -212,7 +212,7 @@ pub fn spread(amount: Fine, stretches: [Stretch], start: Moment, end: Moment) ->
     is_proportion(result[at], amount, length(stretch.start, stretch.end), length(start, end))
   }
 
-  weights = stretches.map(it => if start == end { 1 } else { (it.end - it.start).micros() })
+  weights = stretches.map(it => i128(if start == end { 1 } else { (it.end - it.start).micros() }))
   proof if start != end { lengths_add_up(stretches, weights, start, end) }
   money.split(amount, weights)
 }

@@ -3,11 +3,11 @@
 import ./allocation { Share, Stretch }
 import ./bill { Charge, Name }
 import ./inventory { Payer }
-import ./money
+import ./money { Fine, fine_per_cent }
 import ./policy { Policy, RuleId, Teams }
 
 // One payer's part of what a rule divides. `text` is how a trail ends.
-pub data Ruling { rule: RuleId, payer: Payer, weight: Int, text: Text }
+pub data Ruling { rule: RuleId, payer: Payer, weight: i128, text: Text }
 
 // All of one rule's parts. They're shared by the shares that it gives, which may be millions.
 type Rulings = List<Frozen<Ruling>>
@@ -27,9 +27,10 @@ fn apply_resource_rules(edit lines: List<List<Share>>, policy: Policy) {
 }
 
 fn apply_line_rules(edit lines: List<List<Share>>, charges: [Charge], policy: Policy) {
+  bases = bases_in(lines, charges)
   rulings = List.filled_by(policy.lines.size, at => match policy.lines[at].split {
     :teams(teams) => by_weight(:line(at), teams)
-    :by_cost => Rulings()
+    :by_cost => by_cost(:line(at), bases)
   })
 
   for line, charge in charges {
@@ -45,7 +46,33 @@ fn by_weight(rule: RuleId, teams: Teams) -> Rulings {
   teams.map((team, weight) => ruling(rule, :team(team), weight, "weight {weight} of {whole}"))
 }
 
-fn ruling(rule: RuleId, take payer: Payer, weight: Int, proportion: Str) -> Frozen<Ruling> {
+// Returns what each team has of the charges that name a resource. None has what's unassigned.
+fn bases_in(lines: [List<Share>], charges: [Charge]) -> Map<Name?, Fine> {
+  var bases = Map<Name?, Fine>()
+  for line, charge in charges {
+    if charge.resource is none { continue }
+    for share in lines[line] { bases.get_or_insert(share.team(), 0) += share.amount }
+  }
+
+  bases
+}
+
+// There are none if no base is as much as a cent.
+fn by_cost(rule: RuleId, bases: Map<Name?, Fine>) -> Rulings {
+  counted = bases.entry_list().filter(base => base.value >= fine_per_cent)
+  whole = money.fine_text(counted.sum(base => base.value))
+  counted.map(base => {
+    payer: Payer = if base.key is some(team) {
+      :team(team)
+    } else {
+      :nobody(:spread_over_unassigned)
+    }
+
+    ruling(rule, payer, base.value, "cost {money.fine_text(base.value)} of {whole}")
+  })
+}
+
+fn ruling(rule: RuleId, take payer: Payer, weight: i128, proportion: Str) -> Frozen<Ruling> {
   whom = if payer is :team(team) { "team {team}" } else { "nobody" }
   Frozen.of(Ruling { rule, payer, weight, text: "{whom} (policy {rule}, {proportion})" })
 }
@@ -54,7 +81,7 @@ fn ruling(rule: RuleId, take payer: Payer, weight: Int, proportion: Str) -> Froz
 fn gap_in(payer: Payer) -> read Name? {
   match payer {
     :nobody(:not_in_inventory(id) | :no_owner(id) | :overlapping_records(id)) => id
-    :nobody(:no_resource | :circle(_)) | :team(_) => none
+    :nobody(:no_resource | :circle(_) | :spread_over_unassigned) | :team(_) => none
   }
 }
 

@@ -1,4 +1,5 @@
 import ./inventory { Period }
+import ./money { Money }
 import ./policy { LineRule, ResourceRule }
 import ./samples { bill_of, charge, child_of, inventory_of, owned, rule_for, used_by }
 
@@ -66,4 +67,26 @@ test "only empty text matches a charge with no description, and no rule one with
   expect totals(charges, [], Policy([], [to_team("Tax", "a")])) == "- 3.00"
   expect totals(charges, [], Policy([], [to_team("Tax", "a"), to_team("", "b")]))
     == "b 1.00, - 2.00"
+}
+
+fn all_by_cost() -> Policy { Policy([], [LineRule { starts_with: "", split: :by_cost }]) }
+
+test "a base of a cent gets its part, and one that's under a cent gets none" {
+  (cents, expected) = each(
+    (Money(0.04), "a 1.01, b 3.03, - 0.00"),
+    (0.03, "a 0.01, b 4.02, - 0.00"),
+    (0.01, "a 0.00, b 0.01, - 4.00"),
+  )
+  charges: List<Charge> = [charge("tax", none, 4), charge("c1", "db", cents)]
+  expect totals(charges, [("db", [used_by([("a", 1), ("b", 3)])])], all_by_cost()) == expected
+}
+
+test "what's unassigned is one base whatever its reasons, and a credit can bring it to nothing" {
+  charges: List<Charge> = [
+    charge("c1", "vm", 5),
+    charge("c2", "gone", 7),
+    charge("c3", "idle", -7),
+    charge("tax", none, 1),
+  ]
+  expect totals(charges, [("vm", [owned("a")]), ("idle", [])], all_by_cost()) == "a 6.00, - 0.00"
 }

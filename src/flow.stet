@@ -14,13 +14,13 @@ pub data Route { payer: Payer, trail: Text }
 
 // A handoff that's really made. It differs from the inventory's only where that would go in a
 // circle.
-data Hop { to: Recipient, weight: Int, text: Text }
+data Hop { to: Recipient, weight: i128, text: Text }
 
 // A resource that costs pass through.
 data Stop { id: Name, hops: List<Hop> }
 
 // The same, with its recipients numbered: first the stops, and then the routes.
-data Fork { targets: List<Size>, weights: List<Int> } where targets.size == weights.size
+data Fork { targets: List<Size>, weights: List<i128> } where targets.size == weights.size
 
 // How the costs of one resource are divided from `start` up to `end`. The first fork is that
 // resource's. Money only moves to later forks, so each is visited once however many ways lead to

@@ -145,6 +145,7 @@ pub type Reason =
   | no_owner(Name)
   | overlapping_records(Name)
   | circle(Frozen<List<Name>>)
+  | spread_over_unassigned  // Only a policy gives this one.
 
 pub type Payer = team(Name) | nobody(Reason)
 pub type Recipient = payer(Payer) | resource(Name)

@@ -931,6 +931,81 @@ test "the odd cent of a line rule's many small charges doesn't keep going to one
   })
 }
 
+test "a charge or a credit that's divided by cost leaves the unassigned costs' part unassigned"
+    with Peers = december(
+      [
+        monthly("c1", "vm-1", 600),
+        monthly("c2", "vm-2", 300),
+        monthly("c3", "ci", 100),
+        monthly("c4", none, 190, "Tax"),
+        monthly("c5", none, -50),
+      ],
+      [("ci", [child_of("ci")])],
+    ) {
+  source = `{"resources": [{"id": "ci", "teams": {"ads": 1}}],`
+    + `"lines": [{"starts_with": "", "by_cost": true}]}`
+  with_services(() => {
+    printed = expect_policy_totals(source, "ads 684.00, search 342.00, 114.00")
+    expect printed.contains(
+      "100.00  caught in a circle of rules: ci\n 14.00  spread over unassigned costs\n"
+    )
+    expect saved_shares("unassigned.csv")[2]
+      == "c5|2026-12-01|2027-01-01|-5.00|"
+        + "nobody (policy line rule 1, cost 100.00 of 1000.00)|spread over unassigned costs"
+  })
+}
+
+test "a base has what resource rules give, and not what line rules do"
+    with Peers = december([
+      monthly("c1", "vm-9", 100),
+      monthly("c2", "vm-1", 300, "Support plan"),
+      monthly("c3", none, 40, "Support"),
+      Charge { ..monthly("c4", none, 80, "Tax (VAT)"), start: hour(744) },
+      monthly("c5", none, 7, "tax"),
+    ]) {
+  source = `{"resources": [{"id": "vm-9", "teams": {"data": 1}}], "lines": [`
+    + `{"starts_with": "Support", "teams": {"infra": 1}},`
+    + `{"starts_with": "Sup", "teams": {"ads": 1}}, {"starts_with": "Tax", "by_cost": true}]}`
+  with_services(() => {
+    printed = expect_policy_totals(source, "ads 360.00, data 120.00, infra 40.00, 7.00")
+    expect printed.contains("7.00  the charge names no resource\n")
+    expect saved_shares("team-data.csv")[1]
+      == "c4|2027-01-01|2027-01-01|20.00|team data (policy line rule 3, cost 100.00 of 400.00)|"
+  })
+}
+
+const tax_by_cost = `{"lines": [{"starts_with": "Tax", "by_cost": true}]}`
+
+test "a negative base gets no part"
+    with Peers = december([
+      monthly("c1", "vm-1", 200),
+      monthly("c2", "vm-2", -50),
+      monthly("c3", none, 30, "Tax"),
+    ]) {
+  with_services(() => {
+    _ = expect_policy_totals(tax_by_cost, "ads 230.00, search -50.00, 0.00")
+  })
+}
+
+test "a charge with no base to be divided by stays unassigned"
+    with Peers = december([monthly("c2", "vm-2", -50), monthly("c3", none, 30, "Tax")]) {
+  with_services(() => {
+    _ = expect_policy_totals(tax_by_cost, "search -50.00, 30.00")
+    expect saved_shares("unassigned.csv")
+      == ["c3|2026-12-01|2027-01-01|30.00||the charge names no resource"]
+  })
+}
+
+test "the largest bases divide the largest charge"
+    with Peers = december([
+      monthly("c1", "vm-1", 40_000_000_000_000_000),
+      monthly("c2", "vm-2", 20_000_000_000_000_000),
+      monthly("c3", none, 9_000_000_000_000_000, "Tax"),
+    ]) {
+  totals = "ads 46000000000000000.00, search 23000000000000000.00, 0.00"
+  with_services(() => { _ = expect_policy_totals(tax_by_cost, totals) })
+}
+
 // ## The command line
 
 test "a wrong month or a missing setting exits with 2" {

@@ -24,7 +24,7 @@ pub fn fine_text(amount: Fine) -> Text {
 
 // Divides an amount in proportion to the weights, by rounding their running total. That's toward
 // zero, so a credit is divided just as the charge was.
-pub fn split(amount: Fine, weights: [Int]) -> List<Fine> {
+pub fn split(amount: Fine, weights: [i128]) -> List<Fine> {
   require weights.all(weight => weight >= 0), weights.any(weight => weight > 0)
   claim result.size == weights.size
   claim result.sum() == amount
@@ -34,7 +34,7 @@ pub fn split(amount: Fine, weights: [Int]) -> List<Fine> {
     -weights.sum() < result[i] * weights.sum() - amount * weights[i] < weights.sum()
   }
 
-  whole = weights.sum(weight => i128(weight))
+  whole = weights.sum()
   var parts = List<Fine>(), weight_so_far: i128 = 0, given: Fine = 0
   for at, weight in weights {
     invariant parts.size == at and parts.sum() == given and weight_so_far == weights[..at].sum()

@@ -29,6 +29,7 @@ pub fn explain(reason: Reason) -> Text {
     :no_owner(id) => "{id} had no owner"
     :overlapping_records(id) => "the inventory's records of {id} overlap"
     :circle(ids) => "caught in a circle of rules: {ids.join(", ")}"
+    :spread_over_unassigned => "spread over unassigned costs"
   }
 }
 

@@ -69,7 +69,7 @@ proof fn one_more_line(
   }
 }
 
-proof fn lengths_add_up(stretches: [Stretch], weights: [Int], start: Moment, end: Moment) {
+proof fn lengths_add_up(stretches: [Stretch], weights: [i128], start: Moment, end: Moment) {
   require cover(stretches, start, end), weights.size == stretches.size
   require every at, stretch in stretches { weights[at] == length(stretch.start, stretch.end) }
   claim weights.sum() == length(start, end)
