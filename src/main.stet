@@ -73,7 +73,7 @@ fn run(options: Options) {
     fail Failure { problem: :not_saved, message: "can't save the statements: {e}" }
   }
 
-  report = summary.text(options.month, bill.header, statements)
+  report = summary.text(options.month, bill.header, statements, rules)
   io.write_stdout("{report}\nThe statements are in {folder}\n") catch e {
     fail Failure {
       problem: :not_printed,

@@ -865,6 +865,11 @@ fn expect_policy_totals(source: Str, totals: Str) -> Text {
   result.stdout
 }
 
+fn rule_rows(printed: Str) -> List<Text> {
+  section = printed.cut_text("Given to teams by the policy\n\n").1 else return []
+  section.cut_text("\n\n").0.lines().map(line => Text(line))
+}
+
 // Each is a charge, the share's times, its amount, its trail and why it's unassigned.
 fn saved_shares(name: Str) -> List<Text> {
   saved_rows(name)
@@ -879,6 +884,7 @@ test "a resource rule takes just those of its hours that have no owner"
   with_services(() => {
     printed = expect_policy_totals(source, "ads 25.00, data 75.00, search 100.00, 110.00")
     expect printed.contains("110.00  vm-3 had no owner\n")
+    expect rule_rows(printed) == ["100.00  policy resource rule 1"]
     expect saved_shares("team-data.csv") == [
       "c1|2026-12-11|2026-12-21|75.00|vm-3 > team data (policy resource rule 1, weight 3 of 4)|",
     ]
@@ -895,7 +901,9 @@ test "a resource rule takes what's handed to its resource, in rows of its own"
   source = `{"resources": [{"id": "disk-1", "teams": {"data": 1}},`
     + `{"id": "vm-9", "teams": {"search": 1}}]}`
   with_services(() => {
-    _ = expect_policy_totals(source, "search 462.00, 0.00")
+    printed = expect_policy_totals(source, "search 462.00, 0.00")
+    expect rule_rows(printed)
+      == ["unused  policy resource rule 1", "162.00  policy resource rule 2"]
     expect read_file("out/2026-12/run-1/team-data.csv") is none
     (month, ruled) =
       ("2026-12-01|2027-01-01", "vm-9 > team search (policy resource rule 2, weight 1 of 1)")
@@ -946,6 +954,7 @@ test "a charge or a credit that's divided by cost leaves the unassigned costs' p
     + `"lines": [{"starts_with": "", "by_cost": true}]}`
   with_services(() => {
     printed = expect_policy_totals(source, "ads 684.00, search 342.00, 114.00")
+    expect rule_rows(printed) == ["unused  policy resource rule 1", "126.00  policy line rule 1"]
     expect printed.contains(
       "100.00  caught in a circle of rules: ci\n 14.00  spread over unassigned costs\n"
     )
@@ -968,6 +977,12 @@ test "a base has what resource rules give, and not what line rules do"
     + `{"starts_with": "Sup", "teams": {"ads": 1}}, {"starts_with": "Tax", "by_cost": true}]}`
   with_services(() => {
     printed = expect_policy_totals(source, "ads 360.00, data 120.00, infra 40.00, 7.00")
+    expect rule_rows(printed) == [
+      "100.00  policy resource rule 1",
+      " 40.00  policy line rule 1",
+      "unused  policy line rule 2",
+      " 80.00  policy line rule 3",
+    ]
     expect printed.contains("7.00  the charge names no resource\n")
     expect saved_shares("team-data.csv")[1]
       == "c4|2027-01-01|2027-01-01|20.00|team data (policy line rule 3, cost 100.00 of 400.00)|"

@@ -15,6 +15,11 @@ pub fn to_fine(amount: Money) -> Fine {
   i128(amount.units) * fine_per_cent
 }
 
+// Half a cent goes away from zero, so a credit is rounded just as the charge is.
+pub fn to_nearest_cent(amount: Fine) -> Money {
+  Money.units(Int(amount.mul_div(1, fine_per_cent, :half_up) else panic("it only gets smaller")))
+}
+
 // Writes the amount exactly, with as many decimal places beyond the cents as that takes.
 pub fn fine_text(amount: Fine) -> Text {
   cents = Money.units(Int(amount.abs() / fine_per_cent))

@@ -64,6 +64,11 @@ pub fn Policy.new(take resources: List<ResourceRule>, take lines: List<LineRule>
 
 pub fn Policy.empty() -> Policy { Policy { resources: [], lines: [], by_resource: Map() } }
 
+pub fn Policy.rule_ids(self) -> List<RuleId> {
+  List.filled_by(@resources.size, at => RuleId.resource(at))
+    + List.filled_by(@lines.size, at => RuleId.line(at))
+}
+
 // Returns the position of the rule that's in force for a resource at that moment.
 pub fn Policy.resource_rule(self, id: Name, at: Moment) -> Size? {
   next = try @first_unended(id, at)

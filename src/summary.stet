@@ -1,4 +1,5 @@
-// The summary that's printed for people: each team's total, and why any costs are unassigned.
+// The summary that's printed for people: each team's total, why any costs are unassigned, and what
+// each of a policy's rules gave.
 import printf
 import time { YearMonth }
 import unicode
@@ -6,8 +7,14 @@ import ./allocation { Statement }
 import ./bill { Header }
 import ./inventory { Reason }
 import ./money { Fine, Money }
+import ./policy { Policy, RuleId }
 
-pub fn text(month: YearMonth, header: Header, statements: [Statement]) -> Text {
+pub fn text(
+  month: YearMonth,
+  header: Header,
+  statements: [Statement],
+  policy: Policy = Policy.empty(),
+) -> Text {
   title = "Hosting bill for {month}, revision {header.revision}, in {header.currency}"
   var totals = statements.map(statement => row(statement.team else "(unassigned)", statement.total))
   totals.push(row("(whole bill)", header.total))
@@ -17,6 +24,11 @@ pub fn text(month: YearMonth, header: Header, statements: [Statement]) -> Text {
     if statement.team is none and not statement.shares.is_empty() {
       out.add("\nUnassigned costs\n\n{amount_table(reason_rows(statement))}")
     }
+  }
+
+  rules = policy.rule_ids()
+  if not rules.is_empty() {
+    out.add("\nGiven to teams by the policy\n\n{amount_table(rule_rows(rules, statements))}")
   }
 
   out
@@ -50,6 +62,21 @@ fn reason_rows(unassigned: Statement) -> List<List<Text>> {
   rounding = rounded[largest_first.size]
   if rounding != 0 { rows.push(row("rounding", rounding)) }
   rows
+}
+
+fn rule_rows(rules: [RuleId], statements: [Statement]) -> List<List<Text>> {
+  var given = Map<RuleId, Fine>()
+  for statement in statements {
+    if statement.team is none { continue }
+    for share in statement.shares {
+      if share.ruling is some(ruling) { given.get_or_insert(ruling.rule, 0) += share.amount }
+    }
+  }
+
+  rules.map(rule => match given.get(rule) {
+    some(amount) => row("policy {rule}", money.to_nearest_cent(amount))
+    none => ["unused", "policy {rule}"]
+  })
 }
 
 fn row(label: Str, amount: Money) -> List<Text> { [amount.text().with_commas(), label] }

@@ -1,11 +1,16 @@
 import ./bill { Charge }
 import ./inventory { Period }
-import ./samples { bill_of, charge, child_of, inventory_of, owned }
+import ./policy { LineRule }
+import ./samples { bill_of, charge, child_of, inventory_of, owned, rule_for }
 
-fn summary_of(charges: List<Charge>, histories: [(bill.Name, List<Period>)]) -> Text {
+fn summary_of(
+  charges: List<Charge>,
+  histories: [(bill.Name, List<Period>)],
+  given: Policy = Policy.empty(),
+) -> Text {
   whole = bill_of(charges)
-  statements = allocation.allocate(whole, inventory_of(histories))
-  text(YearMonth { year: 2026, month: 12 }, whole.header, statements)
+  statements = allocation.allocate(whole, inventory_of(histories), given)
+  text(YearMonth { year: 2026, month: 12 }, whole.header, statements, given)
 }
 
 test "a team's name can't forge a row or control the terminal" {
@@ -54,4 +59,27 @@ test "a revision's name can't control the terminal" {
   header = Header { revision: "r\u{1b}1", currency: "USD", total: 0 }
   expect text(YearMonth { year: 2026, month: 12 }, header, []).lines()[0]
     == "Hosting bill for 2026-12, revision r\u{fffd}1, in USD"
+}
+
+test "a rule's sum is to the nearest cent, and it's used even if that's nothing" {
+  (amount, hours, sum) = each(
+    (Money(0.01), 4, "0.00"),
+    (0.01, 5, "0.01"),
+    (-0.01, 5, "-0.01"),
+    (0, 5, "0.00"),
+    (12_345, 10, "12,345.00"),
+  )
+  expect summary_of([charge("c1", "vm", amount)], [], Policy([rule_for("vm", "ads", 0, hours)], []))
+    .ends_with("Given to teams by the policy\n\n{sum}  policy resource rule 1\n")
+}
+
+test "a rule that leaves all of a charge unassigned is unused" {
+  given = Policy([], [LineRule { starts_with: "", split: :by_cost }])
+  expect summary_of([charge("c1", "gone", 5), charge("c2", none, 1)], [], given).lines()[8..] == [
+    "1.00  spread over unassigned costs",
+    "",
+    "Given to teams by the policy",
+    "",
+    "unused  policy line rule 1",
+  ]
 }
