@@ -1,8 +1,11 @@
 import random
 import tasks
-import ./generated { any_charge, any_inventory, any_timeline, resources }
+import ./generated {
+  Timeline, any_charge, any_described_charge, any_inventory, any_policy, any_timeline, resources,
+}
 import ./inventory { Payer, Period, Reason, Recipient, Units, Usage }
-import ./samples { bill_of, charge, child_of, hour, inventory_of, owned, used_by }
+import ./policy { Teams }
+import ./samples { bill_of, charge, child_of, hour, inventory_of, owned, rule_for, used_by }
 
 fn totals(charges: List<Charge>, histories: [(Name, List<Period>)]) -> Text {
   statements = allocate(bill_of(charges), inventory_of(histories))
@@ -124,6 +127,18 @@ test "nor do they in any order of the bill, among other machines' and across a h
   }
 
   expect totals_within(30, charges, histories) == "ads 597.00, search 3.00, - 0.00"
+}
+
+test "nor do they when a rule gives them to a team" {
+  var histories = busy_cluster()
+  for edit user in histories[..100] { user.1 = [child_of("gone")] }
+  whole = bill_of(List.filled_by(744, at => charge("c{at}", "cluster", 1, at, at + 1)))
+  given = Policy([rule_for("gone", "ads")], [])
+  limits = tasks.Limits { memory: 30 << 20 }
+  expect tasks.isolated(
+    limits: limits,
+    () => allocate(whole, inventory_of(histories), given)[0].total,
+  ) == 744
 }
 
 test "two months with a record for every minute don't take their square in time" {
@@ -254,4 +269,170 @@ test "every line is divided, traced and explained as the model says, slot by slo
       expect actual.by_slot_and_payer[key].hops == cost.hops
     }
   }
+}
+
+// ## The same model, with a policy
+
+// What's owed of one line, by slot, payer and the name of the rule, which is empty if there's none.
+type Dues = Map<(Moment, Payer, Text), Cost>
+
+fn add_due(edit dues: Dues, at: Moment, payer: Payer, rule: Str, amount: F64, hops: [Text]) {
+  edit due = dues.get_or_insert((at, payer, Text(rule)), Cost {})
+  due.amount += amount
+  due.hops.extend(hops)
+}
+
+// Each is a payer, its part, and how a trail words that.
+fn model_parts(teams: Teams) -> List<(Payer, F64, Text)> {
+  whole = teams.values().sum(weight => Int(weight))
+  teams.map(
+    (team, weight) => (Payer.team(team), F64(weight) / F64(whole), "weight {weight} of {whole}")
+  )
+}
+
+fn model_parts_by_cost(statements: [Statement], charges: [Charge]) -> List<(Payer, F64, Text)> {
+  bases = statements
+    .map(
+      it => (
+        it.team,
+        Int(sum_of(it.shares.filter(share => charges[share.line].resource is not none))),
+      )
+    )
+    .filter(base => base.1 >= 10_000_000_000)
+  whole = bases.sum(base => base.1)
+  bases.map(((team, base)) => {
+    payer: Payer = if team is some(name) { :team(name) } else { :nobody(:spread_over_unassigned) }
+    (payer, F64(base) / F64(whole), "cost {money.fine_text(base)} of {money.fine_text(whole)}")
+  })
+}
+
+fn model_resource_dues(
+  billed: Charge,
+  id: Name,
+  timeline: Timeline,
+  inventory: Inventory,
+  given: Policy,
+) -> Dues {
+  var costs = Costs {}, dues = Dues()
+  for (at, part) in timeline.parts(billed.start, billed.end) {
+    costs.pass_on(inventory, id, at, F64(billed.amount) * part, [])
+  }
+
+  for (at, payer), cost in costs.by_slot_and_payer {
+    found = given.resources.find_where(rule => {
+      gaps: List<Reason> = [
+        :not_in_inventory(rule.id),
+        :no_owner(rule.id),
+        :overlapping_records(rule.id),
+      ]
+      payer is :nobody(reason)
+        and gaps.has(reason)
+        and (rule.start else at) <= at < (rule.end else hour(9999))
+    })
+
+    index = found else {
+      add_due(edit dues, at, payer, "", cost.amount, cost.hops.keys())
+      continue
+    }
+
+    (rule, name) = (given.resources[index], "resource rule {index + 1}")
+    for (to, part, words) in model_parts(rule.teams) {
+      :team(team) = to else panic("a resource rule only names teams")
+      hops = cost.hops.filter(hop => hop != "{rule.id} > nobody").keys()
+        + ["{rule.id} > team {team} (policy {name}, {words})"]
+      add_due(edit dues, at, to, name, cost.amount * part, hops)
+    }
+  }
+
+  dues
+}
+
+fn model_line_dues(
+  billed: Charge,
+  timeline: Timeline,
+  given: Policy,
+  by_cost: [(Payer, F64, Text)],
+) -> Dues {
+  var parts = List<(Payer, F64, Text)>(), name = "", dues = Dues()
+  for index, rule in reverse given.lines {
+    if (billed.description else "").first_bytes(rule.starts_with.size) == rule.starts_with {
+      parts = if rule.split is :teams(teams) { model_parts(teams) } else { copy by_cost }
+      name = "line rule {index + 1}"
+    }
+  }
+
+  for (at, time) in timeline.parts(billed.start, billed.end) {
+    amount = F64(billed.amount) * time
+    if parts.is_empty() {
+      add_due(edit dues, at, :nobody(:no_resource), "", amount, [""])
+    }
+
+    for (to, part, words) in parts {
+      whom = if to is :team(team) { "team {team}" } else { "nobody" }
+      add_due(edit dues, at, to, name, amount * part, ["{whom} (policy {name}, {words})"])
+    }
+  }
+
+  dues
+}
+
+// A bill, with what it's divided by.
+data Case { timeline: Timeline, inventory: Inventory, given: Policy, charges: List<Charge> }
+
+fn any_case(seed: u64) -> Case {
+  var rng = random.new(seed)
+  timeline = any_timeline(edit rng, is_hourly: false)
+  Case {
+    timeline,
+    inventory: any_inventory(edit rng, timeline),
+    given: any_policy(edit rng, timeline),
+    charges: List.filled_by(6, at => any_described_charge(edit rng, timeline, "c{at}")),
+  }
+}
+
+test "with any policy, every line is divided and traced as the model says" (seed: u64) {
+  Case { timeline, inventory, given, charges } = any_case(seed)
+  statements = allocate(bill_of(charges), inventory, given)
+  expect statements.sum(statement => statement.total) == charges.sum(line => Money(line.amount))
+
+  for line, billed in charges {
+    expected = match billed.resource {
+      some(id) => model_resource_dues(billed, id, timeline, inventory, given)
+      none => model_line_dues(billed, timeline, given, model_parts_by_cost(statements, charges))
+    }
+
+    var actual = Dues()
+    shares = statements.flat_map(statement => statement.shares.filter(share => share.line == line))
+    for share in shares {
+      rule = share.ruling.map(ruling => "{ruling.rule}") else ""
+      hops = share.trail().split_text("; ").map(hop => Text(hop))
+      expect hops[hops.size - 1].contains("(policy {rule}, ") == (share.ruling is not none)
+      if billed.resource is none {
+        expect (share.start, share.end) == (billed.start, billed.end)
+      }
+
+      for (at, part) in timeline.parts(share.start, share.end) {
+        add_due(edit actual, at, share.payer(), rule, F64(share.amount) / 1e12 * part, hops)
+      }
+    }
+
+    expect sum_of(shares) == billed.amount.units * 10_000_000_000
+    expect Set.of(actual.keys()) == Set.of(expected.keys())
+    for key, due in expected {
+      expect (actual[key].amount - due.amount).abs() < 1e-10 and actual[key].hops == due.hops
+    }
+  }
+}
+
+// The shares that the inventory gives teams, and those that are caught in a circle.
+fn settled_shares(statements: [Statement]) -> List<Share> {
+  statements.flat_map(statement => statement.shares.filter(share => {
+    share.ruling is none and share.payer() is :team(_) | :nobody(:circle(_))
+  }))
+}
+
+test "no policy changes a row that the inventory gives a team, or one in a circle" (seed: u64) {
+  Case { inventory, given, charges, .. } = any_case(seed)
+  expect settled_shares(allocate(bill_of(charges), inventory, given))
+    == settled_shares(allocate(bill_of(charges), inventory))
 }

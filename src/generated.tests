@@ -1,9 +1,11 @@
-// Small random bills and inventories, with few names so that circles and shared paths are common.
+// Small random bills, inventories and policies, with few names so that circles and shared paths are
+// common.
 import random
 import ./bill { Charge, Name }
 import ./history { History }
 import ./inventory { Inventory, Period, Usage }
 import ./money { Money }
+import ./policy { LineRule, Policy, ResourceRule, Teams, Weight }
 import ./samples { hour }
 
 const teams: List<Name> = ["ads", "data", "search"]
@@ -83,4 +85,46 @@ pub fn any_charge(edit rng: random.Rng, timeline: Timeline, id: Name) -> Charge 
     resource: any_name(edit rng, resources),
     amount: Money.units(rng.below(20_000) - 5_000),
   }
+}
+
+const descriptions: List<Text> = ["", "T", "Tax", "Tax (VAT)", "tax"]
+
+// Unlike `any_charge`, this may name no resource.
+pub fn any_described_charge(edit rng: random.Rng, timeline: Timeline, id: Name) -> Charge {
+  var charge = any_charge(edit rng, timeline, id)
+  if rng.below(3) == 0 { charge.resource = none }
+  charge.description = descriptions.get(rng.below(descriptions.size + 1))
+  charge
+}
+
+fn any_teams(edit rng: random.Rng) -> Teams {
+  var weights = Map<Name, Weight>()
+  for _ in 0..=rng.below(3) {
+    weights[any_name(edit rng, teams + ["infra"])] = (1 + rng.below(3)) * any_scale(edit rng)
+  }
+
+  weights
+}
+
+// A resource's time is cut into parts, and most of them get a rule.
+pub fn any_policy(edit rng: random.Rng, timeline: Timeline) -> Policy {
+  var rules = List<ResourceRule>()
+  for id in resources {
+    var start: Moment? = none
+    for slot in 0..=slots + 1 {
+      if slot <= slots and rng.below(4) > 0 { continue }
+      end: Moment? = if slot <= slots { timeline.start(slot) } else { none }
+      if rng.below(3) > 0 {
+        rules.push(ResourceRule { id, start, end, teams: any_teams(edit rng) })
+      }
+
+      start = end
+    }
+  }
+
+  rng.shuffle(edit rules)
+  Policy(rules, List.filled_by(rng.below(4), _ => LineRule {
+    starts_with: descriptions[rng.below(descriptions.size)],
+    split: if rng.below(2) == 0 { :by_cost } else { :teams(any_teams(edit rng)) },
+  }))
 }

@@ -147,8 +147,10 @@ fn expect_failure(exit_code: Int, message: Str, arguments: Str = command) {
 }
 
 fn files_of_run(number: Int) -> List<Text> {
-  names: List<Text> = ["totals", "team-ads", "team-search", "unassigned"]
-  names.filter_map(name => read_file("out/2026-12/run-{number}/{name}.csv"))
+  names: List<Text> = [
+    "totals.csv", "team-ads.csv", "team-search.csv", "unassigned.csv", "policy.json",
+  ]
+  names.filter_map(name => read_file("out/2026-12/run-{number}/{name}"))
 }
 
 const first_summary = """
@@ -771,16 +773,18 @@ test "runs at the same time each get a whole folder" {
 
 test "whatever fails, a run's statements are all there and right, or none are" {
   set_time_limit(120s)
+  arguments: Str = each(command, policy_command)
   with_services(() => {
-    expect run_command(command).exit_code == 0
+    write_file("policy.json", `{"lines": [{"starts_with": "", "by_cost": true}]}`)
+    expect run_command(arguments).exit_code == 0
     right = files_of_run(1)
 
-    result = simulate(() => run_command(command))
+    result = simulate(() => run_command(arguments))
     expect files_of_run(1) == right
     expect files_of_run(2) == right or (files_of_run(2).is_empty() and result.exit_code != 0)
 
     next = if files_of_run(2).is_empty() { 2 } else { 3 }
-    expect run_command(command).exit_code == 0 and files_of_run(next) == right
+    expect run_command(arguments).exit_code == 0 and files_of_run(next) == right
   })
 }
 
@@ -831,7 +835,6 @@ test "a bad policy exits with 2 before either service is called, and saves nothi
     since = checkpoint()
     expect_failure(2, message, policy_command)
     expect since.outgoing_calls("").is_empty()
-    expect read_file("out/2026-12/run-1/policy.json") is none
   })
 }
 
@@ -841,7 +844,7 @@ test "a run's folder has an exact copy of its policy, and none if it had none" {
     write_file("policy.json", source)
     expect run_command(policy_command).exit_code == 0
     expect read_file_bytes("out/2026-12/run-1/policy.json") == source.bytes
-    expect run_command(command).exit_code == 0 and files_of_run(2) == files_of_run(1)
+    expect run_command(command).exit_code == 0 and files_of_run(2) == files_of_run(1)[..4]
     expect read_file("out/2026-12/run-2/policy.json") is none
   })
 }
