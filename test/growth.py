@@ -1,5 +1,5 @@
 #!/usr/bin/env python3
-"""Checks that no shape of inventory takes far more work than its input and statements call for.
+"""Checks that no shape of inventory or policy takes far more work than its input and statements call for.
 
 The measure is CPU time for each byte that's read or written, as a multiple of a plain bill's on the
 same machine. The shapes are large enough that work which grows as a square is well over the limit.
@@ -10,7 +10,7 @@ import pathlib
 import resource
 import shutil
 
-from services import charge, period, run
+from services import charge, hour, period, run
 
 max_multiple = 15
 users = [f"namespace-{number}" for number in range(4000)]
@@ -73,17 +73,34 @@ def one_record_that_overlaps_many():
     return cluster(1, {"cluster": [period(owner="ads"), *brief]})
 
 
-def seconds_per_byte(shape):
-    charges, histories = shape()
+def a_rule_for_each_of_many_unknown_users():
+    rules = [{"id": id, "start": hour(at % 744), "teams": {"ads": 1}} for at, id in enumerate(users)]
+    return *many_unknown_users(), {"resources": rules}
+
+
+def a_rule_for_every_minute_and_many_lines():
+    charges = [charge(f"c{at}", "vm", 1, start, end) for at, (start, end) in enumerate(minutes)]
+    rules = [{"id": "vm", "start": hour(start), "end": hour(end), "teams": {"ads": 1}}
+             for start, end in reversed(minutes)]
+    return [*charges, charge("month", "vm", 100)], {}, {"resources": rules}
+
+
+def many_lines_divided_by_cost():
+    charges, histories = plain()
+    taxes = [charge(f"tax-{at}", None, 1) for at in range(50_000)]
+    return charges + taxes, histories, {"lines": [{"starts_with": "", "by_cost": True}]}
+
+
+def seconds_per_byte(charges, histories, policy=None):
     before = resource.getrusage(resource.RUSAGE_CHILDREN).ru_utime
-    run(os.environ["PROGRAM"], charges, histories, "out", page_size=20000)
+    run(os.environ["PROGRAM"], charges, histories, "out", page_size=20000, policy=policy)
     seconds = resource.getrusage(resource.RUSAGE_CHILDREN).ru_utime - before
     written = sum(path.stat().st_size for path in pathlib.Path("out").rglob("*.csv"))
     shutil.rmtree("out")
-    return seconds / (len(json.dumps([charges, histories])) + written)
+    return seconds / (len(json.dumps([charges, histories, policy])) + written)
 
 
-usual = seconds_per_byte(plain)
+usual = seconds_per_byte(*plain())
 too_slow = []
 for shape in [
     many_users,
@@ -95,8 +112,11 @@ for shape in [
     long_history_newest_first_and_many_lines,
     records_that_are_never_closed,
     one_record_that_overlaps_many,
+    a_rule_for_each_of_many_unknown_users,
+    a_rule_for_every_minute_and_many_lines,
+    many_lines_divided_by_cost,
 ]:
-    multiple = seconds_per_byte(shape) / usual
+    multiple = seconds_per_byte(*shape()) / usual
     print(f"{multiple:6.1f}  {shape.__name__}")
     if multiple > max_multiple:
         too_slow.append(shape.__name__)

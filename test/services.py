@@ -4,6 +4,7 @@ import http.server
 import json
 import os
 import subprocess
+import tempfile
 import threading
 import urllib.parse
 
@@ -22,7 +23,7 @@ def charge(id, resource, cents, start=0, end=744, description=""):
             "start": hour(start), "end": hour(end), "amount": cents / 100}
 
 
-def run(program, charges, histories, out, page_size):
+def run(program, charges, histories, out, page_size, policy=None):
     """Returns what the program printed."""
     total = sum(round(line["amount"] * 100) for line in charges) / 100
 
@@ -53,10 +54,15 @@ def run(program, charges, histories, out, page_size):
         def log_message(self, *_):
             pass
 
-    with http.server.ThreadingHTTPServer(("127.0.0.1", 0), Services) as server:
+    with (http.server.ThreadingHTTPServer(("127.0.0.1", 0), Services) as server,
+          tempfile.NamedTemporaryFile("w", dir=".") as policy_file):
+        command = [program, "2026-12", "--out", out]
+        if policy is not None:
+            print(json.dumps(policy), file=policy_file, flush=True)
+            command += ["--policy", policy_file.name]
         threading.Thread(target=server.serve_forever, daemon=True).start()
         url = f"http://127.0.0.1:{server.server_port}"
         settings = {"BILLING_URL": url, "BILLING_TOKEN": "placeholder",
                     "INVENTORY_URL": url, "INVENTORY_TOKEN": "placeholder"}
-        return subprocess.run([program, "2026-12", "--out", out], env={**os.environ, **settings},
+        return subprocess.run(command, env={**os.environ, **settings},
                               check=True, stdout=subprocess.PIPE, text=True).stdout
