@@ -1,7 +1,7 @@
 // Divides a whole bill into a statement for each team, and one of what's left unassigned.
 part proofs/allocation
 
-import ./assignment { Ruling }
+import ./assignment { Ruling, are_plain, is_piece_of, units_like }
 import ./bill { Bill, Charge, Name }
 import ./flow { Finder, Flow, Route }
 import ./inventory { Inventory, Payer }
@@ -60,43 +60,59 @@ pub fn allocate(
   // Each share is of a line of the bill, and a line's shares add up to exactly that line.
   claim accounts_for(result, bill.charges)
 
-  // A share's time is within its charge's. All that's asked of anyone for any of that time comes to
-  // that time's proportion of the charge.
-  claim are_spread_evenly(result, bill.charges)
+  // These are each line's shares before any policy.
+  spec plain = shares_by_line(bill.charges, inventory)
 
-  // At each moment of a share's time, the inventory leads from its charge's resource to its payer,
-  // by no step that's in a circle. If it's unassigned, the reason that it gives is true.
+  // The time of each of those is within its charge's. All that's asked of anyone for that time,
+  // with the policy too, comes to that time's proportion of the charge.
+  claim are_spread_evenly(result, bill.charges, plain)
+
+  // Each of those is still there in full. If a team pays it, or it's in a circle, it's unchanged.
+  // Any other may be in pieces, and those for any part of its time come to that part's proportion.
+  claim are_pieces_of(result, plain, policy)
+
+  // At each moment of a share's time, the inventory leads from its charge's resource to the end of
+  // its route, by no step that's in a circle. If that's nobody, the reason that it gives is true.
   claim are_owed(result, bill.charges, inventory)
 
-  var statements = collect_shares(bill.charges, inventory, policy)
+  // A share's payer is the one at the end of its route, unless it names a rule that applies to it
+  // and allows that payer. No share is left unassigned that a rule gives to its `teams`.
+  claim every statement in result {
+    every share in statement.shares {
+      bill.charges.get(share.line) is some(charge) and assignment.obeys(share, charge, policy)
+    }
+  }
+
+  var lines = shares_by_line(bill.charges, inventory)
+  assignment.apply(edit lines, bill.charges, policy)
+  spec assigned = lines
+
+  var statements = collect_shares(lines)
   statements.sort_by(statement => (statement.team is none, statement.team else ""))
+  proof adds_up(statements, assigned, plain, bill.charges, inventory, policy)
   set_totals(edit statements)
+  proof holds_of_statements(statements, assigned, plain, bill.charges, inventory, policy)
   statements
 }
 
-// Returns statements that have their shares, but no totals yet.
-fn collect_shares(charges: [Charge], inventory: Inventory, policy: Policy) -> List<Statement> {
-  claim units_on(result) == charges.sum(charge => charge.amount.units) * fine_per_cent
-  claim are_sorted_out(result)
-  claim accounts_for(result, charges)
-  claim are_spread_evenly(result, charges)
-  claim are_owed(result, charges, inventory)
+// Returns statements that have the shares of all the lines, but no totals yet.
+fn collect_shares(take lines: List<List<Share>>) -> List<Statement> {
+  proved require every line, shares in lines {
+    every share in shares { share.line == line }
+  }
 
-  var lines = shares_by_line(charges, inventory)
-  assignment.apply(edit lines, charges, policy)
+  claim are_sorted_out(result)
+  claim have(result, old lines)
 
   var statements: List<Statement> = [Statement { team: none, shares: [], total: 0 }]
   var positions = Map<Name?, Size>()
   positions[none] = 0
   for line, shares in take lines {
-    invariant units_on(statements) == charges[..line].sum(it => it.amount.units) * fine_per_cent
-
-    // What's claimed of the whole bill holds of the lines so far.
-    invariant accounts_for(statements, charges[..line])
+    invariant have(statements, (old lines)[..line])
 
     spec before = statements
     file_shares(edit statements, edit positions, shares)
-    proof one_more_line(before, shares, statements, charges, line)
+    proof one_more_line(before, shares, statements, old lines, line)
   }
 
   statements
@@ -155,7 +171,7 @@ fn set_totals(edit statements: List<Statement>) {
 }
 
 spec fn units_on(statements: [Statement]) -> Int { statements.sum(it => units_in(it.shares)) }
-spec fn units_in(shares: [Share]) -> Int { shares.sum(share => share.amount) }
+pub spec fn units_in(shares: [Share]) -> Int { shares.sum(share => share.amount) }
 
 pub fn sum_of(shares: [Share]) -> Fine {
   claim result == units_in(shares)
@@ -186,6 +202,11 @@ fn shares_of(line: Size, charge: Charge, edit finder: Finder) -> List<Share> {
         and any flow in flows { share.start == flow.start and share.end == flow.end }
     }
 
+    invariant are_plain(shares)
+    invariant every share in shares {
+      any k in 0..at { share.start == flows[k].start }
+    }
+
     invariant is_one_time or every k, flow in flows {
       units_during(shares, line, flow.start, flow.end) == if k < at { amounts[k] } else { 0 }
     }
@@ -197,11 +218,14 @@ fn shares_of(line: Size, charge: Charge, edit finder: Finder) -> List<Share> {
 }
 
 spec fn are_shares_of(shares: [Share], line: Int, charge: Charge, inventory: Inventory) -> Bool {
-  units_in(shares) == charge.amount.units * fine_per_cent and every share in shares {
-    share.line == line
-      and is_owed(share, charge, inventory)
-      and is_fair_for_its_time(share, charge, units_during(shares, line, share.start, share.end))
-  }
+  are_plain(shares)
+    and (charge.resource is not none or assignment.have_no_resource(shares))
+    and units_in(shares) == charge.amount.units * fine_per_cent
+    and every share in shares {
+      share.line == line
+        and is_owed(share, charge, inventory)
+        and is_fair_for_its_time(share, charge, units_during(shares, line, share.start, share.end))
+    }
 }
 
 // Returns the part of the amount that's for each stretch.
@@ -221,8 +245,13 @@ fn shares_by(line: Size, flow: Flow, stretch: Fine) -> List<Share> {
   claim units_in(result) == stretch
   claim every share in result { flow.routes.has(share.route) }
   claim every share in result {
-    share.line == line and share.start == flow.start and share.end == flow.end
+    share.line == line
+      and share.start == flow.start
+      and share.end == flow.end
+      and share.ruling is none
   }
+
+  claim result.all_distinct(share => share.route.payer)
 
   parts = flow.divide(stretch)
   List.filled_by(parts.size, at => Share {
@@ -243,6 +272,7 @@ fn flows_during(edit finder: Finder, id: Name, start: Moment, end: Moment) -> Li
     start <= flow.start and flow.end <= end and (flow.start < flow.end or start == end)
   }
 
+  claim start < end or result.size == 1
   claim every later in 0..result.size {
     every earlier in 0..later { result[earlier].end <= result[later].start }
   }
@@ -294,33 +324,54 @@ spec fn units_of_line(shares: [Share], line: Int) -> Int {
   shares.sum(share => if share.line == line { share.amount } else { 0 })
 }
 
-spec fn are_spread_evenly(statements: [Statement], charges: [Charge]) -> Bool {
-  every statement in statements {
-    every share in statement.shares {
-      charges.get(share.line) is some(charge)
-        and is_fair_for_its_time(
-          share,
-          charge,
-          statements.sum(it => units_during(it.shares, share.line, share.start, share.end)),
-        )
+spec fn are_spread_evenly(
+  statements: [Statement],
+  charges: [Charge],
+  plain: [List<Share>],
+) -> Bool {
+  plain.size == charges.size and every line, shares in plain {
+    every share in shares {
+      is_fair_for_its_time(
+        share,
+        charges[line],
+        statements.sum(it => units_during(it.shares, line, share.start, share.end)),
+      )
     }
   }
 }
 
 // `units` is less than a trillionth from the proportion of the charge that's for the share's time.
 spec fn is_fair_for_its_time(share: Share, charge: Charge, units: Int) -> Bool {
-  if charge.start == charge.end {
-    return share.start == charge.start and share.end == charge.end
-  }
+  is_fair_part(share, units, charge.start, charge.end, charge.amount.units * fine_per_cent)
+}
 
-  amount = charge.amount.units * fine_per_cent
-  charge.start <= share.start < share.end <= charge.end
-    and is_proportion(
-      units,
-      amount,
-      length(share.start, share.end),
-      length(charge.start, charge.end),
-    )
+// The same, for any amount that runs from `start` up to `end`.
+pub spec fn is_fair_part(
+  share: Share,
+  units: Int,
+  start: Moment,
+  end: Moment,
+  amount: Int,
+) -> Bool {
+  if start == end { return share.start == start and share.end == end }
+
+  start <= share.start < share.end <= end
+    and is_proportion(units, amount, length(share.start, share.end), length(start, end))
+}
+
+spec fn are_pieces_of(statements: [Statement], plain: [List<Share>], policy: Policy) -> Bool {
+  (every shares in plain {
+    every whole in shares {
+      statements.sum(it => units_like(it.shares, whole)) == whole.amount
+    }
+  })
+    and every statement in statements {
+      every share in statement.shares {
+        plain.get(share.line) is some(shares) and any whole in shares {
+          is_piece_of(share, whole, policy, statements.sum(it => units_like(it.shares, share)))
+        }
+      }
+    }
 }
 
 spec fn length(start: Moment, end: Moment) -> Int { end.micros() - start.micros() }
@@ -332,7 +383,7 @@ spec fn is_proportion(units: Int, amount: Int, part: Int, whole: Int) -> Bool {
 }
 
 // The sum of a line's shares whose time overlaps that from `start` up to `end`.
-spec fn units_during(shares: [Share], line: Int, start: Moment, end: Moment) -> Int {
+pub spec fn units_during(shares: [Share], line: Int, start: Moment, end: Moment) -> Int {
   shares.sum(share => if share.line == line and share.start < end and start < share.end {
     share.amount
   } else {

@@ -31,6 +31,7 @@ pub type Flow {
   pub readonly routes: Frozen<List<Frozen<Route>>>,
   forks: Frozen<List<Fork>>,
 } where not forks.is_empty(), every at, fork in forks { fork.targets.all(target => target > at) }
+  claim @routes.all_distinct(route => route.payer)
 
 // Finds an inventory's flows. A flow may pass through thousands of resources, so the latest is kept
 // for as long as it holds. It pays to ask about one resource at a time, in order of time.
@@ -91,14 +92,21 @@ fn forks_for(stops: [Stop]) -> (List<Fork>, List<Payer>) {
   claim result.0.size == stops.size
     and every at, stop in stops { result.0[at].weights == stop.hops.map(hop => hop.weight) }
   claim every payer in result.1 { goes_to(stops, :payer(payer)) }
+  claim result.1.all_distinct(payer => payer)
 
   var stop_numbers = Map<Str, Size>()
   for at, stop in stops { stop_numbers[stop.id] = at }
 
   var forks = List<Fork>(), payers = List<Payer>(), positions = Map<Payer, Size>()
   for stop in stops {
+    invariant every at, payer in payers { positions.get(abridged(payer)) == at }
+    invariant every _, at in positions { at < payers.size }
+
     var targets = List<Size>()
     for hop in stop.hops {
+      invariant every at, payer in payers { positions.get(abridged(payer)) == at }
+      invariant every _, at in positions { at < payers.size }
+
       match hop.to {
         :resource(id) => targets.push(stop_numbers[id])
         :payer(payer) => {
