@@ -45,6 +45,24 @@ fn run(options: Options) {
         and made == saved)
   }
 
+  // It's divided by the policy that's saved with it, or by no rules if none was given.
+  claim before publish.save(_, _, _, _, saved_policy) {
+    last allocation.allocate(_, _, applied) returned _
+      and if options.policy is none {
+        saved_policy is none and applied.resources.is_empty() and applied.lines.is_empty()
+      } else {
+        last policy_file.load returned loaded
+          and identical(applied, loaded.policy)
+          and saved_policy is some(source)
+          and source == loaded.source
+      }
+  }
+
+  // Nothing is downloaded, and so nothing is looked up or saved, unless the policy is good.
+  claim before provider.Provider.download(_, _) {
+    options.policy is none or policy_file.load returned _
+  }
+
   given = options.policy.map(file => policy_file.load(file.path())) catch e {
     fail Failure { problem: :bad_setting, message: "can't use the policy: {e}" }
   }
