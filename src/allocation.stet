@@ -108,6 +108,7 @@ fn collect_shares(take lines: List<List<Share>>) -> List<Statement> {
   var positions = Map<Name?, Size>()
   positions[none] = 0
   for line, shares in take lines {
+    // What's claimed of the whole bill holds of the lines so far.
     invariant have(statements, (old lines)[..line])
 
     spec before = statements

@@ -24,15 +24,7 @@ pub fn apply(edit lines: List<List<Share>>, charges: [Charge], policy: Policy) {
     is_assigned(lines[line], (old lines)[line], charge, policy)
   }
 
-  if policy.resources.is_empty() and policy.lines.is_empty() {
-    prove every line, charge in charges {
-      is_assigned(lines[line], lines[line], charge, policy)
-    } by {
-      left_alone(lines[line], policy)
-    }
-
-    return
-  }
+  if policy.resources.is_empty() and policy.lines.is_empty() { return }
 
   for_gaps = resource_rulings(policy)
   for line, charge in charges {
@@ -147,7 +139,6 @@ fn divide_line(
     return pieces.flat_map(its => its)
   }
 
-  proof left_alone(shares, policy)
   copy shares
 }
 

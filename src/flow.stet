@@ -100,11 +100,9 @@ fn forks_for(stops: [Stop]) -> (List<Fork>, List<Payer>) {
   var forks = List<Fork>(), payers = List<Payer>(), positions = Map<Payer, Size>()
   for stop in stops {
     invariant every at, payer in payers { positions.get(abridged(payer)) == at }
-    invariant every _, at in positions { at < payers.size }
 
     var targets = List<Size>()
     for hop in stop.hops {
-      invariant every at, payer in payers { positions.get(abridged(payer)) == at }
       invariant every _, at in positions { at < payers.size }
 
       match hop.to {

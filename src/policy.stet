@@ -80,8 +80,6 @@ fn put_in_order(edit positions: List<Size>, id: Name, rules: [ResourceRule]) {
 
   positions.sort_by(at => rules[at].start?.micros() else Int.min_value())
   for index, later in positions {
-    invariant are_in_order(positions[..index], rules)
-
     earlier = positions.get(index - 1) else continue
     if not is_at_or_before(rules[earlier].end, rules[later].start) {
       fail Flaw.overlap(:resource(earlier), :resource(later), id)

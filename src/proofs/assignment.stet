@@ -94,12 +94,6 @@ proof fn sums_alike(pieces: [List<Share>], plain: [Share], counts: fn(Share) -> 
     == plain.sum(it => if counts(it) { it.amount } else { 0 })
 
   sum_by_pieces(pieces.flat_map(its => its), pieces, it => if counts(it) { it.amount } else { 0 })
-  prove every at, whole in plain {
-    pieces[at].sum(it => if counts(it) { it.amount } else { 0 })
-      == if counts(whole) { whole.amount } else { 0 }
-  } by {
-    cases counts(whole)
-  }
 }
 
 proof fn only_its_own(pieces: [List<Share>], plain: [Share], at: Int, like: Share) {
@@ -119,24 +113,5 @@ proof fn only_its_own(pieces: [List<Share>], plain: [Share], at: Int, like: Shar
 
   prove every k in 0..pieces.size {
     if k != at { units_like(pieces[k], like) == 0 }
-  } by {
-    prove every piece in pieces[k] { not is_like(piece, like) }
-  }
-
-  prove every count in 0..=pieces.size {
-    pieces[..count].sum(its => units_like(its, like))
-      == if at < count { units_like(pieces[at], like) } else { 0 }
-  }
-}
-
-proof fn left_alone(plain: [Share], policy: Policy) {
-  require are_plain(plain)
-  claim replace_all(plain, plain, policy)
-
-  prove every at, whole in plain { units_like(plain, whole) == whole.amount } by {
-    prove every k, other in plain { is_like(other, whole) == (k == at) }
-    prove every count in 0..=plain.size {
-      units_like(plain[..count], whole) == if at < count { whole.amount } else { 0 }
-    }
   }
 }
