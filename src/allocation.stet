@@ -83,6 +83,18 @@ pub fn allocate(
     }
   }
 
+  // Whatever a policy says, no team loses a share or pays for a circle, and none pays for anything
+  // else without being told which rule asks it to.
+  claim every statement in result {
+    every share in statement.shares {
+      match share.route.payer {
+        :team(team) => statement.team == team and share.ruling is none
+        :nobody(:circle(_)) => statement.team is none and share.ruling is none
+        :nobody(_) => statement.team is none or share.ruling is not none
+      }
+    }
+  }
+
   var lines = shares_by_line(bill.charges, inventory)
   assignment.apply(edit lines, bill.charges, policy)
   spec assigned = lines
