@@ -819,7 +819,8 @@ test "a bad policy exits with 2 before either service is called, and saves nothi
     ("", "no such file"),
     (`{"line": []}`, "wrong at line:"),
     (
-      `{"lines": [{"starts_with": "A", "by_cost": true}, {"starts_with": "B", "teams": {"ads": 0}}]}`,
+      `{"lines": [{"starts_with": "A", "by_cost": true}, `
+        + `{"starts_with": "B", "teams": {"ads": 0}}]}`,
       "line rule 2 is wrong at teams.ads",
     ),
     (

@@ -1,5 +1,5 @@
 #!/usr/bin/env python3
-"""Checks that no shape of inventory or policy takes far more work than its input and statements call for.
+"""Checks that no shape of inventory or policy takes far more work than its size calls for.
 
 The measure is CPU time for each byte that's read or written, as a multiple of a plain bill's on the
 same machine. The shapes are large enough that work which grows as a square is well over the limit.
@@ -74,7 +74,8 @@ def one_record_that_overlaps_many():
 
 
 def a_rule_for_each_of_many_unknown_users():
-    rules = [{"id": id, "start": hour(at % 744), "teams": {"ads": 1}} for at, id in enumerate(users)]
+    rules = [{"id": id, "start": hour(at % 744), "teams": {"ads": 1}}
+             for at, id in enumerate(users)]
     return *many_unknown_users(), {"resources": rules}
 
 
