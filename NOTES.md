@@ -56,15 +56,16 @@ There are none.
 - If a page can't be had, the provider gets 2 s to show that it was reissued before the run fails.
 - A call is tried up to five times, for 60 s each, and an answer may be up to 1 GiB.
 - A bill is refused if its charges and credits, without their signs, come to over 90 quadrillion.
-- A policy leaves the rows that the inventory gives a team exactly as they are. That team's total can
-  still move by a cent, since all the totals are rounded together.
-- In a policy, a field that may be left out may be null, and `"by_cost": false` is the same as leaving
-  it out. Empty text isn't a time.
+- A policy leaves the rows that the inventory gives a team exactly as they are. That team's total
+  can still move by a cent, since all the totals are rounded together.
+- In a policy, a field that may be left out may be null, and `"by_cost": false` is the same as
+  leaving it out. Empty text isn't a time.
 - A policy's weight may be written as 2.0 or 2e3, but not in quotes. Like usage, it has to be below
   2^63.
-- A base for `by_cost` is the sum of shares as the statements show them, in trillionths. All that's
-  unassigned makes one base, whatever its reasons.
-- The part of a `by_cost` charge that stays unassigned names its rule too. A rule that gave only such
-  parts is unused, and one whose shares for teams come to nothing shows 0.00.
+- A base for `by_cost` is the sum of shares as the statements show them, in trillionths. So three
+  thirds of a cent may be just under a cent. All that's unassigned makes one base, whatever its
+  reasons.
+- The part of a `by_cost` charge that stays unassigned names its rule too. A rule that gave only
+  such parts is unused, and one whose shares for teams come to nothing shows 0.00.
 - The summary rounds each rule's sum by itself, with half a cent going away from zero. A policy with
   no rules adds no section.

@@ -25,6 +25,8 @@ Unassigned costs
 The statements are in tmp/demo/2026-12/run-1
 ```
 
+It then runs again with the policy that's shown under [Policies](#policies).
+
 For real services, set `BILLING_URL`, `BILLING_TOKEN`, `INVENTORY_URL` and `INVENTORY_TOKEN`. A URL
 has to be https unless it's on the same machine. Then run:
 
@@ -37,13 +39,15 @@ Each run saves a new folder, such as statements/2026-12/run-1, and leaves earlie
 | totals.csv | Each team's total and the name of its file. The row with no team is what's unassigned |
 | team-NAME.csv | A row for each share: the charge, the hours, the amount, and a trail such as `disk-1 > vm-1 (parent); vm-1 > team ads (owner)`. The last two rows are the rounding and the total |
 | unassigned.csv | The same, with the reason why no team pays |
+| policy.json | An exact copy of the policy, if `--policy` gave one |
 
 It exits with 0 if the statements were saved, even if some costs are unassigned. It exits with 1 if a
-service failed or its answer was wrong, 2 for a wrong argument or setting, 3 if saving failed, and 4
-if the statements were saved but the summary couldn't be printed.
+service failed or its answer was wrong, 2 for a wrong argument, setting or policy, 3 if saving
+failed, and 4 if the statements were saved but the summary couldn't be printed.
 
-A bill of 2.2 million lines took about 18 s and 1.5 GB of memory on a four-core machine. Each
-row has its whole trail, so a platform with thousands of users makes statements of gigabytes.
+A bill of 2.2 million lines took about 18 s and 1.5 GB of memory on a four-core machine, and 5 s
+more with a policy of 3,000 rules. Each row has its whole trail, so a platform with thousands of
+users makes statements of gigabytes.
 
 ## How costs are divided
 
@@ -51,6 +55,72 @@ A charge is spread evenly over its time. At each moment, a resource hands its co
 these that it has: its users, in proportion to their usage; its owner; its parent. A resource that's
 handed costs passes them on in the same way. A share that would go round a circle is left
 unassigned. So are the costs of an unknown resource, and of hours with no owner or two records.
+
+## Policies
+
+`--policy FILE` assigns costs that the inventory can't. The file is JSON, with two optional lists of
+rules, each numbered from 1:
+
+```json
+{"resources": [
+  {"id": "vm-9", "start": "2026-12-11T00:00:00Z", "teams": {"ads": 1}}],
+ "lines": [
+  {"starts_with": "Support", "teams": {"ads": 1, "search": 3}},
+  {"starts_with": "Tax", "by_cost": true}]}
+```
+
+`teams` divides costs in proportion to its weights, and may name a team that the inventory doesn't.
+Credits are divided like charges. A policy never changes what the inventory gives a team, and never
+assigns costs that are caught in a circle.
+
+**A resource rule** runs from `start` up to `end`, and either may be left out for no limit. During
+that time, `teams` gets the costs that would be unassigned because that very resource isn't in the
+inventory, has no owner or has overlapping records. That includes costs that other resources hand to
+it. So for a disk whose parent is unknown, write the rule for the parent.
+
+**A line rule** covers only charges that name no resource. A charge takes the first rule whose
+`starts_with` begins its description, compared exactly, and stays unassigned if there's none. Empty
+text matches every such charge, even one with no description. A rule has either `teams` or
+`"by_cost": true`.
+
+`by_cost` divides the charge in proportion to each team's base. That's the unrounded sum, over the
+whole bill, of its shares of charges that name a resource, after the resource rules. What's still
+unassigned of those charges is a base too, and its part stays unassigned. A base that's negative or
+under a cent gets no part. If no base is left, the charge stays unassigned.
+
+Each share that a rule gives has its own row, and its trail ends with the rule and the proportion,
+as in `vm-9 > team ads (policy resource rule 1, weight 1 of 1)` or
+`team ads (policy line rule 2, cost 767.00 of 1237.00)`. A line rule's share has its charge's whole
+time. The summary lists what each rule gave to teams, to the nearest cent, or "unused" if it gave no
+team a share. This is the demo's bill with that policy, and with 31.00 more for a month of vm-9:
+
+```
+  826.83  ads
+  474.33  search
+   32.34  (unassigned)
+1,333.50  (whole bill)
+
+Unassigned costs
+
+20.00  caught in a circle of rules: ci, logs
+10.00  vm-9 isn't in the inventory
+ 2.34  spread over unassigned costs
+
+Given to teams by the policy
+
+ 21.00  policy resource rule 1
+unused  policy line rule 1
+ 94.16  policy line rule 2
+```
+
+A bad policy exits with 2 before either service is called, and saves nothing. The message says
+what's wrong, and names the rule if one is at fault. A policy is bad if it can't be read, isn't of
+this form, or has any of these:
+- an unknown field, or a field or team given twice in one object
+- an empty id, team name or `teams`
+- a weight that isn't a whole number above zero
+- an `end` that isn't after its `start`
+- two rules for one resource whose times overlap
 
 ## The services
 
@@ -108,8 +178,9 @@ period that ends before it starts covers the time between its two times.
 ## What's proved and what's tested
 
 ### Proved
-These hold for every bill and inventory on which the calculation finishes. They're claims on
-`allocate` in src/allocation.stet, and src/rules.stet defines who pays.
+These hold for every bill, inventory and policy on which the calculation finishes. They're claims on
+`allocate` in src/allocation.stet. src/rules.stet defines who pays by the inventory, and
+src/assignment.stet what a policy may do.
 
 - Team totals plus the unassigned total equal the bill's total, to the cent. Each total is less than
   a cent from the sum of its shares.
@@ -117,19 +188,29 @@ These hold for every bill and inventory on which the calculation finishes. They'
   add up to exactly that line.
 - A team has one statement, and only its own shares are on it. Unassigned shares are on no team's.
 - A share's time is within its charge's. All the shares for that time come to its proportion of the
-  charge, within a trillionth, even if a handover is in the middle of an hour.
-- A team has a share only if, at every moment of that share's time, the rules above lead from the
-  charge's resource to that team, by no step that's part of a circle. So the team owned or used
-  that resource, or one that it hands its costs to.
+  charge, within a trillionth, even if a handover is in the middle of an hour. A resource rule that
+  starts or ends during an unassigned share cuts just that share. Its pieces add up to it exactly,
+  and those for each part of its time come to that part's proportion of it, within a trillionth.
+- Apart from a policy's shares, a team has a share only if, at every moment of that share's time,
+  the inventory leads from the charge's resource to that team, by no step that's part of a circle.
+  So the team owned or used that resource, or one that it hands its costs to.
 - A share is unassigned only if its reason is true at every moment of its time: the charge names no
-  resource, or the rules lead to the unknown, unowned or twice-recorded resource that it names, or
-  into a circle of just the resources that it names.
+  resource, or the inventory leads to the unknown, unowned or twice-recorded resource that it names,
+  or into a circle of just the resources that it names. "Spread over unassigned costs" is only given
+  to part of a charge that takes a `by_cost` rule.
+- A policy only moves costs that would be unassigned without it. The shares that the inventory gives
+  a team, and those caught in a circle, keep their times and amounts.
+- Every share that a policy gives records its rule, and that rule applies to it. For a resource
+  rule, the costs are stuck at that very resource, at moments that the rule covers. For a line rule,
+  the charge names no resource, and the rule is the first to match. If the rule has `teams`, the
+  payer is one of them, and nothing that it applies to is left unassigned.
 
-So when the rules lead to a single payer, as for a machine that has an owner, that payer gets the
-whole amount for that time. **When they lead to several, as for a shared platform, how much each
-gets is only tested,** and so is that each gets a share at all. The steps of it that are proved are
-that a resource's weights are the usage in the inventory, and that each split of an amount is within
-a trillionth of its weights' proportions.
+So when the inventory leads to a single payer, as for a machine that has an owner, that payer gets the
+whole amount for that time. **When there are several, as for a shared platform or a policy's rule,
+how much each gets is only tested,** and so is that each gets a share at all. The steps of it that
+are proved are that a resource's weights are the usage in the inventory, and that each split of an
+amount is within a trillionth of its weights' proportions. The bases for `by_cost`, and so who pays
+under it, are only tested.
 
 A library finds the circles. Its answer is checked on every call, by a check that's proved, and the
 program would stop rather than use a wrong one. That it never has to stop is only tested.
@@ -145,7 +226,10 @@ These are proved of the code around the calculation:
 - The bill's time is worked out as defined above, and so is whether a period's two times cover any
   moment of it. Reading those times, and then skipping or refusing the period, are only tested.
 - The statements that are passed on to be saved are the division of the bill that was downloaded, by
-  the inventory that was looked up for it.
+  the inventory that was looked up for it, and by the policy that's passed on with them, if any.
+- With `--policy`, nothing is downloaded until the policy has been read and accepted. In one that's
+  accepted, each resource rule ends after it starts, and no two for one resource overlap. Reading
+  its JSON, and that a good one is accepted, are only tested.
 - A run's folder gets its name only after its files have been saved with no failure, by a rename
   that replaces nothing. Which files those are, and that the draft which a run clears first is never
   an earlier run's folder, are only tested.
@@ -156,16 +240,19 @@ fails the checks on its pages is refused, and so is an inventory's answer that d
 question.
 
 ### Only tested
-- How much each of several payers gets, and the trails. They're compared with a plain model that
-  follows every path, on generated inventories with slots of time from a microsecond to two days.
-  The totals are also compared with exact fractions on a bill of 300,000 lines.
+- How much each of several payers gets, and the trails, with the rules that they name. They're
+  compared with a plain model that follows every path, on generated inventories and policies with
+  slots of time from a microsecond to two days. The totals without a policy are also compared with
+  exact fractions on a bill of 300,000 lines.
 - Which totals get the odd cents, and the order of the statements and their rows.
 - Reading the services' JSON, starting over after a reissue, retries and the lookups, against fake
   services. That includes empty fields, unknown headings and naming a bad record. Runs with and
   without a generated period are compared, to see that one outside the bill's time changes nothing.
 - What's written in the files and the summary. Generated bills are run through the whole command,
-  and the files are read back.
+  and the files are read back. A policy's rows, its copy and its part of the summary are tested on
+  examples.
 - That time keeps in proportion to what's read and written, even with a circle of 4,000 resources or
-  a record for every minute, and that a machine's hourly lines share one trail in memory.
+  a record or a resource rule for every minute, and that a machine's hourly lines share one trail in
+  memory.
 - That a run's folder appears whole or not at all, under simulated kills, power cuts, disk and
   network faults, and runs at the same time.
