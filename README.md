@@ -41,8 +41,8 @@ Each run saves a new folder, such as statements/2026-12/run-1, and leaves earlie
 | unassigned.csv | The same, with the reason why no team pays |
 | policy.json | An exact copy of the policy, if `--policy` gave one |
 
-It exits with 0 if the statements were saved, even if some costs are unassigned. It exits with 1 if a
-service failed or its answer was wrong, 2 for a wrong argument, setting or policy, 3 if saving
+It exits with 0 if the statements were saved, even if some costs are unassigned. It exits with 1 if
+a service failed or its answer was wrong, 2 for a wrong argument, setting or policy, 3 if saving
 failed, and 4 if the statements were saved but the summary couldn't be printed.
 
 A bill of 2.2 million lines took about 18 s and 1.5 GB of memory on a four-core machine, and 5 s
@@ -188,9 +188,10 @@ src/assignment.stet what a policy may do.
   add up to exactly that line.
 - A team has one statement, and only its own shares are on it. Unassigned shares are on no team's.
 - A share's time is within its charge's. All the shares for that time come to its proportion of the
-  charge, within a trillionth, even if a handover is in the middle of an hour. A resource rule that
-  starts or ends during an unassigned share cuts just that share. Its pieces add up to it exactly,
-  and those for each part of its time come to that part's proportion of it, within a trillionth.
+  charge, within a trillionth, even if a handover is in the middle of an hour. Where a resource rule
+  starts or ends during an unassigned share, it cuts just that share, and this holds of the share's
+  whole time. The pieces add up to it exactly, and those for each part of its time come to that
+  part's proportion of it, within a trillionth.
 - Apart from a policy's shares, a team has a share only if, at every moment of that share's time,
   the inventory leads from the charge's resource to that team, by no step that's part of a circle.
   So the team owned or used that resource, or one that it hands its costs to.
@@ -205,12 +206,12 @@ src/assignment.stet what a policy may do.
   the charge names no resource, and the rule is the first to match. If the rule has `teams`, the
   payer is one of them, and nothing that it applies to is left unassigned.
 
-So when the inventory leads to a single payer, as for a machine that has an owner, that payer gets the
-whole amount for that time. **When there are several, as for a shared platform or a policy's rule,
-how much each gets is only tested,** and so is that each gets a share at all. The steps of it that
-are proved are that a resource's weights are the usage in the inventory, and that each split of an
-amount is within a trillionth of its weights' proportions. The bases for `by_cost`, and so who pays
-under it, are only tested.
+So when the inventory leads to a single payer, as for a machine that has an owner, that payer gets
+the whole amount for that time. **When there are several, as for a shared platform or a policy's
+rule, how much each gets is only tested,** and so is that each gets a share at all. The steps of it
+that are proved are that a resource's weights are the usage in the inventory, and that each split of
+an amount is within a trillionth of its weights' proportions. The bases for `by_cost`, and so who
+pays under it, are only tested.
 
 A library finds the circles. Its answer is checked on every call, by a check that's proved, and the
 program would stop rather than use a wrong one. That it never has to stop is only tested.
