@@ -1,7 +1,11 @@
 # Notes
 
 ## Open questions
-There are none.
+- Does finance also reconcile breakdown.csv by description? Each team's rows add up to its total, so
+  the file adds up to the bill. But one description's rows, across the teams, can miss what the bill
+  has for it, by less than a cent a row. Both can't always be exact while totals.csv stays as it is:
+  if two teams halve a cent of Tax and two others a cent of Support, the first two may get both
+  cents. For now, the teams' totals win.
 
 ## Rules that must always hold
 1. Team totals plus unassigned costs equal the bill, to the cent, with any policy or none.
@@ -22,6 +26,10 @@ There are none.
     inventory gives a team, or assigns costs caught in a circle.
 12. Every share that a policy gives names its rule.
 13. A run with a bad policy calls neither service, and saves nothing.
+14. In breakdown.csv, a share counts only under its own team and its own charge's description.
+15. Each amount in breakdown.csv is less than a cent from the sum of the shares that it stands for.
+16. A team's rows in breakdown.csv add up to its total in totals.csv, and so do the unassigned rows.
+    So what's posted to the ledger equals the bill, to the cent.
 
 ## Other rules
 - The two services' APIs are as README.md defines them.
@@ -38,8 +46,11 @@ There are none.
 - Times count to the microsecond, and any finer digits are dropped. They aren't rounded to hours.
 - A credit is divided as a charge for the same hours would be, so a team's total may be negative.
 - A charge dated outside the bill's month is divided by who owned the resource on its own dates.
-- Shares are kept in trillionths. Only totals are rounded to cents, and the odd cents go to the
+- Shares are kept in trillionths. Only their sums are rounded to cents, and the odd cents go to the
   totals that are nearest to their next cent. The unassigned total takes part like a team's.
+- In breakdown.csv, a team's odd cents go to its rows that are nearest to their next cent, and in a
+  tie to the earlier row. A row whose shares come to whole cents is never moved.
+- The breakdown compares and orders descriptions as the bill has them, before any `'` is added.
 - A circle is judged moment by moment, and may include parents. A platform that uses itself is one.
 - Where two of a resource's periods overlap, those hours are unassigned even if the two agree.
 - A period that ends before it starts covers its earlier time but not its later one. A bad period
