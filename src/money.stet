@@ -1,4 +1,4 @@
-// Amounts of money, and the two ways in which they're divided.
+// Amounts of money, and the ways in which they're divided and rounded.
 
 // What the provider bills, and what a team is asked to pay.
 pub type Money = Decimal(2)
@@ -98,6 +98,21 @@ pub fn round_together(amounts: [Fine]) -> List<Money> {
     rounded.push(floor + extra[at])
   }
 
+  rounded
+}
+
+// Rounds amounts to cents so that they add up to `total`, which is their sum rounded either way.
+// Each is rounded down, and those that lost the most get one cent back, the earlier first in a tie.
+pub fn round_to_total(amounts: [Fine], total: Money) -> List<Money> {
+  require -fine_per_cent < to_fine(total) - amounts.sum() < fine_per_cent
+
+  var rounded = amounts.map(amount => Money.units(Int(amount.floor_div(fine_per_cent))))
+  lost = amounts.map(amount => Int(amount.floor_mod(fine_per_cent)))
+  left_over = total.units - rounded.sum(it => it.units)
+
+  var losers = List.filled_by(amounts.size, at => Size(at)).filter(at => lost[at] > 0)
+  losers.sort_by(at => -lost[at])
+  for at in losers[..left_over] { rounded[at] += 0.01 }
   rounded
 }
 

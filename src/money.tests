@@ -20,6 +20,19 @@ test "rounding keeps the sum, and favors those that are nearest to the next cent
   expect round_together([]).is_empty()
 }
 
+test "rounding to a total favors those that are nearest to the next cent, and then the earlier" {
+  expect round_to_total(thousandths([4, 1, 6]), 0.01) == [0, 0, 0.01]
+  expect round_to_total(thousandths([4, 4, 4]), 0.02) == [0.01, 0.01, 0]
+  expect round_to_total(thousandths([-4, -7]), -0.01) == [0, -0.01]
+  expect round_to_total([], 0).is_empty()
+}
+
+test "a total that was rounded the far way still moves no amount by a whole cent" {
+  expect round_to_total(thousandths([9, 1, 1]), 0.02) == [0.01, 0.01, 0]
+  expect round_to_total(thousandths([2000, 1]), 2.01) == [2, 0.01]
+  expect round_to_total(thousandths([2000, 9]), 2) == [2, 0]
+}
+
 test "a share is written exactly" {
   expect fine_text(to_fine(12)) == "12.00" and fine_text(0) == "0.00"
   expect fine_text(-1) == "-0.000000000001" and fine_text(1_505_000_000_000) == "1.505"
