@@ -148,7 +148,8 @@ fn expect_failure(exit_code: Int, message: Str, arguments: Str = command) {
 
 fn files_of_run(number: Int) -> List<Text> {
   names: List<Text> = [
-    "totals.csv", "team-ads.csv", "team-search.csv", "unassigned.csv", "policy.json",
+    "totals.csv", "team-ads.csv", "team-search.csv", "unassigned.csv", "breakdown.csv",
+    "policy.json",
   ]
   names.filter_map(name => read_file("out/2026-12/run-{number}/{name}"))
 }
@@ -694,7 +695,7 @@ test "a one-time charge at the bill's end makes the next month's heading matter"
 test "each team's statement is saved under its name" {
   with_services(() => {
     expect run_command(command).exit_code == 0
-    [totals, ads, search, unassigned] = files_of_run(1) else panic("there are four files")
+    [totals, ads, search, unassigned, _] = files_of_run(1) else panic("there are five files")
     expect csv.rows(totals, ',')[1] == ["ads", "90.33", "USD", "2026-12", "r1", "team-ads.csv"]
     trail = "disk > project (parent); project > vm (parent); vm > team"
     expect csv.rows(ads, ',')[2][8..10] == ["7.00", "{trail} ads (owner)"]
@@ -766,7 +767,7 @@ test "runs at the same time each get a whole folder" {
   with_services(() => {
     results = simulate(only: [], () => tasks.map_index(3, _ => run_command(command)))
     expect results.all(result => result.exit_code == 0)
-    expect files_of_run(1).size == 4
+    expect files_of_run(1).size == 5
     expect files_of_run(2) == files_of_run(1) and files_of_run(3) == files_of_run(1)
   })
 }
@@ -799,7 +800,7 @@ test "a summary that can't be printed exits with 4, and the statements stay" {
   with_services(() => {
     process = start_command(command)
     process.close_output()
-    expect process.wait_for_exit(1m) == 4 and files_of_run(1).size == 4
+    expect process.wait_for_exit(1m) == 4 and files_of_run(1).size == 5
   })
 }
 
@@ -845,7 +846,7 @@ test "a run's folder has an exact copy of its policy, and none if it had none" {
     write_file("policy.json", source)
     expect run_command(policy_command).exit_code == 0
     expect read_file_bytes("out/2026-12/run-1/policy.json") == source.bytes
-    expect run_command(command).exit_code == 0 and files_of_run(2) == files_of_run(1)[..4]
+    expect run_command(command).exit_code == 0 and files_of_run(2) == files_of_run(1)[..5]
     expect read_file("out/2026-12/run-2/policy.json") is none
   })
 }
@@ -1023,6 +1024,110 @@ test "the largest bases divide the largest charge"
     ]) {
   totals = "ads 46000000000000000.00, search 23000000000000000.00, 0.00"
   with_services(() => { _ = expect_policy_totals(tax_by_cost, totals) })
+}
+
+// ## The breakdown
+
+const breakdown_heading = "\u{feff}team,description,amount,currency,month,revision\r\n"
+
+// Each row is given by its first three cells.
+fn expect_breakdown(rows: [Str], policy: Str? = none) {
+  with_services(() => {
+    if policy is some(source) { write_file("policy.json", source) }
+    expect run_command(if policy is none { command } else { policy_command }).exit_code == 0
+    expect saved_rows("breakdown.csv").map(row => row.join(","))
+      == rows.map(row => "{row},USD,2026-12,r1")
+  })
+}
+
+test "the breakdown has a row for each of a team's descriptions, and no totals"
+    with Peers = december([
+      monthly("c1", "vm-1", 40, "Storage"),
+      monthly("c2", "vm-1", 600, "Compute"),
+      monthly("c3", "vm-1", 150, "Compute"),
+      monthly("c4", "vm-2", 300, "Compute"),
+    ]) {
+  with_services(() => {
+    expect run_command(command).exit_code == 0
+    expect read_file("out/2026-12/run-1/breakdown.csv")
+      == breakdown_heading
+        + "ads,Compute,750.00,USD,2026-12,r1\r\n"
+        + "ads,Storage,40.00,USD,2026-12,r1\r\n"
+        + "search,Compute,300.00,USD,2026-12,r1\r\n"
+  })
+}
+
+test "unassigned costs are broken down last, whatever their reasons"
+    with Peers = december(
+      [
+        monthly("c1", "vm-3", 310, "Compute"),
+        monthly("c2", "logs", 400, "Logging"),
+        monthly("c3", none, 19, "Tax"),
+        monthly("c4", "vm-9", 5, "Compute"),
+      ],
+      [("vm-3", [owned("search", 0, 240)]), ("logs", [used_by([("search", 3)], [("vm-9", 1)])])],
+    ) {
+  expect_breakdown([
+    "search,Compute,100.00", "search,Logging,300.00", ",Compute,215.00", ",Logging,100.00",
+    ",Tax,19.00",
+  ])
+}
+
+test "the breakdown counts the shares that a policy gives"
+    with Peers = december([
+      monthly("c1", "vm-1", 600, "Compute"),
+      monthly("c2", "vm-2", 300, "Compute"),
+      monthly("c3", "vm-9", 100, "Compute"),
+      monthly("c4", none, 190, "Tax"),
+    ]) {
+  expect_breakdown(
+    ["ads,Compute,700.00", "ads,Tax,133.00", "search,Compute,300.00", "search,Tax,57.00"],
+    with_fields(tax_by_cost, `"resources": [{"id": "vm-9", "teams": {"ads": 1}}]`),
+  )
+}
+
+test "a missing description is the same as an empty one, and no others are alike"
+    with Peers = december([
+      monthly("c1", "vm-1", 1, "tax"),
+      monthly("c2", "vm-1", 2, "Tax"),
+      monthly("c3", "vm-1", 3),
+      monthly("c4", "vm-1", 4, ""),
+      monthly("c5", "vm-1", 5, "Égress"),
+    ]) {
+  expect_breakdown(["ads,,7.00", "ads,Tax,2.00", "ads,tax,1.00", "ads,Égress,5.00"])
+}
+
+test "credits count in the breakdown, and a row that comes to nothing stays"
+    with Peers = december([
+      monthly("c1", "vm-1", 20, "Compute"),
+      monthly("c2", "vm-1", -20, "Compute"),
+      monthly("c3", "vm-1", -5, "Refund"),
+    ]) {
+  expect_breakdown(["ads,Compute,0.00", "ads,Refund,-5.00"])
+}
+
+test "many small shares are added up before their row is rounded"
+    with Peers = december(List.filled_by(300, at => monthly("c{at}", none, 0.01, "Fee"))) {
+  expect_breakdown(
+    ["ads,Fee,1.00", "data,Fee,1.00", "search,Fee,1.00"],
+    `{"lines": [{"starts_with": "Fee", "teams": {"ads": 1, "data": 1, "search": 1}}]}`,
+  )
+}
+
+test "a description in the breakdown can't run as a formula"
+    with Peers = december([monthly("c1", "vm-1", 8, `=SUM(A1,"x")`)]) {
+  with_services(() => {
+    expect run_command(command).exit_code == 0
+    expect saved_rows("breakdown.csv") == [["ads", `'=SUM(A1,"x")`, "8.00", "USD", "2026-12", "r1"]]
+    expect saved_rows("team-ads.csv")[0][2] == `'=SUM(A1,"x")`
+  })
+}
+
+test "the breakdown of a bill with no charges has just the column names" with Peers = december([]) {
+  with_services(() => {
+    expect run_command(command).exit_code == 0
+    expect read_file("out/2026-12/run-1/breakdown.csv") == breakdown_heading
+  })
 }
 
 // ## The command line

@@ -47,7 +47,7 @@ pub fn save(
 
 fn write_files(folder: Path, month: YearMonth, bill: Bill, statements: [Statement], policy: [u8]?) {
   claim if succeeds {
-    io.save_with.calls.size == statements.size
+    io.save_with.calls.size == statements.size + 1
       and io.save.calls.size == if policy is none { 1 } else { 2 }
   }
 
@@ -60,6 +60,10 @@ fn write_files(folder: Path, month: YearMonth, bill: Bill, statements: [Statemen
   }
 
   io.save("{folder}/totals.csv", sheets.totals(month, bill.header, statements, names))
+  io.save_with("{folder}/breakdown.csv", add => {
+    sheets.write_breakdown(month, bill, statements, add)
+  })
+
   if policy is some(source) { io.save("{folder}/policy.json", source) }
 }
 

@@ -4,6 +4,7 @@ import time { Timestamp, YearMonth }
 import unicode
 import ./allocation { Share, Statement }
 import ./bill { Bill, Charge, Header }
+import ./breakdown
 import ./money
 import ./summary
 
@@ -63,6 +64,33 @@ pub fn totals(month: YearMonth, header: Header, statements: [Statement], files: 
   }
 
   "{byte_order_mark}{sheet.take_text()}"
+}
+
+// A row for each description on each statement, and no totals, since the ledger posts every row.
+// They're passed to `add` one at a time, since every charge may have a description of its own.
+pub fn write_breakdown<E>(
+  month: YearMonth,
+  bill: Bill,
+  statements: [Statement],
+  add: fn([u8]) fails E,
+) {
+  var sheet = csv.Writer.for_people(',', [:words, :words, :general, :words, :general, :words])
+  add(byte_order_mark)
+  sheet.write_row(["team", "description", "amount", "currency", "month", "revision"])
+  add(sheet.take_text())
+  for statement in statements {
+    for entry in breakdown.entries(statement, bill.charges) {
+      sheet.write_row([
+        statement.team else "",
+        entry.description,
+        "{entry.amount}",
+        bill.header.currency,
+        "{month}",
+        bill.header.revision,
+      ])
+      add(sheet.take_text())
+    }
+  }
 }
 
 // Passes a statement to `add` a row at a time, since it may have millions.

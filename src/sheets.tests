@@ -72,3 +72,16 @@ test "a revision or a currency that a spreadsheet would turn into a number is ke
   expect csv.rows(totals(december, header, [empty_statement("ads")], ["x"]), ',')[1]
     == ["ads", "0.00", "'{name}", "2026-12", "'{name}", "x"]
 }
+
+test "the breakdown keeps names and descriptions as text, and a credit as a number" {
+  name: Name = each("007", "1.10", "3-1", "=1+1", "@x")
+  charges: List<Charge> = [Charge { ..charge("c1", "vm", -2), description: name }]
+  header = Header { revision: name, currency: name, total: -2 }
+  whole = bill.assemble(header, [bill.Page { revision: name, charges }])
+  statements = allocation.allocate(whole, inventory_of([("vm", [owned(name)])]))
+
+  var bytes = List<u8>()
+  write_breakdown(december, whole, statements, piece => bytes.extend(piece))
+  expect csv.rows(bytes.utf8_lossy(), ',')[1..]
+    == [["'{name}", "'{name}", "-2.00", "'{name}", "2026-12", "'{name}"]]
+}
