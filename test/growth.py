@@ -92,6 +92,11 @@ def many_lines_divided_by_cost():
     return charges + taxes, histories, {"lines": [{"starts_with": "", "by_cost": True}]}
 
 
+def a_description_for_every_line():
+    charges, histories = cluster(50_000, {"cluster": [period(usage={"teams": {"a": 1, "b": 2}})]})
+    return [{**line, "description": f"Compute {line['id']}"} for line in charges], histories
+
+
 def seconds_per_byte(charges, histories, policy=None):
     before = resource.getrusage(resource.RUSAGE_CHILDREN).ru_utime
     run(os.environ["PROGRAM"], charges, histories, "out", page_size=20000, policy=policy)
@@ -116,6 +121,7 @@ for shape in [
     a_rule_for_each_of_many_unknown_users,
     a_rule_for_every_minute_and_many_lines,
     many_lines_divided_by_cost,
+    a_description_for_every_line,
 ]:
     multiple = seconds_per_byte(*shape()) / usual
     print(f"{multiple:6.1f}  {shape.__name__}")
