@@ -105,6 +105,11 @@ pub fn round_together(amounts: [Fine]) -> List<Money> {
 // Each is rounded down, and those that lost the most get one cent back, the earlier first in a tie.
 pub fn round_to_total(amounts: [Fine], total: Money) -> List<Money> {
   require -fine_per_cent < to_fine(total) - amounts.sum() < fine_per_cent
+  claim result.size == amounts.size
+  claim result.sum(it => it.units) == total.units
+  claim every i in 0..amounts.size {
+    -fine_per_cent < result[i].units * fine_per_cent - amounts[i] < fine_per_cent
+  }
 
   var rounded = amounts.map(amount => Money.units(Int(amount.floor_div(fine_per_cent))))
   lost = amounts.map(amount => Int(amount.floor_mod(fine_per_cent)))
@@ -112,7 +117,26 @@ pub fn round_to_total(amounts: [Fine], total: Money) -> List<Money> {
 
   var losers = List.filled_by(amounts.size, at => Size(at)).filter(at => lost[at] > 0)
   losers.sort_by(at => -lost[at])
-  for at in losers[..left_over] { rounded[at] += 0.01 }
+
+  // There are always enough of them, so no amount needs a second cent.
+  prove 0 <= left_over <= losers.size by {
+    sums_of_parts(amounts, rounded, lost)
+    prove every count in 0..=lost.size {
+      lost[..count].sum() <= range_list(0, count).count(at => lost[at] > 0) * fine_per_cent
+    }
+  }
+
+  prove losers.all_distinct(at => at)
+  prove every at in losers { at < amounts.size and lost[at] > 0 }
+  spec floors = rounded
+  for done, at in losers[..left_over] {
+    invariant rounded.size == amounts.size and every i in 0..amounts.size {
+      rounded[i].units == floors[i].units + if losers[..done].has(i) { 1 } else { 0 }
+    }
+
+    rounded[at] += 0.01
+  }
+
   rounded
 }
 
