@@ -39,6 +39,7 @@ Each run saves a new folder, such as statements/2026-12/run-1, and leaves earlie
 | totals.csv | Each team's total and the name of its file. The row with no team is what's unassigned |
 | team-NAME.csv | A row for each share: the charge, the hours, the amount, and a trail such as `disk-1 > vm-1 (parent); vm-1 > team ads (owner)`. The last two rows are the rounding and the total |
 | unassigned.csv | The same, with the reason why no team pays |
+| breakdown.csv | Each team's costs by description, for [the ledger](#the-breakdown) |
 | policy.json | An exact copy of the policy, if `--policy` gave one |
 
 It exits with 0 if the statements were saved, even if some costs are unassigned. It exits with 1 if
@@ -55,6 +56,36 @@ A charge is spread evenly over its time. At each moment, a resource hands its co
 these that it has: its users, in proportion to their usage; its owner; its parent. A resource that's
 handed costs passes them on in the same way. A share that would go round a circle is left
 unassigned. So are the costs of an unknown resource, and of hours with no owner or two records.
+
+## The breakdown
+
+breakdown.csv can be posted to the ledger as it is. This is the demo's:
+
+```
+team,description,amount,currency,month,revision
+ads,Block storage,42.00,USD,2026-12,r1
+ads,Compute,504.00,USD,2026-12,r1
+ads,Log cluster,200.00,USD,2026-12,r1
+search,Block storage,20.00,USD,2026-12,r1
+search,Compute,240.00,USD,2026-12,r1
+search,Log cluster,180.00,USD,2026-12,r1
+,Log cluster,20.00,USD,2026-12,r1
+,Tax,96.50,USD,2026-12,r1
+```
+
+A team has a row for each description among the charges that it has a share of, whether the
+inventory or a policy gave it the share. Credits count, and a row stays even if it comes to 0.00.
+Rows with no team are the unassigned costs, whatever their reasons. There are no rows of totals, so
+a bill with no charges gives just the column names.
+
+Descriptions are compared exactly, and a missing one is the same as an empty one. Teams are in the
+order of totals.csv, and a team's rows are in order of their descriptions' Unicode code points. As
+in the other files, text that a spreadsheet would run gets a `'` before it.
+
+A team's rows add up to its total in totals.csv, so the whole file adds up to the bill. For that, an
+amount is rounded up or down, and not always to the nearest cent. It's always less than a cent from
+the sum of its shares. One description's rows, across all the teams, may miss what the bill has for
+it by less than a cent a row.
 
 ## Policies
 
@@ -216,6 +247,14 @@ pays under it, are only tested.
 A library finds the circles. Its answer is checked on every call, by a check that's proved, and the
 program would stop rather than use a wrong one. That it never has to stop is only tested.
 
+These are proved of each statement's breakdown, by claims on `entries` in src/breakdown.stet:
+
+- It has one amount for each description that the statement has a share of, and no others, in order.
+- Each amount is less than a cent from the sum of that statement's shares with that description.
+- The amounts add up to exactly the statement's total.
+
+Writing them to breakdown.csv, under their statement's team, is only tested.
+
 These are proved of the code around the calculation:
 
 - A bill that's accepted is the pages of one download, read up to one that has no `next`. They all
@@ -245,13 +284,14 @@ question.
   compared with a plain model that follows every path, on generated inventories and policies with
   slots of time from a microsecond to two days. The totals without a policy are also compared with
   exact fractions on a bill of 300,000 lines.
-- Which totals get the odd cents, and the order of the statements and their rows.
+- Which totals and which rows of the breakdown get the odd cents, and the order of the statements
+  and their rows.
 - Reading the services' JSON, starting over after a reissue, retries and the lookups, against fake
   services. That includes empty fields, unknown headings and naming a bad record. Runs with and
   without a generated period are compared, to see that one outside the bill's time changes nothing.
 - What's written in the files and the summary. Generated bills are run through the whole command,
   and the files are read back. A policy's rows, its copy and its part of the summary are tested on
-  examples.
+  examples. So is breakdown.csv, which is also compared with the statements of the 300,000 lines.
 - That time keeps in proportion to what's read and written, even with a circle of 4,000 resources or
   a record or a resource rule for every minute, and that a machine's hourly lines share one trail in
   memory.
