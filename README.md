@@ -209,27 +209,31 @@ period that ends before it starts covers the time between its two times.
 ## What's proved and what's tested
 
 ### Proved
-These hold for every bill, inventory and policy on which the calculation finishes. They're claims on
-`allocate` in src/allocation.stet. src/rules.stet defines who pays by the inventory, and
-src/assignment.stet what a policy may do.
+Most of the proofs are about the calculation, which starts once the bill, the inventory and the
+policy have been read. **Reading their JSON, and what's written in the files and the summary, are
+only tested.** So is that the calculation always finishes.
+
+These are claims on `allocate` in src/allocation.stet. src/rules.stet defines who pays by the
+inventory, and src/assignment.stet what a policy may do.
 
 - Team totals plus the unassigned total equal the bill's total, to the cent. Each total is less than
   a cent from the sum of its shares.
 - Every share on a statement is of a line of the bill. Across all the statements, a line's shares
   add up to exactly that line.
 - A team has one statement, and only its own shares are on it. Unassigned shares are on no team's.
-- A share's time is within its charge's. All the shares for that time come to its proportion of the
-  charge, within a trillionth, even if a handover is in the middle of an hour. Where a resource rule
-  starts or ends during an unassigned share, it cuts just that share, and this holds of the share's
-  whole time. The pieces add up to it exactly, and those for each part of its time come to that
-  part's proportion of it, within a trillionth.
-- Apart from a policy's shares, a team has a share only if, at every moment of that share's time,
-  the inventory leads from the charge's resource to that team, by no step that's part of a circle.
-  So the team owned or used that resource, or one that it hands its costs to.
-- A share is unassigned only if its reason is true at every moment of its time: the charge names no
-  resource, or the inventory leads to the unknown, unowned or twice-recorded resource that it names,
-  or into a circle of just the resources that it names. "Spread over unassigned costs" is only given
-  to part of a charge that takes a `by_cost` rule.
+- A charge is spread evenly over its time, even if a handover is in the middle of an hour. A share's
+  time is within its charge's, and all the shares for that time come to its proportion of the
+  charge, within a trillionth.
+- Where a resource rule starts or ends during an unassigned share, that share is cut into pieces.
+  The rule above then holds of the uncut share. Its pieces add up to it exactly, and are spread
+  evenly over its time in the same way.
+- Unless a policy gives it the share, a team pays only for time in which it owned or used the
+  charge's resource, or one that the resource hands its costs to, directly or through others. No
+  step on the way is part of a circle.
+- An unassigned share's reason is true for all of its time. Either the charge names no resource, or
+  its costs do reach the unknown, unowned or twice-recorded resource that's named, or a circle of
+  exactly the resources that are named. "Spread over unassigned costs" is only given to part of a
+  charge that takes a `by_cost` rule.
 - A policy only moves costs that would be unassigned without it. The shares that the inventory gives
   a team, and those caught in a circle, keep their times and amounts.
 - Every share that a policy gives records its rule, and that rule applies to it. For a resource
@@ -239,10 +243,9 @@ src/assignment.stet what a policy may do.
 
 So when the inventory leads to a single payer, as for a machine that has an owner, that payer gets
 the whole amount for that time. **When there are several, as for a shared platform or a policy's
-rule, how much each gets is only tested,** and so is that each gets a share at all. The steps of it
-that are proved are that a resource's weights are the usage in the inventory, and that each split of
-an amount is within a trillionth of its weights' proportions. The bases for `by_cost`, and so who
-pays under it, are only tested.
+rule, how much each gets is only tested,** and so is that each gets a share at all. Two steps of it
+are proved: a platform's weights are its usage in the inventory, and any split by weights is right
+to within a trillionth. The bases for `by_cost`, and so who pays under it, are only tested.
 
 A library finds the circles. Its answer is checked on every call, by a check that's proved, and the
 program would stop rather than use a wrong one. That it never has to stop is only tested.
@@ -253,8 +256,6 @@ These are proved of each statement's breakdown, by claims on `entries` in src/br
 - Each amount is less than a cent from the sum of that statement's shares with that description.
 - The amounts add up to exactly the statement's total.
 
-Writing them to breakdown.csv, under their statement's team, is only tested.
-
 These are proved of the code around the calculation:
 
 - A bill that's accepted is the pages of one download, read up to one that has no `next`. They all
@@ -263,16 +264,16 @@ These are proved of the code around the calculation:
   accepted, are only tested.
 - A lookup has at most 100 ids. Trimming a history keeps every period that's in force during any
   charge. That every resource which matters is looked up, and its answer kept, is only tested.
-- The bill's time is worked out as defined above, and so is whether a period's two times cover any
-  moment of it. Reading those times, and then skipping or refusing the period, are only tested.
-- The statements that are passed on to be saved are the division of the bill that was downloaded, by
-  the inventory that was looked up for it, and by the policy that's passed on with them, if any.
+- The bill's time, and whether a period covers any of it, are worked out as
+  [Bad records](#bad-records) says. Skipping or refusing the period is only tested.
+- The statements that a run goes on to save were worked out from the bill that it downloaded, the
+  inventory that it looked up for that bill, and the policy that it saves a copy of, if any.
 - With `--policy`, nothing is downloaded until the policy has been read and accepted. In one that's
-  accepted, each resource rule ends after it starts, and no two for one resource overlap. Reading
-  its JSON, and that a good one is accepted, are only tested.
+  accepted, each resource rule ends after it starts, and no two for one resource overlap. That a
+  good one is accepted is only tested.
 - A run's folder gets its name only after its files have been saved with no failure, by a rename
-  that replaces nothing. Which files those are, and that the draft which a run clears first is never
-  an earlier run's folder, are only tested.
+  that replaces nothing. Which files those are is only tested. So is that clearing away a killed
+  run's draft never removes a finished run.
 
 ### Checked on every run
 The circles, as above, and that money never moves back to a resource that it has left. A bill that
@@ -294,6 +295,7 @@ question.
   examples. So is breakdown.csv, which is also compared with the statements of the 300,000 lines.
 - That time keeps in proportion to what's read and written, even with a circle of 4,000 resources or
   a record or a resource rule for every minute, and that a machine's hourly lines share one trail in
-  memory.
+  memory. It doesn't hold for every inventory: many resources behind a circle can make a small bill
+  take minutes, as REVIEWS.md shows.
 - That a run's folder appears whole or not at all, under simulated kills, power cuts, disk and
   network faults, and runs at the same time.
