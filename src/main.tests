@@ -380,6 +380,9 @@ shared type Verbatim {
   charges: List<Text>,
   resources: Map<Text, Text>,
   last_next: Text? = none,  // what the last page has for its `next`
+
+  // Each is the whole answer to a lookup that begins with that id.
+  answers: Map<Text, FakeResponse> = Map(),
 }
 
 Verbatim is Peers {
@@ -389,6 +392,7 @@ Verbatim is Peers {
       ["GET", "bills", _, "charges"] => @page(request.query.get("cursor") else "0")
       else => {
         question = json.try_decode<Map<Text, List<Text>>>(request.body) else panic("it has ids")
+        if @answers.get(question["ids"][0]) is some(answer) { return answer }
         found = question["ids"].filter_map(id => copy try @resources.get(id))
         json.object().raw_list("resources", found).finish()
       }
@@ -428,16 +432,16 @@ fn sent_resources(histories: [(Text, List<Text>)]) -> Map<Text, Text> {
   })
 }
 
-fn expect_totals(totals: [(Str, Str)]) {
-  result = run_command(command)
+fn expect_totals(totals: [(Str, Str)], arguments: Str = command) {
+  result = run_command(arguments)
   expect result.stderr == "" and result.exit_code == 0
   expect saved_rows("totals.csv").map(row => "{row[0]} {row[1]}")
     == totals.map(((team, total)) => "{team} {total}")
 }
 
 // The message has to have all of these words.
-fn expect_refusal(words: [Str]) {
-  result = run_command(command)
+fn expect_refusal(words: [Str], arguments: Str = command) {
+  result = run_command(arguments)
   for word in words { expect result.stderr.contains(word) }
   expect result.exit_code == 1 and result.stdout == "" and files_of_run(1).is_empty()
 }
@@ -688,6 +692,52 @@ test "a one-time charge at the bill's end makes the next month's heading matter"
   services.charges.push(sent_charge("c2", "logs", 5, `"start":"2027-01-01T00:00:00Z"`))
   services.total += 5
   with Peers = edit services { with_services(() => expect_refusal(["logs", "projects"])) }
+}
+
+// ## Incomplete answers
+
+const gaps_go_to_search = `{"resources": [{"id": "vm-1", "teams": {"search": 1}}]}`
+
+// The bill is 310.00 for a month of vm-1, which has these periods. Ads owns project-7.
+fn services_with_one_machine(periods: List<Text>) -> Verbatim {
+  project: List<Text> = [sent_period("2026-12-01", none, `"owner":"ads"`)]
+  resources = sent_resources([("vm-1", periods), ("project-7", project)])
+  Verbatim { total: 310, charges: [sent_charge("c1", "vm-1", 310)], resources }
+}
+
+fn services_that_answer(id: Str, status: Int, body: Str) -> Verbatim {
+  var services =
+    services_with_one_machine([sent_period("2026-12-01", none, `"parent":"project-7"`)])
+  services.answers[id] = FakeResponse { status, body }
+  services
+}
+
+test "an answer that's marked as incomplete is refused, and the mark is named" {
+  (status, body, mark) = each(
+    (200, `{"resources": [], "errors": [{"id": "vm-1", "error": "timeout"}]}`, "errors"),
+    (200, `{"resources": [], "next": "abc"}`, "next"),
+    (206, `{"resources": []}`, "206"),
+  )
+  with Peers = services_that_answer(each("vm-1", "project-7"), status, body) {
+    with_services(() => {
+      write_file("policy.json", gaps_go_to_search)
+      expect_refusal([mark], each(policy_command, command))
+    })
+  }
+}
+
+test "an empty mark doesn't make an answer incomplete, and nor does leaving a resource out" {
+  owned_by_ads = `{"id": "vm-1", "history": [{"start": "2026-12-01T00:00:00Z", "owner": "ads"}]}`
+  (body, team) = each(
+    (`{"resources": [` + owned_by_ads + `], "errors": [], "next": null, "took_ms": 3}`, "ads"),
+    (`{"resources": []}`, "search"),
+  )
+  with Peers = services_that_answer("vm-1", 200, body) {
+    with_services(() => {
+      write_file("policy.json", gaps_go_to_search)
+      expect_totals([(team, "310.00"), ("", "0.00")], policy_command)
+    })
+  }
 }
 
 // ## The statements
