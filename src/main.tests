@@ -740,6 +740,52 @@ test "an empty mark doesn't make an answer incomplete, and nor does leaving a re
   }
 }
 
+const empty_values: List<Text> = ["null", `""`, "[]", "[ \n]", "\{}", "\{\t}"]
+
+const other_values: List<Text> = [
+  `" "`,
+  `"null"`,
+  `"[]"`,
+  "0",
+  "false",
+  "1e999",
+  "[null]",
+  "[[]]",
+  `{"":null}`,
+  "{"[".repeat(200)}{"]".repeat(200)}",
+]
+
+test "an answer is used just if nothing marks it as incomplete, whatever else it has" (seed: u64) {
+  set_time_limit(120s)
+  var rng = random.new(seed), fields = List<Text>(), marks = List<Text>()
+  status = [200, 200, 200, 200, 201, 202, 203, 204, 206, 207, 226, 304][rng.below(12)]
+  if status != 200 { marks.push("{status}") }
+  for (written, name) in [("errors", "errors"), (`n\u0065xt`, "next"), ("Next", ""), ("more", "")] {
+    if rng.below(3) == 0 { continue }
+    is_empty = rng.below(3) > 0
+    values = if is_empty { empty_values } else { other_values }
+    fields.push("\"{written}\": {values[rng.below(values.size)]}")
+    if not is_empty and not name.is_empty() { marks.push(name) }
+  }
+
+  // The mark has to be named even if the rest of such an answer makes no sense.
+  lists = ["[]", "null", `[{"id": 7}]`]
+  fields.push("\"resources\": {lists[if marks.is_empty() { 0 } else { rng.below(3) }]}")
+  rng.shuffle(edit fields)
+  id = ["vm-1", "project-7"][rng.below(2)]
+  with Peers = services_that_answer(id, status, "\{{fields.join(", ")}}") {
+    with_services(() => {
+      result = run_command(command)
+      if marks.is_empty() {
+        expect result.exit_code == 0 and result.stdout.contains("{id} isn't in the inventory")
+      } else {
+        expect result.exit_code == 1 and files_of_run(1).is_empty()
+        expect marks.any(mark => result.stderr.contains(mark))
+      }
+    })
+  }
+}
+
 // ## The statements
 
 test "each team's statement is saved under its name" {
