@@ -30,6 +30,7 @@
 15. Each amount in breakdown.csv is less than a cent from the sum of the shares that it stands for.
 16. A team's rows in breakdown.csv add up to its total in totals.csv, and so do the unassigned rows.
     So what's posted to the ledger equals the bill, to the cent.
+17. No statement rests on an answer that the inventory marked as incomplete.
 
 ## Other rules
 - The two services' APIs are as README.md defines them.
@@ -58,6 +59,8 @@
 - An unknown heading in a usage makes its period bad even if it's null or has nothing under it.
 - An answer that isn't JSON in UTF-8 has no times that can be read, so it fails the run even if the
   fault is in an old period.
+- An inventory's answer is incomplete even if its `errors` or `next` is 0 or false, or it has every
+  resource that was asked for. One that has either field twice is refused.
 - Team names are compared exactly. A file's name has the team's letters and digits in lower case,
   with a number added if that's taken.
 - In the CSV files, text that a spreadsheet would run or turn into a number gets a `'` before it.

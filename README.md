@@ -189,6 +189,11 @@ leaves out any that it doesn't know. A period needs only its `start`. Usage is i
      "usage": {"teams": {"ads": 50, "search": 45}, "resources": {"ci": 5}}}]}]}
 ```
 
+An answer is incomplete if its status isn't 200, or if it has `errors` or `next` beside `resources`,
+unless that field is null, empty text, an empty list or an empty object. It's never used: the run
+fails with exit 1, saves nothing, and names the status or the field. **A resource that's left out
+with no such sign counts as unknown,** so a policy's rule for it applies.
+
 The inventory has no revision, so an edit to it during a run can go unnoticed. The statements may
 then use some records from before the edit and some from after.
 

@@ -25,6 +25,9 @@ data Question is Json { ids: List<Name> }
 // pass for a bill that nobody owns.
 data Answer is Json { resources: List<SentResource> }
 
+// An answer may say beside its resources that it leaves out some that the inventory does know.
+data Marks is Json { errors: RawJson? = none, next: RawJson? = none }
+
 // The periods are read one at a time, since a bad one may not matter.
 data SentResource is Json { id: Name, history: List<RawJson> }
 
@@ -65,8 +68,15 @@ fn InventoryApi.fetch(self, ids: [Name], time: Span) -> List<Resource> {
   // This is the service's limit, whatever size of batch we choose.
   proved require ids.size <= 100
 
+  // No answer is used unless it has been found to be complete.
+  claim before service.parse<Answer>(used) {
+    last check_complete(checked) returned _ and identical(checked, used) and used.status == 200
+  }
+
   call = web.Request { method: "POST", body: :json(json.encode(Question { ids: copy ids })) }
-  answer = service.ask<Answer>(@api, "/resources/lookup", call)
+  response = service.send(@api, "/resources/lookup", call)
+  check_complete(response)
+  answer = service.parse<Answer>(response)
 
   var unanswered = Set.of(ids)
   for resource in answer.resources {
@@ -79,6 +89,28 @@ fn InventoryApi.fetch(self, ids: [Name], time: Span) -> List<Resource> {
     id: sent.id,
     history: sent.history.filter_map(period => read_period(sent.id, period, time)),
   })
+}
+
+// This comes before the resources are read, since an incomplete answer may have no list of them.
+fn check_complete(response: web.Response) {
+  if response.status != 200 {
+    fail error.other("its answer is incomplete, since its status is {response.status}")
+  }
+
+  marks = response.parse_json<Marks>()
+  for (name, mark) in [("errors", marks.errors), ("next", marks.next)] {
+    if mark is some(value) and not is_empty(value) {
+      fail error.other("its answer is incomplete, since it has the field {name}")
+    }
+  }
+}
+
+// Whether it's null, empty text, an empty list or an empty object.
+fn is_empty(value: RawJson) -> Bool {
+  match value.text().bytes {
+    ['[' | '{', ..] => value.text()[1..].trim().size == 1
+    else => value.text() is "null" | `""`
+  }
 }
 
 // Returns none for a bad period that covers no moment of the bill's time, and fails for any other.

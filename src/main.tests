@@ -773,7 +773,7 @@ test "an answer is used just if nothing marks it as incomplete, whatever else it
   fields.push("\"resources\": {lists[if marks.is_empty() { 0 } else { rng.below(3) }]}")
   rng.shuffle(edit fields)
   id = ["vm-1", "project-7"][rng.below(2)]
-  with Peers = services_that_answer(id, status, "\{{fields.join(", ")}}") {
+  with Peers = services_that_answer(id, status, "\{{fields.join(" , ")}\n}") {
     with_services(() => {
       result = run_command(command)
       if marks.is_empty() {

@@ -12,9 +12,17 @@ pub fn client(url: Url, take auth: web.Auth) -> web.Client {
   web.Client { site: web.site(url), auth, timeout: 60s, retry }
 }
 
-pub fn ask<T: Json + Owned>(api: web.Client, path: Url, call: web.Request = web.Request {}) -> T {
+pub fn ask<T: Json + Owned>(api: web.Client, path: Url) -> T {
+  parse<T>(send(api, path, web.Request {}))
+}
+
+// Fails unless the status is 2xx.
+pub fn send(api: web.Client, path: Url, call: web.Request) -> web.Response {
   reading = web.Request { ..call, effect: :reads, decompress: true, max_body: max_response_bytes }
-  response = api.request(path, reading)
+  api.request(path, reading)
+}
+
+pub fn parse<T: Json + Owned>(response: web.Response) -> T {
   response.parse_json<T>() catch e { fail blame_record<T>(response.body) else e }
 }
 
