@@ -786,6 +786,44 @@ test "an answer is used just if nothing marks it as incomplete, whatever else it
   }
 }
 
+// ## Blank names
+
+test "a blank owner is no owner, and any other name is kept with its spaces" {
+  (owner, parent, team) = each(
+    (" ", "project-7", "ads"),
+    ("\t\u{a0}", "project-7", "ads"),
+    ("ads ", "project-7", "ads "),
+    ("ads ", "", "ads "),
+  )
+  fields = "\"owner\":{json.quote(owner)},\"parent\":\"{parent}\""
+  with Peers = services_with_one_machine([sent_period("2026-12-01", none, fields)]) {
+    with_services(() => expect_totals([(team, "310.00"), ("", "0.00")]))
+  }
+}
+
+test "the costs of a blank owner's machine are unassigned if it has no parent"
+    with Peers = services_with_one_machine([sent_period("2026-12-01", none, `"owner":" "`)]) {
+  with_services(() => {
+    expect_totals([("", "310.00")])
+    expect saved_rows("unassigned.csv")[0][10] == "vm-1 had no owner"
+  })
+}
+
+const usage_by_a_blank = `"usage":{"teams":{" ":1,"ads":1}}`
+
+test "a blank team in a usage makes its period bad"
+    with Peers = services_with_one_machine([sent_period("2026-12-01", none, usage_by_a_blank)]) {
+  with_services(() => expect_refusal(["vm-1", "usage", "empty"]))
+}
+
+test "a blank team in another month's usage is skipped"
+    with Peers = services_with_one_machine([
+      sent_period("2026-10-01", "2026-11-01", usage_by_a_blank),
+      sent_period("2026-12-01", none, `"owner":"ads"`),
+    ]) {
+  with_services(() => expect_totals([("ads", "310.00"), ("", "0.00")]))
+}
+
 // ## The statements
 
 test "each team's statement is saved under its name" {
@@ -926,6 +964,8 @@ test "a bad policy exits with 2 before either service is called, and saves nothi
     ),
     (`{"lines": [{"starts_with": "A"}]}`, "line rule 1 needs"),
     (`{"lines": [{"starts_with": "A", "teams": {"ads": 1, "ads": 2}}]}`, "line rule 1 is wrong"),
+    (`{"lines": [{"starts_with": "A", "teams": {" ": 1}}]}`, "line rule 1 is wrong at teams"),
+    (`{"resources": [{"id": "vm-1", "teams": {" ": 1}}]}`, "resource rule 1 is wrong at teams"),
     (rules_for_vm_9("2026-12-12"), "resource rule 1 and resource rule 2"),
   )
   with_services(() => {
