@@ -2,7 +2,7 @@
 part proofs/allocation
 
 import ./assignment { Ruling, are_plain, is_piece_of, units_like }
-import ./bill { Bill, Charge, Name }
+import ./bill { Bill, Charge, Name, Team }
 import ./flow { Finder, Flow, Route }
 import ./inventory { Inventory, Payer }
 import ./money { Fine, Money, fine_per_cent }
@@ -25,7 +25,7 @@ pub fn Share.payer(self) -> read Payer {
   if @ruling is some(ruling) { ruling.payer } else { @route.payer }
 }
 
-pub fn Share.team(self) -> Name? {
+pub fn Share.team(self) -> Team? {
   if @payer() is :team(team) { team } else { none }
 }
 
@@ -39,7 +39,7 @@ pub fn Share.trail(self) -> Text {
 pub data Stretch { start: Moment, end: Moment }
 
 // The shares are in the bill's order. The statement with no team has the unassigned costs.
-pub data Statement { team: Name?, shares: List<Share>, total: Money }
+pub data Statement { team: Team?, shares: List<Share>, total: Money }
 
 // Returns the teams' statements in order of name, and then the one with no team.
 pub fn allocate(
@@ -117,7 +117,7 @@ fn collect_shares(take lines: List<List<Share>>) -> List<Statement> {
   claim have(result, old lines)
 
   var statements: List<Statement> = [Statement { team: none, shares: [], total: 0 }]
-  var positions = Map<Name?, Size>()
+  var positions = Map<Team?, Size>()
   positions[none] = 0
   for line, shares in take lines {
     // What's claimed of the whole bill holds of the lines so far.
@@ -147,7 +147,7 @@ fn shares_by_line(charges: [Charge], inventory: Inventory) -> List<List<Share>> 
 // Adds each share to its payer's statement. `positions` says where each team's statement is.
 fn file_shares(
   edit statements: List<Statement>,
-  edit positions: Map<Name?, Size>,
+  edit positions: Map<Team?, Size>,
   shares: [Share],
 ) {
   proved require are_sorted_out(statements), is_index(positions, statements)

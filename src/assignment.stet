@@ -3,7 +3,7 @@
 part proofs/assignment
 
 import ./allocation { Share, Stretch, cover, is_fair_part, units_during, units_in }
-import ./bill { Charge, Name }
+import ./bill { Charge, Name, Team }
 import ./inventory { Payer }
 import ./money { Fine, fine_per_cent }
 import ./policy { Policy, RuleId, Split, Teams }
@@ -62,7 +62,7 @@ fn resource_rulings(policy: Policy) -> List<Rulings> {
   List.filled_by(policy.resources.size, at => by_weight(:resource(at), policy.resources[at].teams))
 }
 
-fn line_rulings(policy: Policy, bases: Map<Name?, Fine>) -> List<Rulings> {
+fn line_rulings(policy: Policy, bases: Map<Team?, Fine>) -> List<Rulings> {
   claim are_for_line_rules(result, policy)
 
   List.filled_by(policy.lines.size, at => match policy.lines[at].split {
@@ -79,8 +79,8 @@ fn by_weight(rule: RuleId, teams: Teams) -> Rulings {
 }
 
 // Returns what each team has of the charges that name a resource. None has what's unassigned.
-fn bases_in(lines: [List<Share>], charges: [Charge]) -> Map<Name?, Fine> {
-  var bases = Map<Name?, Fine>()
+fn bases_in(lines: [List<Share>], charges: [Charge]) -> Map<Team?, Fine> {
+  var bases = Map<Team?, Fine>()
   for line, charge in charges {
     if charge.resource is none { continue }
     for share in lines[line] { bases.get_or_insert(share.team(), 0) += share.amount }
@@ -90,7 +90,7 @@ fn bases_in(lines: [List<Share>], charges: [Charge]) -> Map<Name?, Fine> {
 }
 
 // There are none if no base is as much as a cent.
-fn by_cost(rule: RuleId, bases: Map<Name?, Fine>) -> Rulings {
+fn by_cost(rule: RuleId, bases: Map<Team?, Fine>) -> Rulings {
   claim every it in result { it.rule == rule and is_allowed_by(it, :by_cost) }
 
   counted = bases.entry_list().filter(base => base.value >= fine_per_cent)

@@ -1,5 +1,6 @@
 // The provider's bill, and the checks that its pages have to pass before it's divided.
 import json { Json }
+import unicode
 import ./money { Money }
 
 // Any team's total has to fit in a Money, and this is about the most that one holds.
@@ -7,6 +8,9 @@ const max_amount: Money = 90_000_000_000_000_000
 
 pub type Amount = Money where -max_amount <= it <= max_amount
 pub type Name = Text where not it.is_empty(), "can't be empty"
+
+// A name that's only white space counts as empty. `is_blank` would take in zero-width characters.
+pub type Team = Text where not unicode.trim(it).is_empty(), "can't be empty"
 
 // One line of the bill. It runs from `start` up to `end`, which are equal for a one-time charge. A
 // credit has a negative amount.

@@ -1,6 +1,6 @@
 // What the inventory knows of each resource, and whom that makes a resource hand its costs to.
 import json { Json }
-import ./bill { Name, unless_empty }
+import ./bill { Name, Team, unless_empty }
 import ./history { History }
 
 pub type Units = Int where it >= 0
@@ -147,7 +147,7 @@ pub type Reason =
   | circle(Frozen<List<Name>>)
   | spread_over_unassigned  // Only a policy gives this one.
 
-pub type Payer = team(Name) | nobody(Reason)
+pub type Payer = team(Team) | nobody(Reason)
 pub type Recipient = payer(Payer) | resource(Name)
 pub type Basis = owner | parent | usage | stuck
 
@@ -242,7 +242,7 @@ fn stuck(take reason: Reason) -> List<Handoff> {
 }
 
 // Whether the inventory says that the team itself owned or used the resource at that moment.
-pub spec fn Inventory.ties(self, team: Name, id: Name, at: Moment) -> Bool {
+pub spec fn Inventory.ties(self, team: Team, id: Name, at: Moment) -> Bool {
   @histories.get(id) is some(history) and any period in history.periods {
     period.covers(at)
       and (period.owner == team or (period.usage?.teams.get(team) is some(units) and units > 0))

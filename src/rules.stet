@@ -1,5 +1,5 @@
 // Who pays for a resource, in terms of the inventory alone. This is all for claims.
-import ./bill { Name }
+import ./bill { Name, Team }
 import ./chains { connects }
 import ./inventory { Inventory, Payer, Recipient }
 
@@ -60,7 +60,7 @@ pub spec fn stops_with(inventory: Inventory, id: Name, payer: Payer, at: Moment)
 // ## The harm that these rules must never do
 
 // No team pays unless, at that moment, it owned or used the resource or one that it leads to.
-pub proof fn no_stranger_pays(inventory: Inventory, id: Name, team: Name, at: Moment) {
+pub proof fn no_stranger_pays(inventory: Inventory, id: Name, team: Team, at: Moment) {
   require falls_to(inventory, id, :team(team), at)
   claim any last: Name {
     leads(inventory, id, last, at) and inventory.ties(team, last, at)

@@ -1,6 +1,6 @@
 part of allocation
 
-spec fn is_index(positions: Map<Name?, Size>, statements: [Statement]) -> Bool {
+spec fn is_index(positions: Map<Team?, Size>, statements: [Statement]) -> Bool {
   (every team, at in positions { at < statements.size and statements[at].team == team })
     and every at, statement in statements { positions.get(statement.team) == at }
 }
