@@ -31,6 +31,7 @@
 16. A team's rows in breakdown.csv add up to its total in totals.csv, and so do the unassigned rows.
     So what's posted to the ledger equals the bill, to the cent.
 17. No statement rests on an answer that the inventory marked as incomplete.
+18. No team's name is blank, in any file or in the summary.
 
 ## Other rules
 - The two services' APIs are as README.md defines them.
@@ -61,8 +62,10 @@
   fault is in an old period.
 - An inventory's answer is incomplete even if its `errors` or `next` is 0 or false, or it has every
   resource that was asked for. One that has either field twice is refused.
-- Team names are compared exactly. A file's name has the team's letters and digits in lower case,
-  with a number added if that's taken.
+- White space is Unicode's White_Space, so a zero-width space is a name. A blank team makes a usage
+  bad even if it used 0 units. A resource's id may be all white space.
+- A file's name has the team's letters and digits in lower case, with a number added if that's
+  taken.
 - In the CSV files, text that a spreadsheet would run or turn into a number gets a `'` before it.
   An id such as `vm-1` doesn't, and so nor does `MAR12`, which a spreadsheet shows as a date.
 - After a reissue the download waits 2 s and starts over, and it gives up after five downloads. A

@@ -148,7 +148,7 @@ A bad policy exits with 2 before either service is called, and saves nothing. Th
 what's wrong, and names the rule if one is at fault. A policy is bad if it can't be read, isn't of
 this form, or has any of these:
 - an unknown field, or a field or team given twice in one object
-- an empty id, team name or `teams`
+- an empty id, team name or `teams`, or a team name that's only white space
 - a weight that isn't a whole number above zero
 - an `end` that isn't after its `start`
 - two rules for one resource whose times overlap
@@ -160,6 +160,10 @@ its start but not its end. Amounts are numbers in whole cents, and credits are n
 that's optional may be left out or null. Empty text means the same in `resource`, `next`, `owner`,
 `parent` and a period's `end`. An id, a revision, a currency or a user's name can't be empty, and a
 required list can't be null.
+
+A team's name that's only white space, as Unicode defines it, counts as empty. As an `owner` it
+means no owner, in a `usage` it makes the period bad, and in a policy it makes the policy bad. Other
+names are compared exactly, spaces included.
 
 `GET $BILLING_URL/bills/2026-12` describes the bill. The revision changes whenever it's reissued.
 

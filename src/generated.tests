@@ -1,7 +1,7 @@
 // Small random bills, inventories and policies, with few names so that circles and shared paths are
 // common.
 import random
-import ./bill { Charge, Name }
+import ./bill { Charge, Name, Team }
 import ./history { History }
 import ./inventory { Inventory, Period, Usage }
 import ./money { Money }
@@ -98,7 +98,7 @@ pub fn any_described_charge(edit rng: random.Rng, timeline: Timeline, id: Name) 
 }
 
 fn any_teams(edit rng: random.Rng) -> Teams {
-  var weights = Map<Name, Weight>()
+  var weights = Map<Team, Weight>()
   for _ in 0..=rng.below(3) {
     weights[any_name(edit rng, teams + ["infra"])] = (1 + rng.below(3)) * any_scale(edit rng)
   }

@@ -7,10 +7,16 @@ pub type Units = Int where it >= 0
 
 // How much each team and each other resource used a shared platform, in any one unit.
 pub data Usage { teams: Map<Name, Units> = Map(), resources: Map<Name, Units> = Map() }
+  where are_teams(teams)
+
+fn are_teams(users: Map<Name, Units>) -> Bool { users.all((name, _) => Team.of(name) is not none) }
 
 // Unknown fields are skipped elsewhere. If one were here, the other users would pay for its usage.
 pub type Heading = Text where it == "teams" or it == "resources", "isn't teams or resources"
+
 pub type SentUsage = Map<Heading, Map<Name, Units>?>
+  where (if it.get("teams") is some(some(teams)) { are_teams(teams) } else { true }),
+    "has a team whose name is empty"
 
 pub Usage is StandIn {
   fn stand_in(self) -> SentUsage { Map.of_pairs([("teams", @teams), ("resources", @resources)]) }
@@ -35,12 +41,13 @@ pub Usage is StandIn {
 pub data Period {
   start: Moment,
   end: Moment? = none,
-  owner: Name? = none,
+  owner: Team? = none,
   parent: Name? = none,
   usage: Usage? = none,
 } where start <= (end else start)
 
-// A period as the inventory writes it, where an empty `end`, `owner` or `parent` means none.
+// A period as the inventory writes it, where an empty `end`, `owner` or `parent` means none, and
+// so does a blank `owner`.
 pub data SentPeriod {
   start: Moment,
   end: End? = none,
@@ -62,7 +69,7 @@ pub Period is StandIn {
     Period {
       start,
       end: end?.moment,
-      owner: unless_empty(owner),
+      owner: if owner is some(name) { Team.of(name) } else { none },
       parent: unless_empty(parent),
       usage,
     }

@@ -70,6 +70,25 @@ test "a user's name can't be empty" {
   expect json.try_decode<Usage>(each(`{"teams":{"":1}}`, `{"resources":{"":0}}`)) is none
 }
 
+// These are Unicode's White_Space characters, and then some that only look like them.
+const spaces = "\t\n\u{b}\u{c}\r \u{85}\u{a0}\u{1680}\u{2000}\u{2001}\u{2002}\u{2003}\u{2004}"
+  + "\u{2005}\u{2006}\u{2007}\u{2008}\u{2009}\u{200a}\u{2028}\u{2029}\u{202f}\u{205f}\u{3000}"
+
+const not_spaces = "\u{1c}\u{180e}\u{200b}\u{2060}\u{feff}"
+
+test "a team's name counts as empty just if it's all white space, and an id never does" {
+  char = each((spaces + not_spaces).char_list())
+  (name, is_blank) = ("{char} ", spaces.char_list().has(char))
+  start = json.object().put("start", hour(0))
+  period = json.decode<Period>(start.put("owner", name).put("parent", name).finish())
+  expect period.parent == name
+    and if is_blank { period.owner is none } else { period.owner == name }
+
+  users = "\{{json.quote(name)}:0}"
+  expect (json.try_decode<Usage>("\{\"teams\":{users}}") is none) == is_blank
+  expect json.try_decode<Usage>("\{\"resources\":{users}}") is not none
+}
+
 test "a period may end at any time that it may start at" {
   time = each("9999-12-31T23:59:59-05:00", "2026-12-01T00:00:00.1234567Z", "2026-12-01", " ")
   moment = json.try_decode<Moment>(json.quote(time))

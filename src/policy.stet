@@ -1,8 +1,8 @@
 // Finance's rules for the costs that the inventory leaves unassigned.
-import ./bill { Name }
+import ./bill { Name, Team }
 
 pub type Weight = Int where it > 0
-pub type Teams = Map<Name, Weight> where not it.is_empty()
+pub type Teams = Map<Team, Weight> where not it.is_empty()
 
 // Fills a resource's gaps from `start` up to `end`. None means that there's no limit.
 pub data ResourceRule { id: Name, start: Moment? = none, end: Moment? = none, teams: Teams }

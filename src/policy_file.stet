@@ -2,7 +2,7 @@
 import error
 import io
 import json { Node }
-import ./bill { Name }
+import ./bill { Name, Team }
 import ./policy { LineRule, Policy, ResourceRule, RuleId, Split, Teams, Weight }
 
 // `source` is kept so that a run saves the policy that it used, even if the file has changed since.
@@ -91,9 +91,9 @@ fn time_in(field: Node) -> Moment? {
 
 fn teams_in(field: Node) -> Teams {
   check_no_repeats(field)
-  var teams = Map<Name, Weight>()
+  var teams = Map<Team, Weight>()
   for member in field.entries() {
-    team = Name.of(member.name) else fail field.error("has a team whose name is empty")
+    team = Team.of(member.name) else fail field.error("has a team whose name is empty")
     teams[team] = weight_in(member.value)
   }
 

@@ -1,6 +1,6 @@
 // Short ways to write the data that tests need. Times are hours from the start of December 2026.
 import json { Json }
-import ./bill { Amount, Bill, Charge, Header, Name, Page }
+import ./bill { Amount, Bill, Charge, Header, Name, Page, Team }
 import ./money { Money }
 import ./history { History }
 import ./inventory { Inventory, Period, Units, Usage }
@@ -19,7 +19,7 @@ pub fn bill_of(charges: List<Charge>) -> Bill {
   ])
 }
 
-pub fn owned(team: Name, start: Int = 0, end: Int? = none) -> Period {
+pub fn owned(team: Team, start: Int = 0, end: Int? = none) -> Period {
   Period { start: hour(start), end: end.map(number => hour(number)), owner: team }
 }
 
@@ -41,7 +41,7 @@ pub fn inventory_of(histories: [(Name, List<Period>)]) -> Inventory {
   Inventory { histories: Map.of(histories, ((id, periods)) => (id, History(periods))) }
 }
 
-pub fn rule_for(id: Name, team: Name, start: Int? = none, end: Int? = none) -> ResourceRule {
+pub fn rule_for(id: Name, team: Team, start: Int? = none, end: Int? = none) -> ResourceRule {
   (from, to) = (start.map(number => hour(number)), end.map(number => hour(number)))
   ResourceRule { id, start: from, end: to, teams: Map.of_pairs([(team, 1)]) }
 }
