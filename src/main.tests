@@ -824,6 +824,49 @@ test "a blank team in another month's usage is skipped"
   with_services(() => expect_totals([("ads", "310.00"), ("", "0.00")]))
 }
 
+// ## Periods that end before they start
+
+fn warning(id: Str, start: Str, end: Str) -> Text {
+  "hosting-bill: warning: skipped a period of {id} that ends before it starts: "
+    + "from {start}T00:00:00Z to {end}T00:00:00Z\n"
+}
+
+test "a skipped period that ends before it starts gets a warning, and changes nothing else" {
+  end = each("2026-01-15", "0001-01-01")
+  var periods: List<Text> = [sent_period("2026-06-01", end, `"owner":"ads"`)]
+  if each(false, true) { periods.push(sent_period("2025-11-21", "2025-11-20")) }
+  (arguments, totals) = each(
+    (policy_command, "310.00  search\n  0.00  (unassigned)"),
+    (command, "\n\n310.00  (unassigned)"),
+  )
+  with Peers = services_with_one_machine(periods) {
+    with_services(() => {
+      write_file("policy.json", gaps_go_to_search)
+      result = run_command(arguments)
+      expect result.stderr == warning("vm-1", "2026-06-01", end)
+      expect result.exit_code == 0 and result.stdout.contains(totals)
+
+      Peers.resources = sent_resources([("vm-1", [])])
+      expect run_command(arguments).stdout == result.stdout.replace("run-1", "run-2")
+      expect files_of_run(2) == files_of_run(1)
+    })
+  }
+}
+
+test "a run warns if it saves its statements, even with no summary, and not otherwise"
+    with Peers = services_with_one_machine([sent_period("2026-06-01", "2026-01-15")]) {
+  with_services(() => {
+    write_file("taken", "")
+    unsaved = run_command("2026-12 --out taken")
+    expect unsaved.exit_code == 3 and not unsaved.stderr.contains("warning")
+
+    process = start_command(command)
+    process.close_output()
+    expect process.wait_for_exit(1m) == 4
+    expect process.stderr().starts_with(warning("vm-1", "2026-06-01", "2026-01-15"))
+  })
+}
+
 // ## The statements
 
 test "each team's statement is saved under its name" {
