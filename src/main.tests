@@ -867,6 +867,39 @@ test "a run warns if it saves its statements, even with no summary, and not othe
   })
 }
 
+// The resources are looked up one after another, through their parents, in any order of their ids.
+test "each resource's first backward period is warned of, in order of id, and no other" (
+  seed: u64,
+) {
+  set_time_limit(120s)
+  var rng = random.new(seed), ids: List<Text> = ["vm-1", "vm-10", "Z", "a"]
+  rng.shuffle(edit ids)
+  dates = ["0001-01-01", "2025-11-20", "2026-06-01", "2026-12-01"]
+  var histories = List<(Text, List<Text>)>(), warnings = Map<Text, Text>()
+  for at, id in ids {
+    var periods = List<Text>()
+    for _ in 0..rng.below(4) {
+      (start, end) = (dates[rng.below(dates.size)], dates[rng.below(dates.size)])
+      fields = [`"owner":"search"`, `"owner":7`, usage_by_projects][rng.below(3)]
+      periods.push(sent_period(start, end, fields))
+      if end < start and not warnings.has(id) { warnings[id] = warning(id, start, end) }
+    }
+
+    fields = if ids.get(at + 1) is some(next) { "\"parent\":\"{next}\"" } else { `"owner":"ads"` }
+    periods.insert(rng.below(periods.size + 1), sent_period("2026-12-01", none, fields))
+    histories.push((id, periods))
+  }
+
+  charges: List<Text> = [sent_charge("c1", ids[0], 310)]
+  with Peers = Verbatim { total: 310, charges, resources: sent_resources(histories) } {
+    with_services(() => {
+      result = run_command(command)
+      expect result.stderr == ids.sorted().filter_map(id => copy try warnings.get(id)).join("")
+      expect result.exit_code == 0 and result.stdout.contains("310.00  ads")
+    })
+  }
+}
+
 // ## The statements
 
 test "each team's statement is saved under its name" {
