@@ -57,6 +57,8 @@
 - Where two of a resource's periods overlap, those hours are unassigned even if the two agree.
 - A period that ends before it starts covers its earlier time but not its later one. A bad period
   whose two times are equal covers no moment, so it's always skipped.
+- A warning gives its period's times in UTC. Every resource that's looked up can get one, even if no
+  money reaches it. Warnings come before the summary, and also if that can't be printed.
 - An unknown heading in a usage makes its period bad even if it's null or has nothing under it.
 - An answer that isn't JSON in UTF-8 has no times that can be read, so it fails the run even if the
   fault is in an old period.

@@ -215,6 +215,13 @@ covers no moment of the bill's time. The bill's time runs from the earliest star
 to their latest end, and includes that end only if a one-time charge falls on it. For this test, a
 period that ends before it starts covers the time between its two times.
 
+A skipped period that ends before it starts may have a mistyped year, so a run that saves its
+statements warns of it on standard error. Each resource gets one line, for the first such period in
+its history, and the lines are in order of id. The files, the summary and the exit code don't
+change, and other skipped periods get no warning.
+
+    hosting-bill: warning: skipped a period of vm-1 that ends before it starts: from 2026-06-01T00:00:00Z to 2026-01-15T00:00:00Z
+
 ## What's proved and what's tested
 
 ### Proved

@@ -3,6 +3,7 @@ import error
 import json { Json, RawJson }
 import settings
 import tasks
+import time { Timestamp }
 import web
 import ./bill { Charge, Name, Span }
 import ./history { History }
@@ -31,9 +32,22 @@ data Marks is Json { errors: RawJson? = none, next: RawJson? = none }
 // The periods are read one at a time, since a bad one may not matter.
 data SentResource is Json { id: Name, history: List<RawJson> }
 
+// `backward` has at most one period of each resource, and is in order of their ids.
+pub data Findings { inventory: Inventory = Inventory {}, backward: List<Backward> = [] }
+
+// A period that was skipped, and ends before it starts. It may have been meant for the bill's time.
+pub data Backward { id: Name, start: Moment, end: Moment } where end < start
+
+pub Backward is Shown {
+  fn text(self) -> LogLine {
+    (start, end) = (Timestamp.of(@start), Timestamp.of(@end))
+    "skipped a period of {@id} that ends before it starts: from {start} to {end}"
+  }
+}
+
 // Looks up the charges' resources, their parents and their users, and so on, asking for each only
 // once. A history may go back years, so only the periods in the bill's time are kept and followed.
-pub fn InventoryApi.look_up(self, charges: [Charge]) -> Inventory {
+pub fn InventoryApi.look_up(self, charges: [Charge]) -> Findings {
   // What's kept covers every moment of every charge, in whatever order the bill lists them.
   claim before Resource.trim(_, from, to) {
     every charge in charges {
@@ -43,28 +57,30 @@ pub fn InventoryApi.look_up(self, charges: [Charge]) -> Inventory {
     }
   }
 
-  time = bill.time_of(charges) else return Inventory {}
+  time = bill.time_of(charges) else return Findings {}
 
-  var inventory = Inventory {}, asked = 0
+  var found = Findings {}, asked = 0
   var wanted = Set.of(charges.filter_map(charge => charge.resource))
   while asked < wanted.size {
     batches = wanted.keys()[asked..].chunks(ids_per_call).map(batch => copy batch)
     asked = wanted.size
     answers = tasks.map(batches, max_tasks: calls_at_once, batch => @fetch(batch, time))
     for resources in take answers {
-      for whole in take resources {
+      for (whole, backward) in take resources {
+        if backward is some(period) { found.backward.push(period) }
         var resource = whole
         resource.trim(time.first, time.last)
         wanted.extend(resource.related())
-        inventory.histories[resource.id] = History(resource.history)
+        found.inventory.histories[resource.id] = History(resource.history)
       }
     }
   }
 
-  inventory
+  found.backward.sort_by(period => period.id[..])
+  found
 }
 
-fn InventoryApi.fetch(self, ids: [Name], time: Span) -> List<Resource> {
+fn InventoryApi.fetch(self, ids: [Name], time: Span) -> List<(Resource, Backward?)> {
   // This is the service's limit, whatever size of batch we choose.
   proved require ids.size <= 100
 
@@ -85,10 +101,7 @@ fn InventoryApi.fetch(self, ids: [Name], time: Span) -> List<Resource> {
     }
   }
 
-  answer.resources.map(sent => Resource {
-    id: sent.id,
-    history: sent.history.filter_map(period => read_period(sent.id, period, time)),
-  })
+  answer.resources.map(sent => read_resource(sent, time))
 }
 
 // This comes before the resources are read, since an incomplete answer may have no list of them.
@@ -113,16 +126,37 @@ fn is_empty(value: RawJson) -> Bool {
   }
 }
 
-// Returns none for a bad period that covers no moment of the bill's time, and fails for any other.
-fn read_period(id: Name, sent: RawJson, time: Span) -> Period? {
-  sent.decode<Period>() catch fault {
+// Returns the resource with its good periods, and the first that ends before it starts.
+fn read_resource(sent: SentResource, time: Span) -> (Resource, Backward?) {
+  var history = List<Period>(), backward: Backward? = none
+  for period in sent.history {
+    match take read_period(sent.id, period, time) {
+      :good(good) => history.push(good)
+      :skipped(times) => if backward is none
+          and times.end?.moment is some(end)
+          and end < times.start {
+        backward = Backward { id: sent.id, start: times.start, end }
+      }
+    }
+  }
+
+  (Resource { id: sent.id, history }, backward)
+}
+
+type Reading = good(Period) | skipped(Times)
+
+// Skips a bad period that covers no moment of the bill's time, and fails for any other.
+fn read_period(id: Name, sent: RawJson, time: Span) -> Reading {
+  period = sent.decode<Period>() catch fault {
     times = sent.decode<Times>() catch e {
       fail service.bad_record("a period in the history of {id}", e.path, e.reason)
     }
 
-    if not times.meet(time) { return none }
+    if not times.meet(time) { return :skipped(times) }
     fail service.bad_record("the period of {id} from {times.start}", fault.path, fault.reason)
   }
+
+  :good(period)
 }
 
 // What's needed of a bad period to tell whether it matters.

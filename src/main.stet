@@ -41,7 +41,7 @@ fn run(options: Options) {
         and lines == saved_bill.charges
         and last allocation.allocate(divided, by, _) returned made
         and identical(divided, saved_bill)
-        and identical(by, known)
+        and identical(by, known.inventory)
         and made == saved)
   }
 
@@ -75,12 +75,12 @@ fn run(options: Options) {
     fail Failure { problem: :bad_answer, message: "can't get the bill: {e}" }
   }
 
-  inventory = resources.look_up(bill.charges) catch e {
+  found = resources.look_up(bill.charges) catch e {
     fail Failure { problem: :bad_answer, message: "can't read the inventory: {e}" }
   }
 
   rules = given?.policy else Policy.empty()
-  statements = allocation.allocate(bill, inventory, rules)
+  statements = allocation.allocate(bill, found.inventory, rules)
   folder = publish.save(
     options.out.path(),
     options.month,
@@ -90,6 +90,8 @@ fn run(options: Options) {
   ) catch e {
     fail Failure { problem: :not_saved, message: "can't save the statements: {e}" }
   }
+
+  for period in found.backward { Log.line("hosting-bill: warning: {period}") }
 
   report = summary.text(options.month, bill.header, statements, rules)
   io.write_stdout("{report}\nThe statements are in {folder}\n") catch e {

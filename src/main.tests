@@ -432,9 +432,9 @@ fn sent_resources(histories: [(Text, List<Text>)]) -> Map<Text, Text> {
   })
 }
 
-fn expect_totals(totals: [(Str, Str)], arguments: Str = command) {
+fn expect_totals(totals: [(Str, Str)], arguments: Str = command, stderr: Str = "") {
   result = run_command(arguments)
-  expect result.stderr == "" and result.exit_code == 0
+  expect result.stderr == stderr and result.exit_code == 0
   expect saved_rows("totals.csv").map(row => "{row[0]} {row[1]}")
     == totals.map(((team, total)) => "{team} {total}")
 }
@@ -560,7 +560,10 @@ test "bad periods from before the bill are skipped" {
     sent_period("2025-10-01", "2025-11-01", `"usage":{"teams":{"ads":-1}}`),
   ]
   with Peers = services_with_odd_machine(periods) {
-    with_services(() => expect_totals([("ads", "3000.00"), ("", "0.00")]))
+    with_services(() => {
+      stderr = warning("vm-217", "2025-11-21", "2025-11-20")
+      expect_totals([("ads", "3000.00"), ("", "0.00")], stderr: stderr)
+    })
   }
 }
 
@@ -646,7 +649,17 @@ test "a period stops the run if it's bad and in the bill's time, and outside it 
         expect result.exit_code == 1 and result.stderr.contains(" of {histories[odd].0} ")
         expect files_of_run(2).is_empty()
       } else {
-        expect result.stderr == "" and files_of_run(2) == files_of_run(1)
+        expect files_of_run(2) == files_of_run(1)
+        expect result.stderr
+          == if end is some(earlier) and earlier < start {
+            warning_at(
+              histories[odd].0,
+              "{time.Timestamp.of(start)}",
+              "{time.Timestamp.of(earlier)}",
+            )
+          } else {
+            ""
+          }
       }
     })
   }
@@ -827,8 +840,12 @@ test "a blank team in another month's usage is skipped"
 // ## Periods that end before they start
 
 fn warning(id: Str, start: Str, end: Str) -> Text {
+  warning_at(id, "{start}T00:00:00Z", "{end}T00:00:00Z")
+}
+
+fn warning_at(id: Str, start: Str, end: Str) -> Text {
   "hosting-bill: warning: skipped a period of {id} that ends before it starts: "
-    + "from {start}T00:00:00Z to {end}T00:00:00Z\n"
+    + "from {start} to {end}\n"
 }
 
 test "a skipped period that ends before it starts gets a warning, and changes nothing else" {
