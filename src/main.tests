@@ -383,6 +383,7 @@ shared type Verbatim {
 
   // Each is the whole answer to a lookup that begins with that id.
   answers: Map<Text, FakeResponse> = Map(),
+  limit: RateLimit = RateLimit { gap: 0s },
 }
 
 Verbatim is Peers {
@@ -391,6 +392,7 @@ Verbatim is Peers {
       ["GET", "bills", _] => json.encode(Header { revision: "r1", currency: "USD", total: @total })
       ["GET", "bills", _, "charges"] => @page(request.query.get("cursor") else "0")
       else => {
+        if @limit.refusal() is some(refusal) { return refusal }
         question = json.try_decode<Map<Text, List<Text>>>(request.body) else panic("it has ids")
         if @answers.get(question["ids"][0]) is some(answer) { return answer }
         found = question["ids"].filter_map(id => copy try @resources.get(id))
@@ -915,6 +917,67 @@ test "each resource's first backward period is warned of, in order of id, and no
       expect result.exit_code == 0 and result.stdout.contains("310.00  ads")
     })
   }
+}
+
+// ## Rate limits
+
+// It refuses any lookup that comes within `gap` of the last one that it took.
+data RateLimit { gap: Duration, last_taken: MonotonicTime? = none }
+
+fn RateLimit.refusal(edit self) -> FakeResponse? {
+  now = Clock.monotonic()
+  if @last_taken is some(then) and now - then < @gap {
+    return FakeResponse { status: 429, headers: [("retry-after", "1")] }
+  }
+
+  @last_taken = now
+  none
+}
+
+fn services_with_owned_machines(count: Size) -> Verbatim {
+  history: List<Text> = [sent_period("2026-12-01", none, `"owner":"ads"`)]
+  Verbatim {
+    total: Money(count),
+    charges: List.filled_by(count, at => json.encode(charge("c{at}", "vm-{at}", 1, 0, 744))),
+    resources: sent_resources(List.filled_by(count, at => (Text("vm-{at}"), history))),
+  }
+}
+
+fn expect_same_files_under(limit: RateLimit, machines: Size) {
+  with Peers = services_with_owned_machines(machines) {
+    with_services(() => {
+      expect_totals([("ads", "{machines}.00"), ("", "0.00")])
+      Peers.limit = limit
+      process = start_command(command)
+      expect process.wait_for_exit(1000h) == 0 and process.stderr() == ""
+      expect files_of_run(2) == files_of_run(1)
+    })
+  }
+}
+
+test "a rate limit changes only how long a run takes" {
+  set_time_limit(120s)
+  (machines, gap) = each((3000, 200ms), (1000, 1s))
+  expect_same_files_under(RateLimit { gap }, machines)
+}
+
+test "an inventory that refuses every call fails the run within a minute"
+    with Peers = services_with_owned_machines(each(1, 1000)) {
+  status = each(429, 503)
+  headers: List<(Text, Text)> = each([("retry-after", "1")], [("retry-after", "0")], [])
+  with_services(() => {
+    set_peer_behavior("inventory", Behavior { response: :status(status), headers })
+    process = start_command(command)
+    expect process.wait_for_exit(58s) == 1 and process.stderr().contains("{status}")
+    expect files_of_run(1).is_empty()
+  })
+}
+
+test "with no limit, four lookups go at once" with Peers = services_with_owned_machines(1200) {
+  with_services(() => {
+    set_peer_behavior("inventory", Behavior { body: `{"resources":[]}`, delay: 10s })
+    expect start_command(command).wait_for_exit(31s) == 0
+  })
 }
 
 // ## The statements
