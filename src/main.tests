@@ -921,17 +921,27 @@ test "each resource's first backward period is warned of, in order of id, and no
 
 // ## Rate limits
 
-// It refuses any lookup that comes within `gap` of the last one that it took.
-data RateLimit { gap: Duration, last_taken: MonotonicTime? = none }
+// It refuses any lookup that comes within `gap` of the last one that it counted.
+data RateLimit {
+  gap: Duration,
+  status: Int = 429,
+  retry_after: Int = 1,
+  counts_refused: Bool = false,
+  is_flaky: Bool = false,  // If so, every other lookup that it takes fails.
+  taken: Int = 0,
+  last_counted: MonotonicTime? = none,
+}
 
 fn RateLimit.refusal(edit self) -> FakeResponse? {
   now = Clock.monotonic()
-  if @last_taken is some(then) and now - then < @gap {
-    return FakeResponse { status: 429, headers: [("retry-after", "1")] }
+  if @last_counted is some(then) and now - then < @gap {
+    if @counts_refused { @last_counted = now }
+    return FakeResponse { status: @status, headers: [("retry-after", "{@retry_after}")] }
   }
 
-  @last_taken = now
-  none
+  @last_counted = now
+  @taken += 1
+  if @is_flaky and @taken % 2 == 1 { FakeResponse { status: 500 } } else { none }
 }
 
 fn services_with_owned_machines(count: Size) -> Verbatim {
@@ -959,6 +969,25 @@ test "a rate limit changes only how long a run takes" {
   set_time_limit(120s)
   (machines, gap) = each((3000, 200ms), (1000, 1s))
   expect_same_files_under(RateLimit { gap }, machines)
+}
+
+test "a run gets through any rate limit that a lone caller would, by waiting as told" (seed: u64) {
+  set_time_limit(120s)
+  var rng = random.new(seed)
+  retry_after = [1, 1, 2, 30, 3600][rng.below(5)]
+  counts_refused = rng.below(2) == 0
+
+  // If a refused call doesn't count, the limit may ask for too short a wait, again and again.
+  gaps = [200ms, 1s * retry_after, if counts_refused { 900ms } else { 30s }]
+  limit = RateLimit {
+    gap: gaps[rng.below(gaps.size)],
+    status: [429, 429, 503][rng.below(3)],
+    retry_after,
+    counts_refused,
+    is_flaky: rng.below(4) == 0,
+  }
+
+  expect_same_files_under(limit, machines: 1 + 100 * rng.below(7))
 }
 
 test "an inventory that refuses every call fails the run within a minute"
