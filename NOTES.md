@@ -6,6 +6,10 @@
   has for it, by less than a cent a row. Both can't always be exact while totals.csv stays as it is:
   if two teams halve a cent of Tax and two others a cent of Support, the first two may get both
   cents. For now, the teams' totals win.
+- Is 50 s of refusals enough? An inventory that refuses every call with `Retry-After: 1` has to fail
+  the run within a minute, and until it answers, a strict limit looks just the same. So a limit that
+  keeps asking for a second, but needs over 50 s, fails the run. One that asks for the time that it
+  needs is always waited for.
 
 ## Rules that must always hold
 1. Team totals plus unassigned costs equal the bill, to the cent, with any policy or none.
@@ -32,6 +36,7 @@
     So what's posted to the ledger equals the bill, to the cent.
 17. No statement rests on an answer that the inventory marked as incomplete.
 18. No team's name is blank, in any file or in the summary.
+19. A rate limit changes only how long a run takes, if waiting as told gets through.
 
 ## Other rules
 - The two services' APIs are as README.md defines them.
@@ -73,7 +78,9 @@
 - After a reissue the download waits 2 s and starts over, and it gives up after five downloads. A
   reissue that comes after the download has ended needs a new run.
 - If a page can't be had, the provider gets 2 s to show that it was reissued before the run fails.
-- A call is tried up to five times, for 60 s each, and an answer may be up to 1 GiB.
+- A call is tried up to five times, for 60 s each, and an answer may be up to 1 GiB. The inventory's
+  refusals for a rate limit don't count among those. Each is followed by a wait of a second to a
+  day, as it asks, and nothing is printed meanwhile.
 - A bill is refused if its charges and credits, without their signs, come to over 90 quadrillion.
 - A policy leaves the rows that the inventory gives a team exactly as they are. That team's total
   can still move by a cent, since all the totals are rounded together.

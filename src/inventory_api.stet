@@ -2,22 +2,22 @@
 import error
 import json { Json, RawJson }
 import settings
-import tasks
 import time { Timestamp }
 import web
 import ./bill { Charge, Name, Span }
 import ./history { History }
 import ./inventory { End, Inventory, Period, Resource }
+import ./pacing
 import ./service
 
 const ids_per_call = 100
-const calls_at_once = 4
 
 pub type InventoryApi { api: web.Client }
 
 pub fn configured() -> InventoryApi {
   url = settings.url("INVENTORY_URL") else fail error.other("INVENTORY_URL isn't set")
-  InventoryApi { api: service.client(url, web.bearer_from_env("INVENTORY_TOKEN", url)) }
+  auth = web.bearer_from_env("INVENTORY_TOKEN", url)
+  InventoryApi { api: service.client(url, auth, except: pacing.statuses) }
 }
 
 data Question is Json { ids: List<Name> }
@@ -64,7 +64,7 @@ pub fn InventoryApi.look_up(self, charges: [Charge]) -> Findings {
   while asked < wanted.size {
     batches = wanted.keys()[asked..].chunks(ids_per_call).map(batch => copy batch)
     asked = wanted.size
-    answers = tasks.map(batches, max_tasks: calls_at_once, batch => @fetch(batch, time))
+    answers = pacing.map(batches, batch => @fetch(batch, time))
     for resources in take answers {
       for (whole, backward) in take resources {
         if backward is some(period) { found.backward.push(period) }

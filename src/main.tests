@@ -345,7 +345,7 @@ test "an inventory that fails isn't taken to say that nobody owns anything" {
 
 test "a lookup is tried five times too, although it's a POST" {
   with_services(() => {
-    set_peer("inventory", :status(each(500, 502)))
+    set_peer_behavior("inventory", Behavior { response: :status(each(500, 502, 503, 504)) })
     since = checkpoint()
     expect_failure(1, "can't read the inventory")
     expect since.outgoing_calls("POST /resources/lookup").size == 5

@@ -7,8 +7,15 @@ import ./bill { Name }
 // A page's size is the service's choice, so this is only meant to stop an answer that never ends.
 const max_response_bytes = 1 << 30
 
-pub fn client(url: Url, take auth: web.Auth) -> web.Client {
-  retry = web.Retry { max_attempts: 5, statuses: [429, 500, 502, 503, 504], first_delay: 500ms }
+pub const max_tries = 5
+pub const first_delay = 500ms
+pub const max_delay = 2s
+const retried_statuses: List<u16> = [429, 500, 502, 503, 504]
+
+// The caller tries again itself after any status that's in `except`.
+pub fn client(url: Url, take auth: web.Auth, except: [u16] = []) -> web.Client {
+  statuses = retried_statuses.filter(status => not except.has(status))
+  retry = web.Retry { max_attempts: max_tries, statuses, first_delay, max_delay }
   web.Client { site: web.site(url), auth, timeout: 60s, retry }
 }
 
