@@ -151,6 +151,42 @@ test "two months with a record for every minute don't take their square in time"
     == "ads 100.00, search 200.00, - 0.00"
 }
 
+// ## Resources behind a circle
+
+// What logs hands to ci is caught, so none of it gets to the jobs.
+fn statements_with_jobs(jobs: [List<Period>]) -> List<Statement> {
+  ids = List.filled_by(jobs.size, at => Name("job-{at}"))
+  var histories = List.filled_by(jobs.size, at => (ids[at], jobs[at]))
+  histories.extend([
+    ("vm", [child_of("logs")]),
+    ("logs", [used_by([("ads", 50), ("search", 45)], [("ci", 5)])]),
+    ("ci", [used_by(resources: (ids + ["logs"]).map(id => (id, Units(1))))]),
+  ])
+  allocate(bill_of([charge("c1", "vm", 2000, 0, 744)]), inventory_of(histories))
+}
+
+fn jobs_that_start_hourly() -> List<List<Period>> {
+  List.filled_by(20, at => List.filled(1, owned("ads", at)))
+}
+
+test "jobs that come and go behind a circle don't cut a statement's rows" {
+  statements = statements_with_jobs(jobs_that_start_hourly())
+  expect statements.map(it => "{it.total} in {it.shares.size}")
+    == ["1000.00 in 1", "900.00 in 1", "100.00 in 1"]
+  expect statements == statements_with_jobs([])
+}
+
+test "a job that joins the circle does cut them" {
+  var jobs = jobs_that_start_hourly()
+  jobs[1] = [owned("ads", 1, 240), child_of("logs", 240)]
+  caught = statements_with_jobs(jobs)[2].shares.map(share => {
+    :nobody(:circle(ids)) = share.payer() else panic("all that's unassigned is in a circle")
+    "{money.to_nearest_cent(share.amount)} from {share.start}: {ids.join(", ")}"
+  })
+
+  expect caught == ["32.26 from {hour(0)}: ci, logs", "67.74 from {hour(240)}: ci, job-1, logs"]
+}
+
 // ## A plain model
 // It takes one slot of time after another, follows every path, and counts in floats.
 
