@@ -307,6 +307,43 @@ test "every line is divided, traced and explained as the model says, slot by slo
   }
 }
 
+// Returns the circle of each resource that some of the costs get to. It may have no other in it.
+fn model_circles_on_the_way(inventory: Inventory, id: Name, at: Moment) -> List<List<Name>> {
+  [model_circle(inventory, id, at)] + model_next(inventory, id, at).flat_map(step => {
+    if step.to is :resource(next) and not model_leads(inventory, next, id, at) {
+      model_circles_on_the_way(inventory, next, at)
+    } else {
+      []
+    }
+  })
+}
+
+fn model_is_cut(inventory: Inventory, id: Name, at: Moment) -> Bool {
+  before = model_circles_on_the_way(inventory, id, at - 1us)
+  before != model_circles_on_the_way(inventory, id, at) or before.flat_map(ids => ids).any(it => {
+    inventory.histories.get(it) is some(history)
+      and history.periods.any(period => period.start == at or period.end == at)
+  })
+}
+
+test "rows are cut just where a resource on the way, or a circle on the way, changes" (seed: u64) {
+  var rng = random.new(seed)
+  timeline = any_timeline(edit rng, is_hourly: false)
+
+  // Few inventories have a resource behind a circle, so each run tries many.
+  for _ in 0..30 {
+    inventory = any_inventory(edit rng, timeline)
+    charges = List.filled_by(4, at => any_charge(edit rng, timeline, "c{at}"))
+    shares = allocate(bill_of(charges), inventory).flat_map(statement => statement.shares)
+    for line, billed in charges {
+      id = billed.resource else panic("every generated charge has a resource")
+      slots = timeline.parts(billed.start, billed.end).map(part => part.0)
+      expect Set.of(shares.filter(share => share.line == line).map(share => share.start))
+        == Set.of(slots.filter(at => at == billed.start or model_is_cut(inventory, id, at)))
+    }
+  }
+}
+
 // ## The same model, with a policy
 
 // What's owed of one line, by slot, payer and the name of the rule, which is empty if there's none.

@@ -55,6 +55,40 @@ def many_small_circles():
     return cluster(40, {"cluster": used_by(users), **{id: used_by([id]) for id in users}})
 
 
+def behind_a_circle(machines, histories, times=((0, None),)):
+    """The cluster is in a circle with ci, so no money gets to ci's other users."""
+    usage = {"teams": {"ads": 1}, "resources": {"ci": 1}}
+    circle = {"cluster": [period(start, end, usage=usage) for start, end in times],
+              "ci": used_by(["cluster", *users])}
+    return cluster(machines, {**circle, **histories})
+
+
+def users_behind_a_circle_that_changes_hourly():
+    hours = [(at, at + 1) for at in range(744)]
+    return behind_a_circle(2, {id: [period(owner="ads")] for id in users}, hours)
+
+
+def changing_circle_behind_a_circle():
+    children = {id: [period(at / 6, parent="pool")] for at, id in enumerate(users)}
+    return behind_a_circle(2000, {"pool": used_by(users), **children})
+
+
+def users_that_join_the_circle_after_the_charges():
+    children = {id: [period(at / 6, parent="project")] for at, id in enumerate(users)}
+    project = [period(0, 744, owner="ads"), period(744, parent="cluster")]
+    charges, histories = behind_a_circle(2000, {"project": project, **children})
+    return [*charges, charge("late", "vm-0", 1, 744, 744)], histories
+
+
+def users_that_nearly_join_the_circle():
+    """Each leaves its parent just as that starts to lead back to the cluster."""
+    histories = {}
+    for at, id in enumerate(users, 1):
+        histories[id] = [period(0, at / 6, parent=f"task-{at}")]
+        histories[f"task-{at}"] = [period(at / 6, parent="cluster")]
+    return behind_a_circle(2000, histories)
+
+
 def long_history():
     return cluster(1, {"cluster": [period(start, end, owner="ads") for start, end in minutes]})
 
@@ -114,6 +148,10 @@ for shape in [
     circle_left_by_many_steps,
     circle_entered_at_many_resources,
     many_small_circles,
+    users_behind_a_circle_that_changes_hourly,
+    changing_circle_behind_a_circle,
+    users_that_join_the_circle_after_the_charges,
+    users_that_nearly_join_the_circle,
     long_history,
     long_history_newest_first_and_many_lines,
     records_that_are_never_closed,
