@@ -59,6 +59,8 @@
   tie to the earlier row. A row whose shares come to whole cents is never moved.
 - The breakdown compares and orders descriptions as the bill has them, before any `'` is added.
 - A circle is judged moment by moment, and may include parents. A platform that uses itself is one.
+- A new record of a resource that's in a circle cuts rows, even if it changes nothing. Resources
+  behind a circle have no say in the order of a statement's rows or of a trail's steps.
 - Where two of a resource's periods overlap, those hours are unassigned even if the two agree.
 - A period that ends before it starts covers its earlier time but not its later one. A bad period
   whose two times are equal covers no moment, so it's always skipped.

@@ -57,6 +57,11 @@ these that it has: its users, in proportion to their usage; its owner; its paren
 handed costs passes them on in the same way. A share that would go round a circle is left
 unassigned. So are the costs of an unknown resource, and of hours with no owner or two records.
 
+A charge's rows are cut whenever a resource that its costs pass through has a new record, or one in
+a circle with such a resource does, or a resource joins or leaves that circle. No money reaches the
+resources behind a circle, so they cut no rows otherwise, and cost about the time that it takes to
+look them up.
+
 ## The breakdown
 
 breakdown.csv can be posted to the ledger as it is. This is the demo's:
@@ -315,8 +320,7 @@ question.
   and the files are read back. A policy's rows, its copy and its part of the summary are tested on
   examples. So is breakdown.csv, which is also compared with the statements of the 300,000 lines.
 - That time keeps in proportion to what's read and written, even with a circle of 4,000 resources or
-  a record or a resource rule for every minute, and that a machine's hourly lines share one trail in
-  memory. It doesn't hold for every inventory: many resources behind a circle can make a small bill
-  take minutes, as REVIEWS.md shows.
+  as many behind one, or a record or a resource rule for every minute, and that a machine's hourly
+  lines share one trail in memory.
 - That a run's folder appears whole or not at all, under simulated kills, power cuts, disk and
   network faults, and runs at the same time.

@@ -60,7 +60,7 @@ fn are_circles(proposed: [List<Name>], edges: [Edge]) -> Bool {
 }
 
 // Returns the position of each resource's group, or none if a resource is listed twice.
-fn ranks_in(proposed: [List<Name>]) -> Map<Str, Int>? {
+pub fn ranks_in(proposed: [List<Name>]) -> Map<Str, Int>? {
   claim if result is some(ranks) {
     (every rank, group in proposed {
       every id in group { ranks.get(id) == rank }

@@ -1,11 +1,8 @@
 // Follows a resource's costs through parents and shared platforms to those who pay for them.
-part proofs/flow
-
 import graph
 import ./bill { Name }
-import ./chains { connects }
-import ./circles { Edge }
 import ./inventory { Handoff, Inventory, Payer, Recipient }
+import ./knots { Circle, Knots, far_future }
 import ./money { Fine }
 import ./rules
 
@@ -17,7 +14,7 @@ pub data Route { payer: Payer, trail: Text }
 data Hop { to: Recipient, weight: i128, text: Text }
 
 // A resource that costs pass through.
-data Stop { id: Name, hops: List<Hop> }
+data Stop { id: Name, circle: Frozen<List<Name>>, hops: List<Hop> }
 
 // The same, with its recipients numbered: first the stops, and then the routes.
 data Fork { targets: List<Size>, weights: List<i128> } where targets.size == weights.size
@@ -35,20 +32,19 @@ pub type Flow {
 
 // Finds an inventory's flows. A flow may pass through thousands of resources, so the latest is kept
 // for as long as it holds. It pays to ask about one resource at a time, in order of time.
-pub type Finder { pub readonly inventory: read Inventory, latest: (Name, Flow)? }
+pub type Finder { pub readonly inventory: read Inventory, knots: Knots, latest: (Name, Flow)? }
   claim if @latest is some((id, flow)) {
     every route in flow.routes {
       rules.falls_to_during(@inventory, id, route.payer, flow.start, flow.end)
     }
   }
 
-pub fn Finder.new(inventory: Inventory) -> Finder { Finder { inventory, latest: none } }
+pub fn Finder.new(inventory: Inventory) -> Finder {
+  Finder { inventory, knots: Knots(inventory), latest: none }
+}
 
-// This is about the last time that a Moment holds.
-const far_future = Moment.from_seconds(576_460_752_303)
-
-// Returns the flow that's in force at `start`. It ends when a resource on its way changes, or at
-// `limit`.
+// Returns the flow that's in force at `start`. It ends when a resource on its way changes, or a
+// circle that one is in does, or at `limit`.
 pub fn Finder.flow(edit self, id: Name, start: Moment, limit: Moment) -> Flow {
   claim identical(@inventory, old @inventory)
   claim result.start == start
@@ -60,7 +56,7 @@ pub fn Finder.flow(edit self, id: Name, start: Moment, limit: Moment) -> Flow {
 
   whole = match @latest {
     some((known, flow)) if known == id and flow.start <= start < flow.end => flow
-    else => Flow(@inventory, id, start, max(limit, far_future))
+    else => Flow(edit @knots, id, start, max(limit, far_future))
   }
 
   @latest = (id, whole)
@@ -68,22 +64,17 @@ pub fn Finder.flow(edit self, id: Name, start: Moment, limit: Moment) -> Flow {
 }
 
 // The same, worked out afresh.
-fn Flow.new(inventory: Inventory, id: Name, start: Moment, limit: Moment) -> Flow {
+fn Flow.new(edit knots: Knots, id: Name, start: Moment, limit: Moment) -> Flow {
   claim result.start == start
     and result.end <= limit
     and (result.end > start or result.end == limit)
   claim every route in result.routes {
-    rules.falls_to_during(inventory, id, route.payer, start, result.end)
+    rules.falls_to_during(knots.inventory, id, route.payer, start, result.end)
   }
 
-  (handoffs, end) = explore(inventory, id, start, limit)
-  edges = edges_in(handoffs)
-  stops = stops_in_order(id, handoffs, edges)
+  (found, end) = explore(edit knots, id, start, limit)
+  stops = in_order(found, id, knots.inventory, start)
   (forks, payers) = forks_for(stops)
-  prove every payer in payers { rules.falls_to_during(inventory, id, payer, start, end) } by {
-    holds_throughout(inventory, start, end, handoffs, edges, id, stops, payer)
-  }
-
   Flow { start, end, routes: Frozen.of(routes_to(payers, stops, forks)), forks: Frozen.of(forks) }
 }
 
@@ -154,120 +145,96 @@ pub fn Flow.divide(self, amount: Fine) -> List<Fine> {
   held.split_off(@forks.size)
 }
 
-// Returns the handoffs at `start` of every resource that the costs of `id` might reach, and the
-// time until which none of them changes.
+// Returns the resources that the costs of `first` pass through at `start`, and the time until which
+// neither they nor their circles change.
 fn explore(
-  inventory: Inventory,
-  id: Name,
+  edit knots: Knots,
+  first: Name,
   start: Moment,
   limit: Moment,
-) -> (Map<Name, List<Handoff>>, Moment) {
-  claim result.1 <= limit and (result.1 > start or result.1 == limit)
-  claim every reached, _ in result.0 { inventory.is_steady(reached, start, result.1) }
-  claim every reached, outgoing in result.0 { inventory.lists(outgoing, reached, start) }
-  claim result.0.has(id) and is_closed(result.0)
-
-  var found = Map<Name, List<Handoff>>(), waiting: List<Name> = [id], end = limit
-  while waiting.pop() is some(next) {
-    invariant found.has(id) or waiting.has(id)
-    invariant every _, outgoing in found {
-      every handoff in outgoing {
-        if handoff.to is :resource(to) { found.has(to) or waiting.has(to) }
-      }
-    }
-
-    if found.has(next) { continue }
-    handoffs = inventory.handoffs(next, start)
-    waiting.append(resources_in(handoffs))
-    found[next] = handoffs
-    end = inventory.next_change(next, start, end)
+) -> (Map<Name, Stop>, Moment) {
+  var found = Map<Name, Stop>(), waiting: List<Name> = [first], end = limit
+  while waiting.pop() is some(id) {
+    if found.has(id) { continue }
+    circle = knots.circle(id, start)
+    hops = hops_from(id, knots.inventory.handoffs(id, start), circle)
+    end = knots.inventory.next_change(id, start, min(end, circle.end))
+    waiting.append(resources_in(hops))
+    found[id] = Stop { id, circle: circle.names, hops }
   }
 
   (found, end)
 }
 
-fn resources_in(handoffs: [Handoff]) -> List<Name> {
-  claim every id: Name { result.has(id) == handoffs.any(it => it.to == :resource(id)) }
-
-  handoffs.filter_map(handoff => if handoff.to is :resource(id) { id } else { none })
+fn resources_in(hops: [Hop]) -> List<Name> {
+  hops.filter_map(hop => if hop.to is :resource(id) { id } else { none })
 }
 
-fn edges_in(handoffs: Map<Name, List<Handoff>>) -> List<Edge> {
-  claim are_edges_of(result, handoffs)
-
-  var edges = List<Edge>()
-  for id, outgoing in handoffs {
-    invariant every a: Name, b: Name {
-      edges.has((a, b))
-        == (not _rest.has(a)
-          and handoffs.get(a) is some(done)
-          and done.any(it => it.to == :resource(b)))
-    }
-
-    edges.append(resources_in(outgoing).map(to => (id, to)))
+// Puts each stop before those that it hands costs to. Any choice that's left, which shows in the
+// order of a trail, goes by a search of the stops and their circles, and of nothing behind those.
+fn in_order(
+  take found: Map<Name, Stop>,
+  first: Name,
+  inventory: Inventory,
+  at: Moment,
+) -> List<Stop> {
+  var in_circles = Set<Name>()
+  for id, stop in found {
+    if stop.circle.size > 1 and not in_circles.has(id) { in_circles.extend(stop.circle) }
   }
 
-  edges
-}
+  searched = Set.of(found.keys()).union(in_circles)
+  var edges = List<(Name, Name)>()
+  for id in searched {
+    onward = if in_circles.has(id) {
+      onward_from_circle(inventory, id, at, searched)
+    } else {
+      resources_in(found[id].hops)
+    }
 
-// Returns the resources that the costs of `first` really pass through, each before those that it
-// hands costs to.
-fn stops_in_order(first: Name, handoffs: Map<Name, List<Handoff>>, edges: [Edge]) -> List<Stop> {
-  proved require are_edges_of(edges, handoffs)
-  claim every stop in result { is_right(stop, first, handoffs, edges) }
+    edges.append(onward.map(to => (id, to)))
+  }
 
-  proof chains.no_steps(first, (a, b) => edges.has((a, b)) and not circles.leads(edges, b, a))
-  var stops = List<Stop>(), reached = Set.of([first])
-  for _, group in reverse circles.groups([first], edges) {
-    invariant every id in reached { reaches(edges, first, id) }
-
-    names = Frozen.of(group.sorted())
-    circle = Set.of(names.value)
-    prove every other: Name { circle.has(other) == group.has(other) }
+  var rest = found, stops = List<Stop>()
+  for _, group in reverse graph.strongly_connected_components([first], edges) {
     for id in group {
-      if not reached.has(id) { continue }
-      hops = hops_from(id, handoffs[id], circle, names)
-      proof goes_on(edges, first, Stop { id, hops }, handoffs, circle)
-      for hop in hops {
-        if hop.to is :resource(to) { reached.add(to) }
-      }
-
-      stops.push(Stop { id, hops })
+      if rest.swap_remove(id) is some(stop) { stops.push(stop) }
     }
   }
 
   stops
 }
 
-// `circle` has this resource, and any others that it can both reach and be reached from. What's
-// handed to one of those would come back, so it's left unassigned. `names` has the same, in order.
-fn hops_from(
-  id: Name,
-  handoffs: [Handoff],
-  circle: Set<Name>,
-  names: Frozen<List<Name>>,
-) -> List<Hop> {
-  proved require every other: Name { names.has(other) == circle.has(other) }
-  claim are_cut_at(circle, handoffs, result)
+// Returns those of `among` that a resource in a circle hands costs to, in the order of its
+// handoffs. `among` has the circle. Either it or the users may be many, so the fewer are visited.
+fn onward_from_circle(inventory: Inventory, id: Name, at: Moment, among: Set<Name>) -> List<Name> {
+  history = inventory.histories[id]
+  if history.count_at(at) != 1 { panic("a resource in a circle has one record") }
+  period = history.only_period_at(at)
+  if period.usage is some(usage) {
+    users = usage.resources
+    ids = if users.size < among.size { users.keys() } else { among.keys() }
+    positions = ids
+      .filter_map(user => users.position(user))
+      .filter(position => users.value_at(position) > 0 and among.has(users.key_at(position)))
+    if not positions.is_empty() { return positions.sorted().map(it => copy users.key_at(it)) }
+  }
 
+  [period.parent else panic("a resource that has no user is in a circle by its parent")]
+}
+
+// What's handed to a resource in this one's circle would come back, so it's left unassigned.
+fn hops_from(id: Name, handoffs: [Handoff], circle: Circle) -> List<Hop> {
   whole = handoffs.sum(handoff => i128(handoff.weight))
   handoffs.map(handoff => {
     is_caught = handoff.to is :resource(next) and circle.has(next)
-    to: Recipient = if is_caught { :payer(:nobody(:circle(names))) } else { handoff.to }
+    to: Recipient = if is_caught { :payer(:nobody(:circle(circle.names))) } else { handoff.to }
     Hop { to, weight: handoff.weight, text: describe(id, handoff, whole) }
   })
 }
 
-spec fn are_cut_at(circle: Set<Name>, handoffs: [Handoff], hops: [Hop]) -> Bool {
-  hops.size == handoffs.size and every at, handoff in handoffs {
-    hops[at].weight == handoff.weight
-      and if handoff.to is :resource(to) and circle.has(to) {
-        hops[at].to is :payer(:nobody(:circle(ids)))
-          and every other: Name { ids.has(other) == circle.has(other) }
-      } else {
-        hops[at].to == handoff.to
-      }
-  }
+spec fn goes_to(stops: [Stop], to: Recipient) -> Bool {
+  stops.any(stop => stop.hops.any(hop => hop.to == to))
 }
 
 fn describe(id: Name, handoff: Handoff, whole: i128) -> Text {

@@ -2,7 +2,9 @@ import ./inventory { Period, Units }
 import ./samples { child_of, hour, inventory_of, owned, used_by }
 
 fn flow_of(id: Name, histories: [(Name, List<Period>)], at: Int = 0) -> Flow {
-  Flow(inventory_of(histories), id, hour(at), hour(10))
+  inventory = inventory_of(histories)
+  var knots = Knots(inventory)
+  Flow(edit knots, id, hour(at), hour(10))
 }
 
 fn Flow.paid(self, amount: Fine) -> List<(Payer, Fine)> {
@@ -63,6 +65,18 @@ test "two circles are kept apart, and two ways into one make one route" {
   expect Map.of_pairs(flow.paid(7))
     == Map.of_pairs([(in_circle(["a", "c"]), Fine(5)), (in_circle(["b"]), 2)])
   expect flow.routes.size == 2
+}
+
+test "a circle's other users settle the order of a trail, and those behind it don't" {
+  (users, last) = each(("logs job b a", "b"), ("logs b x y z a", "b"), ("logs a b job", "a"))
+  flow = flow_of("logs", [
+    ("logs", [used_by(resources: [("ci", 1), ("a", 1), ("b", 1)])]),
+    ("ci", [used_by(resources: users.words().map(id => (Name(id), Units(1))))]),
+    ("job", [child_of("a")]),
+    ("a", [owned("ads")]),
+    ("b", [owned("ads")]),
+  ])
+  expect flow.routes[1].trail.ends_with("{last} > team ads (owner)")
 }
 
 test "a long circle is named in full, and a team that it serves pays just its own share" {
