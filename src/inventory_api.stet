@@ -20,6 +20,9 @@ pub fn configured() -> InventoryApi {
   InventoryApi { api: service.client(url, auth, except: pacing.statuses) }
 }
 
+type Batch { ids: List<Name> }
+  claim @ids.size <= ids_per_call
+
 data Question is Json { ids: List<Name> }
 
 // A resource that the inventory doesn't know is left out. If a 404 meant that, a wrong URL would
@@ -62,9 +65,9 @@ pub fn InventoryApi.look_up(self, charges: [Charge]) -> Findings {
   var found = Findings {}, asked = 0
   var wanted = Set.of(charges.filter_map(charge => charge.resource))
   while asked < wanted.size {
-    batches = wanted.keys()[asked..].chunks(ids_per_call).map(batch => copy batch)
+    batches = wanted.keys()[asked..].chunks(ids_per_call).map(ids => Batch { ids: copy ids })
     asked = wanted.size
-    answers = pacing.map(batches, batch => @fetch(batch, time))
+    answers = pacing.map(batches, batch => @fetch(batch.ids, time))
     for resources in take answers {
       for (whole, backward) in take resources {
         if backward is some(period) { found.backward.push(period) }
