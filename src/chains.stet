@@ -90,6 +90,58 @@ pub proof fn carry_over(
   induction(from, to, is_step, id => is_inside(id) and connects(from, id, is_other_step))
 }
 
+// A way from one resource to another and back is one of other steps too, if each step is that's on
+// such a way.
+pub proof fn round_trip(
+  home: Name,
+  other: Name,
+  is_step: fn(Name, Name) -> Bool,
+  is_other_step: fn(Name, Name) -> Bool,
+) {
+  require every a: Name, b: Name {
+    if connects(home, a, is_step) and is_step(a, b) and connects(b, home, is_step) {
+      is_other_step(a, b)
+    }
+  }
+
+  claim if connects(home, other, is_step) and connects(other, home, is_step) {
+    connects(home, other, is_other_step) and connects(other, home, is_other_step)
+  }
+
+  prove every from: Name, to: Name {
+    if connects(home, from, is_step)
+        and connects(from, to, is_step)
+        and connects(to, home, is_step) {
+      connects(from, to, is_other_step)
+    }
+  } by {
+    no_steps(from, is_other_step)
+    prove every a: Name, b: Name {
+      if is_step(a, b) and connects(home, a, is_step) {
+        connects(home, b, is_step)
+          and (if connects(b, home, is_step) { connects(a, home, is_step) })
+          and if connects(from, a, is_other_step) and is_other_step(a, b) {
+            connects(from, b, is_other_step)
+          }
+      }
+    } by {
+      step_after(home, a, b, is_step)
+      step_before(a, b, home, is_step)
+      step_after(from, a, b, is_other_step)
+    }
+
+    induction(
+      from,
+      to,
+      is_step,
+      id => connects(home, id, is_step)
+        and (not connects(id, home, is_step) or connects(from, id, is_other_step)),
+    )
+  }
+
+  no_steps(home, is_step)
+}
+
 proof fn witness(chain: Chain, from: Name, to: Name, is_step: fn(Name, Name) -> Bool) {
   require is_chain(chain.ids, from, to, is_step)
   claim connects(from, to, is_step)

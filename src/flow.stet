@@ -1,6 +1,9 @@
 // Follows a resource's costs through parents and shared platforms to those who pay for them.
+part proofs/flow
+
 import graph
 import ./bill { Name }
+import ./chains
 import ./inventory { Handoff, Inventory, Payer, Recipient }
 import ./knots { Circle, Knots, far_future }
 import ./money { Fine }
@@ -33,6 +36,7 @@ pub type Flow {
 // Finds an inventory's flows. A flow may pass through thousands of resources, so the latest is kept
 // for as long as it holds. It pays to ask about one resource at a time, in order of time.
 pub type Finder { pub readonly inventory: read Inventory, knots: Knots, latest: (Name, Flow)? }
+  claim identical(@knots.inventory, @inventory)
   claim if @latest is some((id, flow)) {
     every route in flow.routes {
       rules.falls_to_during(@inventory, id, route.payer, flow.start, flow.end)
@@ -65,6 +69,7 @@ pub fn Finder.flow(edit self, id: Name, start: Moment, limit: Moment) -> Flow {
 
 // The same, worked out afresh.
 fn Flow.new(edit knots: Knots, id: Name, start: Moment, limit: Moment) -> Flow {
+  claim identical(knots.inventory, old knots.inventory)
   claim result.start == start
     and result.end <= limit
     and (result.end > start or result.end == limit)
@@ -153,12 +158,31 @@ fn explore(
   start: Moment,
   limit: Moment,
 ) -> (Map<Name, Stop>, Moment) {
+  claim identical(knots.inventory, old knots.inventory)
+  claim result.1 <= limit and (result.1 > start or result.1 == limit)
+  claim every _, stop in result.0 {
+    every hop in stop.hops {
+      gets_to_during(knots.inventory, first, hop.to, start, result.1)
+    }
+  }
+
+  proof begins(knots.inventory, first, start, limit)
   var found = Map<Name, Stop>(), waiting: List<Name> = [first], end = limit
   while waiting.pop() is some(id) {
+    invariant every it in waiting {
+      gets_to_during(knots.inventory, first, :resource(it), start, end)
+    }
+
+    invariant every _, stop in found {
+      every hop in stop.hops { gets_to_during(knots.inventory, first, hop.to, start, end) }
+    }
+
     if found.has(id) { continue }
     circle = knots.circle(id, start)
-    hops = hops_from(id, knots.inventory.handoffs(id, start), circle)
+    handoffs = knots.inventory.handoffs(id, start)
+    hops = hops_from(id, handoffs, circle)
     end = knots.inventory.next_change(id, start, min(end, circle.end))
+    proof goes_on(knots.inventory, first, id, handoffs, circle, hops, start, end)
     waiting.append(resources_in(hops))
     found[id] = Stop { id, circle: circle.names, hops }
   }
@@ -167,6 +191,8 @@ fn explore(
 }
 
 fn resources_in(hops: [Hop]) -> List<Name> {
+  claim every id in result { hops.any(hop => hop.to == :resource(id)) }
+
   hops.filter_map(hop => if hop.to is :resource(id) { id } else { none })
 }
 
@@ -178,6 +204,10 @@ fn in_order(
   inventory: Inventory,
   at: Moment,
 ) -> List<Stop> {
+  claim every stop in result {
+    any _, it in old found { identical(it, stop) }
+  }
+
   var in_circles = Set<Name>()
   for id, stop in found {
     if stop.circle.size > 1 and not in_circles.has(id) { in_circles.extend(stop.circle) }
@@ -225,6 +255,8 @@ fn onward_from_circle(inventory: Inventory, id: Name, at: Moment, among: Set<Nam
 
 // What's handed to a resource in this one's circle would come back, so it's left unassigned.
 fn hops_from(id: Name, handoffs: [Handoff], circle: Circle) -> List<Hop> {
+  claim are_cut_at(circle.names, handoffs, result)
+
   whole = handoffs.sum(handoff => i128(handoff.weight))
   handoffs.map(handoff => {
     is_caught = handoff.to is :resource(next) and circle.has(next)
@@ -233,8 +265,19 @@ fn hops_from(id: Name, handoffs: [Handoff], circle: Circle) -> List<Hop> {
   })
 }
 
-spec fn goes_to(stops: [Stop], to: Recipient) -> Bool {
-  stops.any(stop => stop.hops.any(hop => hop.to == to))
+spec fn are_cut_at(circle: [Name], handoffs: [Handoff], hops: [Hop]) -> Bool {
+  hops.size == handoffs.size and every at, handoff in handoffs {
+    hops[at].weight == handoff.weight and is_cut_at(circle, handoff.to, hops[at].to)
+  }
+}
+
+spec fn is_cut_at(circle: [Name], handed_to: Recipient, to: Recipient) -> Bool {
+  if handed_to is :resource(next) and circle.has(next) {
+    to is :payer(:nobody(:circle(ids)))
+      and every other: Name { ids.has(other) == circle.has(other) }
+  } else {
+    to == handed_to
+  }
 }
 
 fn describe(id: Name, handoff: Handoff, whole: i128) -> Text {

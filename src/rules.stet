@@ -46,12 +46,33 @@ pub spec fn reaches(inventory: Inventory, from: Name, to: Name, at: Moment) -> B
   )
 }
 
+// Whether these are just the resources that `id` both leads to and is led to from.
+pub spec fn is_circle_of(inventory: Inventory, id: Name, ids: [Name], at: Moment) -> Bool {
+  every other: Name {
+    ids.has(other) == (leads(inventory, id, other, at) and leads(inventory, other, id, at))
+  }
+}
+
+// The same, for all of the time from `start` up to `end`.
+pub spec fn is_circle_during(
+  inventory: Inventory,
+  id: Name,
+  ids: [Name],
+  start: Moment,
+  end: Moment,
+) -> Bool {
+  opaque
+
+  every at: Moment {
+    if start <= at < end { is_circle_of(inventory, id, ids, at) }
+  }
+}
+
 // Whether the resource hands costs straight to the payer, or into the circle that the payer names.
 pub spec fn stops_with(inventory: Inventory, id: Name, payer: Payer, at: Moment) -> Bool {
   if payer is :nobody(:circle(ids)) {
-    (any next in ids { hands(inventory, id, :resource(next), at) }) and every other: Name {
-      ids.has(other) == (leads(inventory, id, other, at) and leads(inventory, other, id, at))
-    }
+    (any next in ids { hands(inventory, id, :resource(next), at) })
+      and is_circle_of(inventory, id, ids, at)
   } else {
     hands(inventory, id, :payer(payer), at)
   }
