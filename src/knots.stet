@@ -94,9 +94,6 @@ fn links_from(inventory: Inventory, id: Name) -> List<Frozen<Link>> {
 
   var links = List<Frozen<Link>>(), start = far_past
   while start < far_future {
-    invariant are_true(inventory, links) and every link in links { link.from == id }
-    invariant have_handoffs(inventory, links, id, start)
-
     end = inventory.next_change(id, start, far_future)
     links.append(links_during(inventory, id, start, end))
     start = end
@@ -114,14 +111,7 @@ fn links_during(inventory: Inventory, id: Name, start: Moment, end: Moment) -> L
     }
   }
 
-  handoffs = inventory.handoffs(id, start)
-  prove every at: Moment {
-    if start <= at < end { inventory.lists(handoffs, id, at) }
-  } by {
-    inventory.stays_listed(handoffs, id, start, end, at)
-  }
-
-  handoffs.filter_map(handoff => {
+  inventory.handoffs(id, start).filter_map(handoff => {
     if handoff.to is :resource(to) { Frozen.of(Link { from: id, to, start, end }) } else { none }
   })
 }

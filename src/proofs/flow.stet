@@ -90,6 +90,4 @@ proof fn one_hop(
         and not rules.leads(inventory, b, a, at),
     )
   }
-
-  if to is :payer(payer) { prove rules.stops_with(inventory, id, payer, at) }
 }

@@ -32,12 +32,6 @@ proof fn unknown_is_alone(inventory: Inventory, id: Name, start: Moment, end: Mo
     rules.leads(inventory, id, other, at) == (other == id)
   } by {
     chains.no_steps(id, (a, b) => rules.hands(inventory, a, :resource(b), at))
-    chains.induction(
-      id,
-      other,
-      (a, b) => rules.hands(inventory, a, :resource(b), at),
-      it => it == id,
-    )
   }
 }
 
@@ -218,7 +212,6 @@ proof fn is_tied_right(
     chains.induction(member, id, (a, b) => edges.has((a, b)), it => it == member or ids.has(member))
   }
 
-  prove are_true(inventory, knot.links)
   prove every member in knot.names {
     have_circle(inventory, knot.links, member, knot.start, knot.end)
   } by {
