@@ -1,11 +1,6 @@
 # Notes
 
 ## Open questions
-- Does finance also reconcile breakdown.csv by description? Each team's rows add up to its total, so
-  the file adds up to the bill. But one description's rows, across the teams, can miss what the bill
-  has for it, by less than a cent a row. Both can't always be exact while totals.csv stays as it is:
-  if two teams halve a cent of Tax and two others a cent of Support, the first two may get both
-  cents. For now, the teams' totals win.
 - Is 50 s of refusals enough? An inventory that refuses every call with `Retry-After: 1` has to fail
   the run within a minute, and until it answers, a strict limit looks just the same. So a limit that
   keeps asking for a second, but needs over 50 s, fails the run. One that asks for the time that it
@@ -57,6 +52,9 @@
   totals that are nearest to their next cent. The unassigned total takes part like a team's.
 - In breakdown.csv, a team's odd cents go to its rows that are nearest to their next cent, and in a
   tie to the earlier row. A row whose shares come to whole cents is never moved.
+- The teams' totals win over each description's sum, as the owner has settled. Both can't always be
+  exact: if two teams halve a cent of Tax and two others a cent of Support, the first two may get
+  both cents.
 - The breakdown compares and orders descriptions as the bill has them, before any `'` is added.
 - A circle is judged moment by moment, and may include parents. A platform that uses itself is one.
 - A new record of a resource that's in a circle cuts rows, even if it changes nothing. Resources
