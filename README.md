@@ -290,8 +290,11 @@ These are proved of the code around the calculation:
   accepted, are only tested.
 - A lookup has at most 100 ids. Trimming a history keeps every period that's in force during any
   charge. That every resource which matters is looked up, and its answer kept, is only tested.
+- A lookup's resources are only read from an answer that has status 200, and has passed the check
+  for `errors` and `next`. Which values that check lets through is only tested.
 - The bill's time, and whether a period covers any of it, are worked out as
-  [Bad records](#bad-records) says. Skipping or refusing the period is only tested.
+  [Bad records](#bad-records) says. Skipping or refusing the period, and warning of it, are only
+  tested.
 - The statements that a run goes on to save were worked out from the bill that it downloaded, the
   inventory that it looked up for that bill, and the policy that it saves a copy of, if any.
 - With `--policy`, nothing is downloaded until the policy has been read and accepted. In one that's
@@ -304,7 +307,7 @@ These are proved of the code around the calculation:
 ### Checked on every run
 The circles, as above, and that money never moves back to a resource that it has left. A bill that
 fails the checks on its pages is refused, and so is an inventory's answer that doesn't fit the
-question.
+question. No payer or statement can have a blank team's name, since its type rules that out.
 
 ### Only tested
 - How much each of several payers gets, and the trails, with the rules that they name. They're
@@ -312,10 +315,13 @@ question.
   slots of time from a microsecond to two days. The totals without a policy are also compared with
   exact fractions on a bill of 300,000 lines.
 - Which totals and which rows of the breakdown get the odd cents, and the order of the statements
-  and their rows.
+  and their rows. That rows are cut no more than [the rule](#how-costs-are-divided) says is compared
+  with the model too.
 - Reading the services' JSON, starting over after a reissue, retries and the lookups, against fake
   services. That includes empty fields, unknown headings and naming a bad record. Runs with and
-  without a generated period are compared, to see that one outside the bill's time changes nothing.
+  without a generated period are compared, to see that one outside the bill's time changes no file.
+  Incomplete answers, warnings and rate limits are tested on generated cases, and blank names with
+  each of Unicode's white space characters.
 - What's written in the files and the summary. Generated bills are run through the whole command,
   and the files are read back. A policy's rows, its copy and its part of the summary are tested on
   examples. So is breakdown.csv, which is also compared with the statements of the 300,000 lines.

@@ -1,4 +1,6 @@
 # Reviews
+Each describes the program as it was then. The bug about time, and cases 12, 13, 15 and 19, have
+since been dealt with as README.md says, and case 11 is settled in NOTES.md.
 
 ## 2027-01-07, of 9ef67d1
 I found one bug, which is about time, and no wrong amount.
