@@ -21,6 +21,7 @@ data Link { from: Name, to: Name, start: Moment, end: Moment }
 
 // Resources that may be in a circle together from `start` up to `end`, and the links among them.
 // `middle` is where to halve that time, or none if no link starts or ends inside it.
+// `changes_at_end` says that one of them has a new record at `end`, or that there's no later time.
 type Knot {
   names: Frozen<List<Name>>,
   links: List<Frozen<Link>>,
