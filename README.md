@@ -203,10 +203,11 @@ unless that field is null, empty text, an empty list or an empty object. It's ne
 fails with exit 1, saves nothing, and names the status or the field. **A resource that's left out
 with no such sign counts as unknown,** so a policy's rule for it applies.
 
-Four lookups go at once, until the inventory refuses one with 429, or with 503 and a `Retry-After`.
-The rest of that round of lookups then go one at a time, and wait as long as they're told. So a rate
-limit changes only how long a run takes. The run fails if a lookup that's going alone is refused at
-least five times in a row, over at least 50 s. If the refusals give no time to wait, five are enough.
+Four lookups go at once, until the inventory refuses one with 429, or with 503 or 507 and a
+`Retry-After`. The rest of that round of lookups then go one at a time, and wait as long as they're
+told. So a rate limit changes only how long a run takes. The run fails if a lookup that's going
+alone is refused at least five times in a row, over at least 50 s. If the refusals give no time to
+wait, five are enough.
 
 The inventory has no revision, so an edit to it during a run can go unnoticed. The statements may
 then use some records from before the edit and some from after.

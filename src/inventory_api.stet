@@ -17,7 +17,7 @@ pub type InventoryApi { api: web.Client }
 pub fn configured() -> InventoryApi {
   url = settings.url("INVENTORY_URL") else fail error.other("INVENTORY_URL isn't set")
   auth = web.bearer_from_env("INVENTORY_TOKEN", url)
-  InventoryApi { api: service.client(url, auth, except: pacing.statuses) }
+  InventoryApi { api: service.client(url, auth, statuses: []) }  // These are left to `pacing`.
 }
 
 type Batch { ids: List<Name> }

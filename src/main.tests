@@ -981,13 +981,17 @@ test "a run gets through any rate limit that a lone caller would, by waiting as 
   gaps = [200ms, 1s * retry_after, if counts_refused { 900ms } else { 30s }]
   limit = RateLimit {
     gap: gaps[rng.below(gaps.size)],
-    status: [429, 429, 503][rng.below(3)],
+    status: [429, 429, 503, 507][rng.below(4)],
     retry_after,
     counts_refused,
     is_flaky: rng.below(4) == 0,
   }
 
   expect_same_files_under(limit, machines: 1 + 100 * rng.below(7))
+}
+
+test "a fault between two long runs of refusals doesn't fail the run" {
+  expect_same_files_under(RateLimit { gap: 30s, is_flaky: true }, machines: 101)
 }
 
 test "an inventory that refuses every call fails the run within a minute"
@@ -999,6 +1003,14 @@ test "an inventory that refuses every call fails the run within a minute"
     process = start_command(command)
     expect process.wait_for_exit(58s) == 1 and process.stderr().contains("{status}")
     expect files_of_run(1).is_empty()
+  })
+}
+
+test "a fault that asks for an hour's wait isn't a rate limit, and fails the run at once" {
+  with_services(() => {
+    headers: List<(Text, Text)> = [("retry-after", "3600")]
+    set_peer_behavior("inventory", Behavior { response: :status(500), headers })
+    expect start_command(command).wait_for_exit(1s) == 1
   })
 }
 

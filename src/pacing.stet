@@ -14,9 +14,6 @@ const patience = 50s
 // A 429 may not say how long to wait.
 const least_wait = 1s
 
-// The client must leave these to this module, or refusals would use up a call's tries.
-pub const statuses: List<u16> = [429, 503]
-
 // Once a call has been refused, `end` is when the service may be called again.
 type Pause { end: MonotonicTime? = none }
 
@@ -26,57 +23,56 @@ fn Pause.has_begun(self) -> Bool { @end is not none }
 fn Pause.extend(edit self, end: MonotonicTime) { @end = max(@end else end, end) }
 fn Pause.time_left(self, now: MonotonicTime) -> Duration { max((@end else now) - now, 0s) }
 
-// Returns each item's answer, in order. The calls have to be safe to repeat.
+// Returns each item's answer, in order. The calls have to be safe to repeat, and their client must
+// leave it to this to try again after any status.
 pub fn map<X: Any, T: Owned>(items: [X], call: concurrent fn(X) -> T fails error.Error) -> List<T> {
   with Pauses = Pause {} {
-    early = tasks.map(items, max_tasks: calls_at_once, item => call_if_free(() => call(item)))
+    early = tasks.map(items, max_tasks: calls_at_once, item => {
+      keep_trying(is_alone: false, () => call(item))
+    })
+
     var answers = List<T>()
-    for at, answer in take early { answers.push(answer else call_alone(() => call(items[at]))) }
+    for at, first in take early {
+      answer = first else keep_trying(is_alone: true, () => call(items[at]))
+      answers.push(answer else panic("a call that's alone is answered, or fails"))
+    }
+
     answers
   }
 }
 
-// Returns none if this call is refused, or another has been.
-fn call_if_free<T: Owned>(call: fn() -> T fails error.Error) -> T? {
-  if Pauses.has_begun() { return none }
-  retry_while_down(call) catch e {
-    if not is_refusal(e) { fail e }
-    pause_after(e)
-    none
-  }
-}
-
-// Waits as told before each try. It gives up once it has had its usual tries, and has either been
-// told no time to wait or run out of patience.
-fn call_alone<T: Owned>(call: fn() -> T fails error.Error) -> T {
-  began = Clock.monotonic()
-  var tries = 0
-  loop {
+// Unless the call is alone, this returns none once it or another has been refused. Refusals and
+// faults are counted apart, and a fault shows that the limit does let calls through.
+fn keep_trying<T: Owned>(is_alone: Bool, call: fn() -> T fails error.Error) -> T? {
+  var faults = backoff.Backoff.new(service.max_tries, service.first_delay, service.max_delay)
+  var refusals = 0, since = Clock.monotonic()
+  while is_alone or not Pauses.has_begun() {
     left = Pauses.time_left(Clock.monotonic())
     if left > 0s and tasks.sleep(left) is not :woke { fail error.other("it was interrupted") }
-    tries += 1
-    return retry_while_down(call) catch e {
-      is_worth_waiting = e.wait() > 0s and Clock.monotonic() - began < patience
-      if not is_refusal(e) or (tries >= service.max_tries and not is_worth_waiting) { fail e }
-      pause_after(e)
+    return call() catch e {
+      if is_refusal(e) {
+        refusals += 1
+        is_worth_waiting = e.wait() > 0s and Clock.monotonic() - since < patience
+        if refusals >= service.max_tries and not is_worth_waiting { fail e }
+        Pauses.extend(Clock.monotonic() + max(e.wait(), least_wait))
+      } else {
+        if not (is_fault(e) and faults.wait(at_least: e.wait())) { fail e }
+        refusals = 0
+        since = Clock.monotonic()
+      }
+
       continue
     }
   }
+
+  none
 }
 
-fn pause_after(refusal: error.Error) {
-  Pauses.extend(Clock.monotonic() + max(refusal.wait(), least_wait))
-}
+// This is a 429, or a 503 or a 507 that asks for a wait.
+fn is_refusal(e: error.Error) -> Bool { e.source is :peer and e.cause is :busy }
 
-fn is_refusal(e: error.Error) -> Bool { e.code == "429" or (e.code == "503" and e.wait() > 0s) }
-
-// A 503 that asks for no wait isn't a rate limit, so it's tried again as other faults are.
-fn retry_while_down<T>(call: fn() -> T fails error.Error) -> T {
-  backoff.retry(
-    call,
-    should_retry: e => e.code == "503" and not is_refusal(e),
-    max_attempts: service.max_tries,
-    first_delay: service.first_delay,
-    max_delay: service.max_delay,
-  )
+// Whether a client would try again after this. It wouldn't wait longer than all its tries may take.
+fn is_fault(e: error.Error) -> Bool {
+  service.retried_statuses.any(status => e.code == "{status}")
+    and e.wait() <= (service.timeout + service.max_delay) * service.max_tries
 }

@@ -8,15 +8,15 @@ import ./bill { Name }
 const max_response_bytes = 1 << 30
 
 pub const max_tries = 5
+pub const timeout = 60s
 pub const first_delay = 500ms
 pub const max_delay = 2s
-const retried_statuses: List<u16> = [429, 500, 502, 503, 504]
+pub const retried_statuses: List<u16> = [429, 500, 502, 503, 504]
 
-// The caller tries again itself after any status that's in `except`.
-pub fn client(url: Url, take auth: web.Auth, except: [u16] = []) -> web.Client {
-  statuses = retried_statuses.filter(status => not except.has(status))
+// A call is tried again if it gets no answer, or one of these statuses.
+pub fn client(url: Url, take auth: web.Auth, statuses: [u16] = retried_statuses) -> web.Client {
   retry = web.Retry { max_attempts: max_tries, statuses, first_delay, max_delay }
-  web.Client { site: web.site(url), auth, timeout: 60s, retry }
+  web.Client { site: web.site(url), auth, timeout, retry }
 }
 
 pub fn ask<T: Json + Owned>(api: web.Client, path: Url) -> T {
