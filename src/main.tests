@@ -10,120 +10,17 @@ import server/scenarios {
 }
 import ./allocation
 import ./bill { Charge, Header, Name, Page }
+import ./end_to_end/services {
+  OldCursor, RateLimit, Services, current_period, december, machines, mixed_bill, mixed_charges,
+  monthly, one_resource, owned_by_ads, sent_charge, sent_period, with_fields,
+}
 import ./generated { any_charge, any_inventory, any_timeline }
-import ./history { History }
-import ./inventory { Inventory, Period }
-import ./money { Money }
 import ./samples { bill_of, charge, child_of, hour, inventory_of, owned, used_by }
 import ./summary
 
 with scenarios
 
-// ## The fake services
-
-// What a provider may do with a cursor from an earlier revision.
-type OldCursor = serve_new_page | serve_old_page | refuse
-
-shared type Services {
-  revision: Int = 1,
-  pages_served: Int = 0,
-  reissue_after_pages: List<Int> = [],
-  old_cursor: OldCursor = :refuse,
-  stale_page: Int? = none,    // After serving this many pages, it serves one of the last revision.
-  header_lag: Duration = 0s,  // For this long after a reissue, it describes the last revision.
-  reissued_at: MonotonicTime? = none,
-  looked_up: List<Name> = [],
-
-  // If there are any, these take the place of the usual charges.
-  charges: List<Charge>? = none,
-  known: Inventory = usual_inventory(),
-}
-
-// The revisions have the same ids and total, so only their names give a mix of them away.
-fn charges_in(revision: Int) -> List<Charge> {
-  moved = Money(revision - 1)
-  [
-    charge("c1", "vm", Money(100) + moved),
-    charge("c2", "disk", 10),
-    charge("c3", "logs", 40),
-    charge("c4", none, 7.5),
-    charge("c5", "arn:db/../1", Money(20) - moved),
-  ]
-}
-
-// The bill has no line for "project" or "ci", and "arn:db/../1" isn't here. "former" and
-// "future" are outside the bill's hours, so there's no need to look them up.
-fn usual_inventory() -> Inventory {
-  inventory_of([
-    ("vm", [owned("search", 0, 3), owned("ads", 3)]),
-    ("disk", [child_of("project")]),
-    ("project", [child_of("former", -9, 0), child_of("vm", 0, 11), child_of("future", 11)]),
-    ("logs", [used_by([("ads", 1), ("search", 1)], [("ci", 1)])]),
-    ("ci", [used_by([("search", 1)], [("logs", 1)])]),
-  ])
-}
-
-fn Services.header(self) -> FakeResponse {
-  total = (@charges else charges_in(@revision)).sum(line => Money(line.amount))
-  is_stale = @reissued_at is some(then) and Clock.monotonic() - then < @header_lag
-  revision = if is_stale { @revision - 1 } else { @revision }
-  header = Header { revision: "r{revision}", currency: "USD", total }
-  FakeResponse { body: json.encode(header) }
-}
-
-// A cursor is a revision and a position, with characters between them that a URL has to escape.
-fn Services.page(edit self, cursor: Str) -> FakeResponse {
-  [some(asked), some(first)] = cursor.split_text("&+/").map(part => part.to_int())
-    else return FakeResponse { status: 400 }
-  if asked != @revision and @old_cursor is :refuse { return FakeResponse { status: 410 } }
-
-  var revision = if @old_cursor is :serve_old_page { asked } else { @revision }
-  if @stale_page == @pages_served { revision -= 1 }
-  charges = @charges else charges_in(revision)
-  var page = Page { revision: "r{revision}", charges: charges[first..].first_items(2) }
-  if first + 2 < charges.size { page.next = "{revision}&+/{first + 2}" }
-
-  @pages_served += 1
-  if @reissue_after_pages.has(@pages_served) {
-    @revision += 1
-    @reissued_at = Clock.monotonic()
-  }
-
-  FakeResponse { body: json.encode(page) }
-}
-
-fn Services.look_up(edit self, question: Str) -> FakeResponse {
-  ids = json.parse(question).at("ids").decode<List<Name>>() catch _ {
-    return FakeResponse { status: 400 }
-  }
-
-  if ids.size > 100 { return FakeResponse { status: 413 } }
-  @looked_up.extend(ids)
-  found = ids.filter_map(id => {
-    history = (try @known.histories.get(id)).periods.reversed()
-    json.object().put("id", id).put("history", history).finish_raw()
-  })
-
-  FakeResponse { body: json.object().put("resources", found).finish() }
-}
-
-Services is Peers {
-  fn respond(edit self, request: PeerRequest) -> FakeResponse {
-    // Each service gets its own token, and never the other's.
-    expect request.header("authorization") == "Bearer {request.peer}-token"
-
-    match request.route {
-      ["GET", "bills", "2026-12"] => @header()
-      ["GET", "bills", "2026-12", "charges"] => {
-        @page(request.query.get("cursor") else "{@revision}&+/0")
-      }
-      ["POST", "resources", "lookup"] => @look_up(request.body)
-      else => FakeResponse { status: 404 }
-    }
-  }
-}
-
-with Peers = Services {}
+with Peers = mixed_bill()
 
 // ## Running the tool
 
@@ -181,11 +78,9 @@ test "every page of the bill is divided among the teams" {
   })
 }
 
-test "a reissue after any page starts the download over"
-    with Peers = Services {
-      reissue_after_pages: [each(1, 2, 3)],
-      old_cursor: each(OldCursor.all),
-    } {
+test "a reissue after any page starts the download over" {
+  Peers.reissue_after_pages = [each(1, 2, 3)]
+  Peers.old_cursor = each(OldCursor.all)
   with_services(() => {
     result = run_command(command)
     expect result.exit_code == 0 and result.stderr.count("starting over") == 1
@@ -193,8 +88,9 @@ test "a reissue after any page starts the download over"
   })
 }
 
-test "a page from a server that hasn't caught up with a reissue starts the download over"
-    with Peers = Services { revision: 2, stale_page: each(0, 1, 2) } {
+test "a page from a server that hasn't caught up with a reissue starts the download over" {
+  Peers.revision = 2
+  Peers.stale_page = each(0, 1, 2)
   with_services(() => {
     result = run_command(command)
     expect result.exit_code == 0 and result.stderr.count("starting over") == 1
@@ -202,8 +98,9 @@ test "a page from a server that hasn't caught up with a reissue starts the downl
   })
 }
 
-test "a cursor that's refused before the bill's description shows the reissue starts it over"
-    with Peers = Services { reissue_after_pages: [1], header_lag: 500ms } {
+test "a cursor that's refused before the bill's description shows the reissue starts it over" {
+  Peers.reissue_after_pages = [1]
+  Peers.header_lag = 500ms
   with_services(() => {
     result = run_command(command)
     expect result.exit_code == 0 and result.stderr.count("starting over") == 1
@@ -211,12 +108,10 @@ test "a cursor that's refused before the bill's description shows the reissue st
   })
 }
 
-test "whenever and however a reissue shows, the run ends with one whole issue"
-    with Peers = Services {
-      reissue_after_pages: [each(1, 2, 3)],
-      old_cursor: each(OldCursor.all),
-      header_lag: each(100ms, 1990ms),
-    } {
+test "whenever and however a reissue shows, the run ends with one whole issue" {
+  Peers.reissue_after_pages = [each(1, 2, 3)]
+  Peers.old_cursor = each(OldCursor.all)
+  Peers.header_lag = each(100ms, 1990ms)
   with_services(() => {
     result = run_command(command)
     expect result.exit_code == 0
@@ -230,8 +125,8 @@ test "whenever and however a reissue shows, the run ends with one whole issue"
   })
 }
 
-test "a bill that's always being reissued is given up on"
-    with Peers = Services { reissue_after_pages: [1, 2, 3, 4, 5] } {
+test "a bill that's always being reissued is given up on" {
+  Peers.reissue_after_pages = [1, 2, 3, 4, 5]
   with_services(() => {
     began = Clock.monotonic()
     expect_failure(1, "reissued during each of 5 downloads")
@@ -244,7 +139,7 @@ test "pages that loop, repeat, fall short or can't be read are refused" {
     (`{"revision":"r1","charges":[],"next":"1&+/0"}`, "its pages go round in a loop"),
     (`{"revision":"r1","charges":[]}`, "its lines add up to 0.00, but its total is 177.50"),
     (
-      json.encode(Page { revision: "r1", charges: charges_in(1) + charges_in(1) }),
+      json.encode(Page { revision: "r1", charges: mixed_charges() + mixed_charges() }),
       "it lists the charge c1 twice",
     ),
     (`{"revision":"r2","charges":[]}`, "reissued during each of 5 downloads"),
@@ -300,40 +195,36 @@ test "the earliest and the latest charge keep their owners, wherever they are in
     ("vm", [child_of("project", -30, -20), owned("b", -20, 50), owned("c", 50)]),
     ("project", [owned("a", -40, -20)]),
   ])
-  with Peers = Services { charges: order.map(at => lines[at]), known } {
+  with Peers = Services(order.map(at => lines[at]), known) {
     with_services(() => {
       expect run_command(command).stdout.contains("1.00  a\n2.00  b\n4.00  c\n0.00  (unassigned)")
     })
   }
 }
 
-test "a bill with no lines needs no lookup" with Peers = Services { charges: [] } {
+test "a bill with no lines needs no lookup" with Peers = Services([]) {
   with_services(() => {
     expect run_command(command).stdout.contains("\n\n0.00  (unassigned)\n0.00  (whole bill)\n")
     expect Peers.looked_up.is_empty()
   })
 }
 
-// Each machine has a parent of its own, so that both rounds of lookups have this many ids.
-fn services_with_machines(count: Size) -> Services {
-  var known = Inventory {}
-  for at in 0..count {
-    known.histories["vm-{at}"] = History([child_of("project-{at}")])
-    known.histories["project-{at}"] = History([owned("ads")])
+test "many resources are looked up a hundred at a time, and none is left out" {
+  count = each(100, 101, 201)
+  with Peers = machines(count) {
+    // Each machine has a parent of its own, so that both rounds of lookups have this many ids.
+    for at in 0..count {
+      Peers.set_history("vm-{at}", [current_period("\"parent\":\"project-{at}\"")])
+      Peers.set_history("project-{at}", [owned_by_ads()])
+    }
+
+    with_services(() => {
+      since = checkpoint()
+      expect run_command(command).stdout.contains("{count}.00  ads\n  0.00  (unassigned)")
+      expect Peers.looked_up.sorted() == Peers.resources.keys().sorted()
+      expect since.outgoing_calls("POST /resources/lookup").size == 2 * count.ceil_div(100)
+    })
   }
-
-  Services { charges: List.filled_by(count, at => charge("c{at}", "vm-{at}", 1)), known }
-}
-
-test "many resources are looked up a hundred at a time, and none is left out"
-    with Peers = services_with_machines(each(100, 101, 201)) {
-  with_services(() => {
-    machines = Peers.known.histories.size / 2
-    since = checkpoint()
-    expect run_command(command).stdout.contains("{machines}.00  ads\n  0.00  (unassigned)")
-    expect Peers.looked_up.sorted() == Peers.known.histories.keys().sorted()
-    expect since.outgoing_calls("POST /resources/lookup").size == 2 * machines.ceil_div(100)
-  })
 }
 
 test "an inventory that fails isn't taken to say that nobody owns anything" {
@@ -374,66 +265,6 @@ test "an inventory's answer is refused unless it fits the question" {
 
 // ## Odd records
 
-// These services send their records word for word, so a record can be one that no type would write.
-shared type Verbatim {
-  total: Money,
-  charges: List<Text>,
-  resources: Map<Text, Text>,
-  last_next: Text? = none,  // what the last page has for its `next`
-
-  // Each is the whole answer to a lookup that begins with that id.
-  answers: Map<Text, FakeResponse> = Map(),
-  limit: RateLimit = RateLimit { gap: 0s },
-}
-
-Verbatim is Peers {
-  fn respond(edit self, request: PeerRequest) -> FakeResponse {
-    body = match request.route {
-      ["GET", "bills", _] => json.encode(Header { revision: "r1", currency: "USD", total: @total })
-      ["GET", "bills", _, "charges"] => @page(request.query.get("cursor") else "0")
-      else => {
-        if @limit.refusal() is some(refusal) { return refusal }
-        question = json.try_decode<Map<Text, List<Text>>>(request.body) else panic("it has ids")
-        if @answers.get(question["ids"][0]) is some(answer) { return answer }
-        found = question["ids"].filter_map(id => copy try @resources.get(id))
-        json.object().raw_list("resources", found).finish()
-      }
-    }
-
-    FakeResponse { body }
-  }
-}
-
-fn Verbatim.page(self, cursor: Str) -> Text {
-  first = cursor.to_int() else panic("it's a cursor that we gave")
-  next = if first + 50 < @charges.size { "{first + 50}" } else { @last_next }
-  page = json.object().put("revision", "r1").put("next", next)
-  page.raw_list("charges", @charges[first..].first_items(50)).finish()
-}
-
-// Returns the record with these fields added or replaced, as in `"owner":"ads","end":null`.
-fn with_fields(record: Str, fields: Str) -> Text {
-  var members = json.decode<Map<Text, json.RawJson>>(record) catch e { panic("{e}") }
-  more = json.decode<Map<Text, json.RawJson>>("\{{fields}}") catch e { panic("{e}") }
-  for name, value in more { members[name] = value }
-  json.encode(members)
-}
-
-fn sent_charge(id: Name, resource: Name, amount: Money, fields: Str = "") -> Text {
-  with_fields(json.encode(charge(id, resource, amount, 0, 744)), fields)
-}
-
-fn sent_period(start: Str, end: Str?, fields: Str = "") -> Text {
-  times = json.object().put("start", "{start}T00:00:00Z")
-  with_fields(times.opt_text("end", end.map(date => "{date}T00:00:00Z")).finish(), fields)
-}
-
-fn sent_resources(histories: [(Text, List<Text>)]) -> Map<Text, Text> {
-  Map.of(histories, ((id, periods)) => {
-    (id, json.object().put("id", id).raw_list("history", periods).finish())
-  })
-}
-
 fn expect_totals(totals: [(Str, Str)], arguments: Str = command, stderr: Str = "") {
   result = run_command(arguments)
   expect result.stderr == stderr and result.exit_code == 0
@@ -448,61 +279,40 @@ fn expect_refusal(words: [Str], arguments: Str = command) {
   expect result.exit_code == 1 and result.stdout == "" and files_of_run(1).is_empty()
 }
 
-fn services_with_empty_fields() -> Verbatim {
-  Verbatim {
-    total: 40,
-    charges: [sent_charge("c1", "vm-1", 10, `"resource":""`), sent_charge("c2", "vm-1", 30)],
-    resources: sent_resources([
-      ("vm-1", [sent_period("2026-01-01", none, `"end":"","owner":"","parent":"project-7"`)]),
-      ("project-7", [sent_period("2026-01-01", none, `"owner":"ads","parent":""`)]),
-    ]),
-    last_next: "",
-  }
-}
-
 test "an empty resource, cursor, end, owner or parent is taken as left out"
-    with Peers = services_with_empty_fields() {
+    with Peers = Services([monthly("c1", "vm-1", 10), monthly("c2", "vm-1", 30)]) {
+  Peers.charges[0] = with_fields(Peers.charges[0], `"resource":""`)
+  Peers.last_next = ""
+  Peers.set_history("vm-1", [current_period(`"end":"","owner":"","parent":"project-7"`)])
+  Peers.set_history("project-7", [current_period(`"owner":"ads","parent":""`)])
   with_services(() => {
     expect_totals([("ads", "30.00"), ("", "10.00")])
     expect saved_rows("unassigned.csv")[0][10] == "the charge names no resource"
   })
 }
 
-test "an empty cursor doesn't pass part of a bill off as the whole" {
-  var services = services_with_empty_fields()
-  services.charges.truncate(1)
-  with Peers = edit services {
-    with_services(() => expect_failure(1, "its lines add up to 10.00, but its total is 40.00"))
-  }
+test "an empty cursor doesn't pass part of a bill off as the whole" with Peers = machines(2) {
+  Peers.charges.truncate(1)
+  Peers.last_next = ""
+  with_services(() => expect_failure(1, "its lines add up to 1.00, but its total is 2.00"))
 }
 
-// Ads has owned 300 machines all year. vm-217 also has these periods, and its charge these fields.
-fn services_with_odd_machine(periods: List<Text> = [], fields: Str = "") -> Verbatim {
-  usual = sent_period("2026-01-01", none, `"owner":"ads"`)
-  var charges = List.filled_by(300, at => sent_charge("c{at}", "vm-{at}", 10))
-  var histories = List.filled_by(300, at => (Text("vm-{at}"), List.filled(1, usual)))
-  charges[217] = with_fields(charges[217], fields)
-  histories[217].1.extend(periods)
-  Verbatim { total: 3000, charges, resources: sent_resources(histories) }
-}
-
-test "a refusal names the bad charge, and says what's wrong with it" {
+test "a refusal names the bad charge, and says what's wrong with it" with Peers = machines(300) {
   (fields, fault) =
     each((`"end":"2026-11-30T00:00:00Z"`, "ends before it starts"), (`"amount":9.995`, "amount"))
-  with Peers = services_with_odd_machine(fields: fields) {
-    with_services(() => expect_refusal(["c217", fault]))
-  }
+  Peers.charges[217] = with_fields(Peers.charges[217], fields)
+  with_services(() => expect_refusal(["c217", fault]))
 }
 
-test "a refusal names the resource that has a bad period, and says what's wrong with it" {
+test "a refusal names the resource that has a bad period, and says what's wrong with it"
+    with Peers = machines(300) {
   (period, fault) = each(
     (sent_period("2026-12-20", "2026-12-10"), "ends before it starts"),
     (sent_period("2027-02-01", "2026-11-01"), "ends before it starts"),
     (sent_period("2025-11-19", "2025-11-20", `"start":"yesterday"`), "must be a date and time"),
   )
-  with Peers = services_with_odd_machine([period]) {
-    with_services(() => expect_refusal(["vm-217", fault]))
-  }
+  Peers.set_history("vm-217", [owned_by_ads(), period])
+  with_services(() => expect_refusal(["vm-217", fault]))
 }
 
 // No field of any record may be `true` or `[true]`, or be there twice. The fault comes before the
@@ -514,68 +324,44 @@ fn spoiled(record: Str, field: Str) -> Text {
   "\{\"{field}\":{value},{json.encode(members)[1..]}"
 }
 
-// The second record of each answer is the one to spoil.
-fn services_with_three_machines() -> Verbatim {
-  history: List<Text> = [sent_period("2026-01-01", none, `"owner":"ads"`)]
-  Verbatim {
-    total: 3,
-    charges: ["x", "é 1", "y"].map(name => sent_charge("line {name}", "vm {name}", 1)),
-    resources: sent_resources([("vm x", history), ("vm é 1", history), ("vm y", history)]),
-  }
-}
-
-test "whichever field of a charge is wrong, the refusal names both" {
+test "whichever field of a charge is wrong, the refusal names both"
+    with Peers = machines(3, tag: "é ") {
   field = each("id", "resource", "description", "start", "end", "amount")
-  var services = services_with_three_machines()
-  services.charges[1] = spoiled(services.charges[1], field)
-  with Peers = edit services {
-    with_services(() => expect_refusal([
-      if field == "id" { "charges[1]" } else { "line é 1" },
-      field,
-    ]))
-  }
+  Peers.charges[1] = spoiled(Peers.charges[1], field)
+  with_services(() => expect_refusal([if field == "id" { "charges[1]" } else { "cé 1" }, field]))
 }
 
-test "whichever field of a resource is wrong, the refusal names both" {
+test "whichever field of a resource is wrong, the refusal names both"
+    with Peers = machines(3, tag: "é ") {
   field = each("id", "history")
-  var services = services_with_three_machines()
-  services.resources["vm é 1"] = spoiled(services.resources["vm é 1"], field)
-  with Peers = edit services {
-    with_services(() => expect_refusal([
-      if field == "id" { "resources[1]" } else { "vm é 1" },
-      field,
-    ]))
-  }
+  Peers.resources["vm-é 1"] = spoiled(Peers.resources["vm-é 1"], field)
+  record = if field == "id" { "resources[1]" } else { "vm-é 1" }
+  with_services(() => expect_refusal([record, field]))
 }
 
-test "whichever field of a period is wrong, the refusal names it and the resource" {
+test "whichever field of a period is wrong, the refusal names it and the resource"
+    with Peers = machines(3, tag: "é ") {
   field = each("start", "end", "owner", "parent", "usage")
-  period = spoiled(sent_period("2026-12-01", "2026-12-02"), field)
-  var services = services_with_three_machines()
-  services.resources["vm é 1"] = with_fields(services.resources["vm é 1"], "\"history\":[{period}]")
-  with Peers = edit services { with_services(() => expect_refusal(["vm é 1", field])) }
+  Peers.set_history("vm-é 1", [spoiled(sent_period("2026-12-01", "2026-12-02"), field)])
+  with_services(() => expect_refusal(["vm-é 1", field]))
 }
 
-test "bad periods from before the bill are skipped" {
-  periods: List<Text> = [
+test "bad periods from before the bill are skipped" with Peers = machines(300) {
+  Peers.set_history("vm-217", [
+    owned_by_ads(),
     sent_period("2025-11-21", "2025-11-20"),
     sent_period("2025-10-01", "2025-11-01", `"usage":{"teams":{"ads":-1}}`),
-  ]
-  with Peers = services_with_odd_machine(periods) {
-    with_services(() => {
-      stderr = warning("vm-217", "2025-11-21", "2025-11-20")
-      expect_totals([("ads", "3000.00"), ("", "0.00")], stderr: stderr)
-    })
-  }
+  ])
+  stderr = warning("vm-217", "2025-11-21", "2025-11-20")
+  with_services(() => expect_totals([("ads", "300.00"), ("", "0.00")], stderr: stderr))
 }
 
-test "a period that starts as the bill ends doesn't bring in its parent's bad record" {
+test "a period that starts as the bill ends doesn't bring in its parent's bad record"
+    with Peers = machines(300) {
   next_month = sent_period("2027-01-01", none, `"parent":"broken"`)
-  var services = services_with_odd_machine([next_month])
-  services.resources["broken"] = `{"id":"broken","history":[{"start":"soon"}]}`
-  with Peers = edit services {
-    with_services(() => expect_totals([("ads", "3000.00"), ("", "0.00")]))
-  }
+  Peers.set_history("vm-217", [owned_by_ads(), next_month])
+  Peers.set_history("broken", [`{"start":"soon"}`])
+  with_services(() => expect_totals([("ads", "300.00"), ("", "0.00")]))
 }
 
 const period_faults: List<Text> = [
@@ -631,21 +417,16 @@ test "a period stops the run if it's bad and in the bill's time, and outside it 
   period = "\{{fields},\"start\":{json.encode(start)},\"end\":{written_end}}"
   var histories: List<(Text, List<Text>)> = [
     ("vm", [sent_period("2026-01-01", none, `"parent":"project"`)]),
-    ("project", [sent_period("2026-01-01", none, `"owner":"ads"`)]),
+    ("project", [owned_by_ads()]),
     ("broken", ["null"]),
   ]
-  services = Verbatim {
-    total: Money(charges.size),
-    charges: charges.map(line => json.encode(line)),
-    resources: sent_resources(histories),
-  }
-
   odd = rng.below(2)
-  histories[odd].1.insert(rng.below(2), period)
-  with Peers = take services {
+  with Peers = Services(charges) {
+    for (id, periods) in histories { Peers.set_history(id, periods) }
+    histories[odd].1.insert(rng.below(2), period)
     with_services(() => {
       expect run_command(command).exit_code == 0
-      Peers.resources = sent_resources(histories)
+      Peers.set_history(histories[odd].0, histories[odd].1)
       result = run_command(command)
       if is_inside {
         expect result.exit_code == 1 and result.stderr.contains(" of {histories[odd].0} ")
@@ -669,60 +450,50 @@ test "a period stops the run if it's bad and in the bill's time, and outside it 
 
 const usage_by_projects = `"usage":{"teams":{"ads":10},"projects":{"p7":90}}`
 
-fn services_with_logs(periods: List<Text>) -> Verbatim {
-  resources = sent_resources([("logs", periods)])
-  Verbatim { total: 1000, charges: [sent_charge("c1", "logs", 1000)], resources }
-}
-
 test "usage under an unknown heading is refused, and isn't left for others to pay" {
   (usage, heading) =
     each((usage_by_projects, "projects"), (`"usage":{"ads":10,"search":90}`, "usage.ads"))
-  with Peers =
-      services_with_logs([sent_period("2026-12-01", none, "\"owner\":\"infra\",{usage}")]) {
+  with Peers = one_resource("logs", [current_period("\"owner\":\"infra\",{usage}")]) {
     with_services(() => expect_refusal(["logs", heading]))
   }
 }
 
 test "a heading is named as people write it, even if the inventory escapes its letters" {
   period = `{"start":"2026-12-01T00:00:00Z","usage":{"\u00e9quipes":{"ads":1}}}`
-  with Peers = services_with_logs([period]) { with_services(() => expect_refusal(["équipes"])) }
+  with Peers = one_resource("logs", [period]) { with_services(() => expect_refusal(["équipes"])) }
 }
 
-fn services_with_projects_in_other_months() -> Verbatim {
-  december = `"usage":{"teams":{"ads":10,"search":30}},"cost_center":"x"`
-  services_with_logs([
+fn projects_in_other_months() -> List<Text> {
+  [
     sent_period("2026-11-01", "2026-12-01", usage_by_projects),
-    sent_period("2026-12-01", "2027-01-01", december),
+    sent_period(
+      "2026-12-01",
+      "2027-01-01",
+      `"usage":{"teams":{"ads":10,"search":30}},"cost_center":"x"`,
+    ),
     sent_period("2027-01-01", none, usage_by_projects),
-  ])
+  ]
 }
 
 test "an unknown heading in another month is skipped, and so is an unknown field beside usage"
-    with Peers = services_with_projects_in_other_months() {
-  with_services(() => expect_totals([("ads", "250.00"), ("search", "750.00"), ("", "0.00")]))
+    with Peers = one_resource("logs", projects_in_other_months()) {
+  with_services(() => expect_totals([("ads", "77.50"), ("search", "232.50"), ("", "0.00")]))
 }
 
-test "a one-time charge at the bill's end makes the next month's heading matter" {
-  var services = services_with_projects_in_other_months()
-  services.charges.push(sent_charge("c2", "logs", 5, `"start":"2027-01-01T00:00:00Z"`))
-  services.total += 5
-  with Peers = edit services { with_services(() => expect_refusal(["logs", "projects"])) }
+test "a one-time charge at the bill's end makes the next month's heading matter"
+    with Peers = one_resource("logs", projects_in_other_months()) {
+  Peers.charges.push(sent_charge("c2", "logs", 5, `"start":"2027-01-01T00:00:00Z"`))
+  Peers.total += 5
+  with_services(() => expect_refusal(["logs", "projects"]))
 }
 
 // ## Incomplete answers
 
 const gaps_go_to_search = `{"resources": [{"id": "vm-1", "teams": {"search": 1}}]}`
 
-// The bill is 310.00 for a month of vm-1, which has these periods. Ads owns project-7.
-fn services_with_one_machine(periods: List<Text>) -> Verbatim {
-  project: List<Text> = [sent_period("2026-12-01", none, `"owner":"ads"`)]
-  resources = sent_resources([("vm-1", periods), ("project-7", project)])
-  Verbatim { total: 310, charges: [sent_charge("c1", "vm-1", 310)], resources }
-}
-
-fn services_that_answer(id: Str, status: Int, body: Str) -> Verbatim {
-  var services =
-    services_with_one_machine([sent_period("2026-12-01", none, `"parent":"project-7"`)])
+// Unless it's given that answer, vm-1 belongs to project-7.
+fn answering(id: Str, status: Int, body: Str) -> Services {
+  var services = one_resource("vm-1", [current_period(`"parent":"project-7"`)])
   services.answers[id] = FakeResponse { status, body }
   services
 }
@@ -733,7 +504,7 @@ test "an answer that's marked as incomplete is refused, and the mark is named" {
     (200, `{"resources": [], "next": "abc"}`, "next"),
     (206, `{"resources": []}`, "206"),
   )
-  with Peers = services_that_answer(each("vm-1", "project-7"), status, body) {
+  with Peers = answering(each("vm-1", "project-7"), status, body) {
     with_services(() => {
       write_file("policy.json", gaps_go_to_search)
       expect_refusal([mark], each(policy_command, command))
@@ -742,12 +513,12 @@ test "an answer that's marked as incomplete is refused, and the mark is named" {
 }
 
 test "an empty mark doesn't make an answer incomplete, and nor does leaving a resource out" {
-  owned_by_ads = `{"id": "vm-1", "history": [{"start": "2026-12-01T00:00:00Z", "owner": "ads"}]}`
+  record = `{"id": "vm-1", "history": [{"start": "2026-12-01T00:00:00Z", "owner": "ads"}]}`
   (body, team) = each(
-    (`{"resources": [` + owned_by_ads + `], "errors": [], "next": null, "took_ms": 3}`, "ads"),
+    (`{"resources": [` + record + `], "errors": [], "next": null, "took_ms": 3}`, "ads"),
     (`{"resources": []}`, "search"),
   )
-  with Peers = services_that_answer("vm-1", 200, body) {
+  with Peers = answering("vm-1", 200, body) {
     with_services(() => {
       write_file("policy.json", gaps_go_to_search)
       expect_totals([(team, "310.00"), ("", "0.00")], policy_command)
@@ -788,7 +559,7 @@ test "an answer is used just if nothing marks it as incomplete, whatever else it
   fields.push("\"resources\": {lists[if marks.is_empty() { 0 } else { rng.below(3) }]}")
   rng.shuffle(edit fields)
   id = ["vm-1", "project-7"][rng.below(2)]
-  with Peers = services_that_answer(id, status, "\{{fields.join(" , ")}\n}") {
+  with Peers = answering(id, status, "\{{fields.join(" , ")}\n}") {
     with_services(() => {
       result = run_command(command)
       if marks.is_empty() {
@@ -811,13 +582,13 @@ test "a blank owner is no owner, and any other name is kept with its spaces" {
     ("ads ", "", "ads "),
   )
   fields = "\"owner\":{json.quote(owner)},\"parent\":\"{parent}\""
-  with Peers = services_with_one_machine([sent_period("2026-12-01", none, fields)]) {
+  with Peers = one_resource("vm-1", [current_period(fields)]) {
     with_services(() => expect_totals([(team, "310.00"), ("", "0.00")]))
   }
 }
 
 test "the costs of a blank owner's machine are unassigned if it has no parent"
-    with Peers = services_with_one_machine([sent_period("2026-12-01", none, `"owner":" "`)]) {
+    with Peers = one_resource("vm-1", [current_period(`"owner":" "`)]) {
   with_services(() => {
     expect_totals([("", "310.00")])
     expect saved_rows("unassigned.csv")[0][10] == "vm-1 had no owner"
@@ -827,14 +598,14 @@ test "the costs of a blank owner's machine are unassigned if it has no parent"
 const usage_by_a_blank = `"usage":{"teams":{" ":1,"ads":1}}`
 
 test "a blank team in a usage makes its period bad"
-    with Peers = services_with_one_machine([sent_period("2026-12-01", none, usage_by_a_blank)]) {
+    with Peers = one_resource("vm-1", [current_period(usage_by_a_blank)]) {
   with_services(() => expect_refusal(["vm-1", "usage", "empty"]))
 }
 
 test "a blank team in another month's usage is skipped"
-    with Peers = services_with_one_machine([
+    with Peers = one_resource("vm-1", [
       sent_period("2026-10-01", "2026-11-01", usage_by_a_blank),
-      sent_period("2026-12-01", none, `"owner":"ads"`),
+      current_period(`"owner":"ads"`),
     ]) {
   with_services(() => expect_totals([("ads", "310.00"), ("", "0.00")]))
 }
@@ -858,14 +629,14 @@ test "a skipped period that ends before it starts gets a warning, and changes no
     (policy_command, "310.00  search\n  0.00  (unassigned)"),
     (command, "\n\n310.00  (unassigned)"),
   )
-  with Peers = services_with_one_machine(periods) {
+  with Peers = one_resource("vm-1", periods) {
     with_services(() => {
       write_file("policy.json", gaps_go_to_search)
       result = run_command(arguments)
       expect result.stderr == warning("vm-1", "2026-06-01", end)
       expect result.exit_code == 0 and result.stdout.contains(totals)
 
-      Peers.resources = sent_resources([("vm-1", [])])
+      Peers.set_history("vm-1", [])
       expect run_command(arguments).stdout == result.stdout.replace("run-1", "run-2")
       expect files_of_run(2) == files_of_run(1)
     })
@@ -873,7 +644,7 @@ test "a skipped period that ends before it starts gets a warning, and changes no
 }
 
 test "a run warns if it saves its statements, even with no summary, and not otherwise"
-    with Peers = services_with_one_machine([sent_period("2026-06-01", "2026-01-15")]) {
+    with Peers = one_resource("vm-1", [sent_period("2026-06-01", "2026-01-15")]) {
   with_services(() => {
     write_file("taken", "")
     unsaved = run_command("2026-12 --out taken")
@@ -905,12 +676,12 @@ test "each resource's first backward period is warned of, in order of id, and no
     }
 
     fields = if ids.get(at + 1) is some(next) { "\"parent\":\"{next}\"" } else { `"owner":"ads"` }
-    periods.insert(rng.below(periods.size + 1), sent_period("2026-12-01", none, fields))
+    periods.insert(rng.below(periods.size + 1), current_period(fields))
     histories.push((id, periods))
   }
 
-  charges: List<Text> = [sent_charge("c1", ids[0], 310)]
-  with Peers = Verbatim { total: 310, charges, resources: sent_resources(histories) } {
+  with Peers = Services([monthly("c1", ids[0], 310)]) {
+    for (id, periods) in histories { Peers.set_history(id, periods) }
     with_services(() => {
       result = run_command(command)
       expect result.stderr == ids.sorted().filter_map(id => copy try warnings.get(id)).join("")
@@ -921,42 +692,10 @@ test "each resource's first backward period is warned of, in order of id, and no
 
 // ## Rate limits
 
-// It refuses any lookup that comes within `gap` of the last one that it counted.
-data RateLimit {
-  gap: Duration,
-  status: Int = 429,
-  retry_after: Int = 1,
-  counts_refused: Bool = false,
-  is_flaky: Bool = false,  // If so, every other lookup that it takes fails.
-  taken: Int = 0,
-  last_counted: MonotonicTime? = none,
-}
-
-fn RateLimit.refusal(edit self) -> FakeResponse? {
-  now = Clock.monotonic()
-  if @last_counted is some(then) and now - then < @gap {
-    if @counts_refused { @last_counted = now }
-    return FakeResponse { status: @status, headers: [("retry-after", "{@retry_after}")] }
-  }
-
-  @last_counted = now
-  @taken += 1
-  if @is_flaky and @taken % 2 == 1 { FakeResponse { status: 500 } } else { none }
-}
-
-fn services_with_owned_machines(count: Size) -> Verbatim {
-  history: List<Text> = [sent_period("2026-12-01", none, `"owner":"ads"`)]
-  Verbatim {
-    total: Money(count),
-    charges: List.filled_by(count, at => json.encode(charge("c{at}", "vm-{at}", 1, 0, 744))),
-    resources: sent_resources(List.filled_by(count, at => (Text("vm-{at}"), history))),
-  }
-}
-
-fn expect_same_files_under(limit: RateLimit, machines: Size) {
-  with Peers = services_with_owned_machines(machines) {
+fn expect_same_files_under(limit: RateLimit, machine_count: Size) {
+  with Peers = machines(machine_count) {
     with_services(() => {
-      expect_totals([("ads", "{machines}.00"), ("", "0.00")])
+      expect_totals([("ads", "{machine_count}.00"), ("", "0.00")])
       Peers.limit = limit
       process = start_command(command)
       expect process.wait_for_exit(1000h) == 0 and process.stderr() == ""
@@ -967,8 +706,8 @@ fn expect_same_files_under(limit: RateLimit, machines: Size) {
 
 test "a rate limit changes only how long a run takes" {
   set_time_limit(120s)
-  (machines, gap) = each((3000, 200ms), (1000, 1s))
-  expect_same_files_under(RateLimit { gap }, machines)
+  (count, gap) = each((3000, 200ms), (1000, 1s))
+  expect_same_files_under(RateLimit { gap }, count)
 }
 
 test "a run gets through any rate limit that a lone caller would, by waiting as told" (seed: u64) {
@@ -987,15 +726,15 @@ test "a run gets through any rate limit that a lone caller would, by waiting as 
     is_flaky: rng.below(4) == 0,
   }
 
-  expect_same_files_under(limit, machines: 1 + 100 * rng.below(7))
+  expect_same_files_under(limit, machine_count: 1 + 100 * rng.below(7))
 }
 
 test "a fault between two long runs of refusals doesn't fail the run" {
-  expect_same_files_under(RateLimit { gap: 30s, is_flaky: true }, machines: 101)
+  expect_same_files_under(RateLimit { gap: 30s, is_flaky: true }, machine_count: 101)
 }
 
 test "an inventory that refuses every call fails the run within a minute"
-    with Peers = services_with_owned_machines(each(1, 1000)) {
+    with Peers = machines(each(1, 1000)) {
   status = each(429, 503)
   headers: List<(Text, Text)> = each([("retry-after", "1")], [("retry-after", "0")], [])
   with_services(() => {
@@ -1014,7 +753,7 @@ test "a fault that asks for an hour's wait isn't a rate limit, and fails the run
   })
 }
 
-test "with no limit, four lookups go at once" with Peers = services_with_owned_machines(1200) {
+test "with no limit, four lookups go at once" with Peers = machines(1200) {
   with_services(() => {
     set_peer_behavior("inventory", Behavior { body: `{"resources":[]}`, delay: 10s })
     expect start_command(command).wait_for_exit(31s) == 0
@@ -1054,7 +793,7 @@ test "the files have the shares that the whole inventory gives, for any bill" (s
   charges = List.filled_by(1 + rng.below(3), at => any_charge(edit rng, timeline, "c{at}"))
   statements = allocation.allocate(bill_of(charges), known)
 
-  with Peers = Services { charges, known } {
+  with Peers = Services(charges, known) {
     with_services(() => {
       expect run_command(command).exit_code == 0
       totals = saved_rows("totals.csv")
@@ -1082,8 +821,8 @@ test "the files have the shares that the whole inventory gives, for any bill" (s
   }
 }
 
-test "a later run leaves the earlier statements alone, and keeps nothing of an old draft"
-    with Peers = Services { reissue_after_pages: [4] } {
+test "a later run leaves the earlier statements alone, and keeps nothing of an old draft" {
+  Peers.reissue_after_pages = [4]
   with_services(() => {
     expect run_command(command).exit_code == 0
     first = files_of_run(1)
@@ -1182,16 +921,6 @@ test "a run's folder has an exact copy of its policy, and none if it had none" {
     expect run_command(command).exit_code == 0 and files_of_run(2) == files_of_run(1)[..5]
     expect read_file("out/2026-12/run-2/policy.json") is none
   })
-}
-
-// Unless these histories say otherwise, ads owns vm-1 and search owns vm-2.
-fn december(charges: List<Charge>, histories: List<(Name, List<Period>)> = []) -> Services {
-  usual: List<(Name, List<Period>)> = [("vm-1", [owned("ads")]), ("vm-2", [owned("search")])]
-  Services { charges, known: inventory_of(usual + histories) }
-}
-
-fn monthly(id: Name, resource: Name?, amount: bill.Amount, description: Text? = none) -> Charge {
-  Charge { ..charge(id, resource, amount, 0, 744), description }
 }
 
 // Returns the summary.
