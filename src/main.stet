@@ -102,7 +102,7 @@ fn run(options: Options) {
   }
 }
 
-fn main() -> u8 {
+pub fn main() -> u8 {
   options = cli.read<Options>("hosting-bill") catch e { return cli.report(e) }
   run(options) catch failure {
     return io.report(failure.problem.exit_code, "hosting-bill: {failure.message}")

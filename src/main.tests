@@ -5,11 +5,15 @@ import random
 import tasks
 import time
 import server/scenarios {
-  Behavior, CommandResult, FakeResponse, PeerRequest, Peers, checkpoint, peer_address, read_file,
-  read_file_bytes, run_command, start_command, write_file, set_peer, set_peer_behavior,
+  Behavior, CommandResult, FakeResponse, PeerRequest, Peers, checkpoint, read_file, read_file_bytes,
+  run_command, start_command, write_file, set_peer, set_peer_behavior,
 }
 import ./allocation
 import ./bill { Charge, Header, Name, Page }
+import ./end_to_end/runs {
+  command, expect_failure, expect_totals, files_of_run, policy_command, run_to_the_end, saved_rows,
+  saved_totals, with_services,
+}
 import ./end_to_end/services {
   OldCursor, RateLimit, Services, current_period, december, machines, mixed_bill, mixed_charges,
   monthly, one_resource, owned_by_ads, sent_charge, sent_period, with_fields,
@@ -21,35 +25,6 @@ import ./summary
 with scenarios
 
 with Peers = mixed_bill()
-
-// ## Running the tool
-
-const command = "2026-12 --out out"
-
-fn with_services(scene: fn()) {
-  variables: [Str] = [
-    "BILLING_URL={peer_address("billing")}",
-    "BILLING_TOKEN=billing-token",
-    "INVENTORY_URL={peer_address("inventory")}",
-    "INVENTORY_TOKEN=inventory-token",
-  ]
-  scenarios.run(main, autostart: false, settings: variables, scene)
-}
-
-fn expect_failure(exit_code: Int, message: Str, arguments: Str = command) {
-  result = run_command(arguments)
-  expect result.stderr.contains(message)
-  expect result.exit_code == exit_code and result.stdout == ""
-  expect files_of_run(1).is_empty()
-}
-
-fn files_of_run(number: Int) -> List<Text> {
-  names: List<Text> = [
-    "totals.csv", "team-ads.csv", "team-search.csv", "unassigned.csv", "breakdown.csv",
-    "policy.json",
-  ]
-  names.filter_map(name => read_file("out/2026-12/run-{number}/{name}"))
-}
 
 const first_summary = """
   Hosting bill for 2026-12, revision r1, in USD
@@ -129,7 +104,7 @@ test "a bill that's always being reissued is given up on" {
   Peers.reissue_after_pages = [1, 2, 3, 4, 5]
   with_services(() => {
     began = Clock.monotonic()
-    expect_failure(1, "reissued during each of 5 downloads")
+    expect_failure(["reissued during each of 5 downloads"])
     expect 4 * 2s <= Clock.monotonic() - began < 5 * 2s
   })
 }
@@ -148,7 +123,7 @@ test "pages that loop, repeat, fall short or can't be read are refused" {
   )
   with_services(() => {
     set_peer_behavior("billing", Behavior { path: "/bills/2026-12/charges", body })
-    expect_failure(1, message)
+    expect_failure([message])
   })
 }
 
@@ -170,7 +145,7 @@ test "a provider that's down is tried five times, and one that refuses only once
   with_services(() => {
     set_peer("billing", :status(status))
     since = checkpoint()
-    expect_failure(1, "{status}")
+    expect_failure(["{status}"])
     expect since.outgoing_calls("GET /bills").size == tries
   })
 }
@@ -230,7 +205,7 @@ test "many resources are looked up a hundred at a time, and none is left out" {
 test "an inventory that fails isn't taken to say that nobody owns anything" {
   with_services(() => {
     set_peer("inventory", :status(each(404, 403, 503)))
-    expect_failure(1, "can't read the inventory")
+    expect_failure(["can't read the inventory"])
   })
 }
 
@@ -238,7 +213,7 @@ test "a lookup is tried five times too, although it's a POST" {
   with_services(() => {
     set_peer_behavior("inventory", Behavior { response: :status(each(500, 502, 503, 504)) })
     since = checkpoint()
-    expect_failure(1, "can't read the inventory")
+    expect_failure(["can't read the inventory"])
     expect since.outgoing_calls("POST /resources/lookup").size == 5
   })
 }
@@ -259,25 +234,11 @@ test "an inventory's answer is refused unless it fits the question" {
   )
   with_services(() => {
     set_peer_behavior("inventory", Behavior { body })
-    expect_failure(1, message)
+    expect_failure([message])
   })
 }
 
 // ## Odd records
-
-fn expect_totals(totals: [(Str, Str)], arguments: Str = command, stderr: Str = "") {
-  result = run_command(arguments)
-  expect result.stderr == stderr and result.exit_code == 0
-  expect saved_rows("totals.csv").map(row => "{row[0]} {row[1]}")
-    == totals.map(((team, total)) => "{team} {total}")
-}
-
-// The message has to have all of these words.
-fn expect_refusal(words: [Str], arguments: Str = command) {
-  result = run_command(arguments)
-  for word in words { expect result.stderr.contains(word) }
-  expect result.exit_code == 1 and result.stdout == "" and files_of_run(1).is_empty()
-}
 
 test "an empty resource, cursor, end, owner or parent is taken as left out"
     with Peers = Services([monthly("c1", "vm-1", 10), monthly("c2", "vm-1", 30)]) {
@@ -286,7 +247,7 @@ test "an empty resource, cursor, end, owner or parent is taken as left out"
   Peers.set_history("vm-1", [current_period(`"end":"","owner":"","parent":"project-7"`)])
   Peers.set_history("project-7", [current_period(`"owner":"ads","parent":""`)])
   with_services(() => {
-    expect_totals([("ads", "30.00"), ("", "10.00")])
+    expect_totals("ads 30.00, - 10.00")
     expect saved_rows("unassigned.csv")[0][10] == "the charge names no resource"
   })
 }
@@ -294,14 +255,14 @@ test "an empty resource, cursor, end, owner or parent is taken as left out"
 test "an empty cursor doesn't pass part of a bill off as the whole" with Peers = machines(2) {
   Peers.charges.truncate(1)
   Peers.last_next = ""
-  with_services(() => expect_failure(1, "its lines add up to 1.00, but its total is 2.00"))
+  with_services(() => expect_failure(["its lines add up to 1.00, but its total is 2.00"]))
 }
 
 test "a refusal names the bad charge, and says what's wrong with it" with Peers = machines(300) {
   (fields, fault) =
     each((`"end":"2026-11-30T00:00:00Z"`, "ends before it starts"), (`"amount":9.995`, "amount"))
   Peers.charges[217] = with_fields(Peers.charges[217], fields)
-  with_services(() => expect_refusal(["c217", fault]))
+  with_services(() => expect_failure(["c217", fault]))
 }
 
 test "a refusal names the resource that has a bad period, and says what's wrong with it"
@@ -312,7 +273,7 @@ test "a refusal names the resource that has a bad period, and says what's wrong 
     (sent_period("2025-11-19", "2025-11-20", `"start":"yesterday"`), "must be a date and time"),
   )
   Peers.set_history("vm-217", [owned_by_ads(), period])
-  with_services(() => expect_refusal(["vm-217", fault]))
+  with_services(() => expect_failure(["vm-217", fault]))
 }
 
 // No field of any record may be `true` or `[true]`, or be there twice. The fault comes before the
@@ -328,7 +289,7 @@ test "whichever field of a charge is wrong, the refusal names both"
     with Peers = machines(3, tag: "é ") {
   field = each("id", "resource", "description", "start", "end", "amount")
   Peers.charges[1] = spoiled(Peers.charges[1], field)
-  with_services(() => expect_refusal([if field == "id" { "charges[1]" } else { "cé 1" }, field]))
+  with_services(() => expect_failure([if field == "id" { "charges[1]" } else { "cé 1" }, field]))
 }
 
 test "whichever field of a resource is wrong, the refusal names both"
@@ -336,14 +297,14 @@ test "whichever field of a resource is wrong, the refusal names both"
   field = each("id", "history")
   Peers.resources["vm-é 1"] = spoiled(Peers.resources["vm-é 1"], field)
   record = if field == "id" { "resources[1]" } else { "vm-é 1" }
-  with_services(() => expect_refusal([record, field]))
+  with_services(() => expect_failure([record, field]))
 }
 
 test "whichever field of a period is wrong, the refusal names it and the resource"
     with Peers = machines(3, tag: "é ") {
   field = each("start", "end", "owner", "parent", "usage")
   Peers.set_history("vm-é 1", [spoiled(sent_period("2026-12-01", "2026-12-02"), field)])
-  with_services(() => expect_refusal(["vm-é 1", field]))
+  with_services(() => expect_failure(["vm-é 1", field]))
 }
 
 test "bad periods from before the bill are skipped" with Peers = machines(300) {
@@ -353,7 +314,7 @@ test "bad periods from before the bill are skipped" with Peers = machines(300) {
     sent_period("2025-10-01", "2025-11-01", `"usage":{"teams":{"ads":-1}}`),
   ])
   stderr = warning("vm-217", "2025-11-21", "2025-11-20")
-  with_services(() => expect_totals([("ads", "300.00"), ("", "0.00")], stderr: stderr))
+  with_services(() => expect_totals("ads 300.00, - 0.00", stderr: stderr))
 }
 
 test "a period that starts as the bill ends doesn't bring in its parent's bad record"
@@ -361,7 +322,7 @@ test "a period that starts as the bill ends doesn't bring in its parent's bad re
   next_month = sent_period("2027-01-01", none, `"parent":"broken"`)
   Peers.set_history("vm-217", [owned_by_ads(), next_month])
   Peers.set_history("broken", [`{"start":"soon"}`])
-  with_services(() => expect_totals([("ads", "300.00"), ("", "0.00")]))
+  with_services(() => expect_totals("ads 300.00, - 0.00"))
 }
 
 const period_faults: List<Text> = [
@@ -454,13 +415,13 @@ test "usage under an unknown heading is refused, and isn't left for others to pa
   (usage, heading) =
     each((usage_by_projects, "projects"), (`"usage":{"ads":10,"search":90}`, "usage.ads"))
   with Peers = one_resource("logs", [current_period("\"owner\":\"infra\",{usage}")]) {
-    with_services(() => expect_refusal(["logs", heading]))
+    with_services(() => expect_failure(["logs", heading]))
   }
 }
 
 test "a heading is named as people write it, even if the inventory escapes its letters" {
   period = `{"start":"2026-12-01T00:00:00Z","usage":{"\u00e9quipes":{"ads":1}}}`
-  with Peers = one_resource("logs", [period]) { with_services(() => expect_refusal(["équipes"])) }
+  with Peers = one_resource("logs", [period]) { with_services(() => expect_failure(["équipes"])) }
 }
 
 fn projects_in_other_months() -> List<Text> {
@@ -477,14 +438,14 @@ fn projects_in_other_months() -> List<Text> {
 
 test "an unknown heading in another month is skipped, and so is an unknown field beside usage"
     with Peers = one_resource("logs", projects_in_other_months()) {
-  with_services(() => expect_totals([("ads", "77.50"), ("search", "232.50"), ("", "0.00")]))
+  with_services(() => expect_totals("ads 77.50, search 232.50, - 0.00"))
 }
 
 test "a one-time charge at the bill's end makes the next month's heading matter"
     with Peers = one_resource("logs", projects_in_other_months()) {
   Peers.charges.push(sent_charge("c2", "logs", 5, `"start":"2027-01-01T00:00:00Z"`))
   Peers.total += 5
-  with_services(() => expect_refusal(["logs", "projects"]))
+  with_services(() => expect_failure(["logs", "projects"]))
 }
 
 // ## Incomplete answers
@@ -507,7 +468,7 @@ test "an answer that's marked as incomplete is refused, and the mark is named" {
   with Peers = answering(each("vm-1", "project-7"), status, body) {
     with_services(() => {
       write_file("policy.json", gaps_go_to_search)
-      expect_refusal([mark], each(policy_command, command))
+      expect_failure([mark], arguments: each(policy_command, command))
     })
   }
 }
@@ -519,10 +480,7 @@ test "an empty mark doesn't make an answer incomplete, and nor does leaving a re
     (`{"resources": []}`, "search"),
   )
   with Peers = answering("vm-1", 200, body) {
-    with_services(() => {
-      write_file("policy.json", gaps_go_to_search)
-      expect_totals([(team, "310.00"), ("", "0.00")], policy_command)
-    })
+    with_services(() => expect_totals("{team} 310.00, - 0.00", gaps_go_to_search))
   }
 }
 
@@ -583,14 +541,14 @@ test "a blank owner is no owner, and any other name is kept with its spaces" {
   )
   fields = "\"owner\":{json.quote(owner)},\"parent\":\"{parent}\""
   with Peers = one_resource("vm-1", [current_period(fields)]) {
-    with_services(() => expect_totals([(team, "310.00"), ("", "0.00")]))
+    with_services(() => expect_totals("{team} 310.00, - 0.00"))
   }
 }
 
 test "the costs of a blank owner's machine are unassigned if it has no parent"
     with Peers = one_resource("vm-1", [current_period(`"owner":" "`)]) {
   with_services(() => {
-    expect_totals([("", "310.00")])
+    expect_totals("- 310.00")
     expect saved_rows("unassigned.csv")[0][10] == "vm-1 had no owner"
   })
 }
@@ -599,7 +557,7 @@ const usage_by_a_blank = `"usage":{"teams":{" ":1,"ads":1}}`
 
 test "a blank team in a usage makes its period bad"
     with Peers = one_resource("vm-1", [current_period(usage_by_a_blank)]) {
-  with_services(() => expect_refusal(["vm-1", "usage", "empty"]))
+  with_services(() => expect_failure(["vm-1", "usage", "empty"]))
 }
 
 test "a blank team in another month's usage is skipped"
@@ -607,7 +565,7 @@ test "a blank team in another month's usage is skipped"
       sent_period("2026-10-01", "2026-11-01", usage_by_a_blank),
       current_period(`"owner":"ads"`),
     ]) {
-  with_services(() => expect_totals([("ads", "310.00"), ("", "0.00")]))
+  with_services(() => expect_totals("ads 310.00, - 0.00"))
 }
 
 // ## Periods that end before they start
@@ -695,7 +653,7 @@ test "each resource's first backward period is warned of, in order of id, and no
 fn expect_same_files_under(limit: RateLimit, machine_count: Size) {
   with Peers = machines(machine_count) {
     with_services(() => {
-      expect_totals([("ads", "{machine_count}.00"), ("", "0.00")])
+      expect_totals("ads {machine_count}.00, - 0.00")
       Peers.limit = limit
       process = start_command(command)
       expect process.wait_for_exit(1000h) == 0 and process.stderr() == ""
@@ -772,10 +730,6 @@ test "each team's statement is saved under its name" {
     expect csv.rows(search, ',')[2][8..10] == ["3.00", "{trail} search (owner)"]
     expect unassigned.contains("caught in a circle of rules: ci, logs")
   })
-}
-
-fn saved_rows(name: Str) -> List<List<Text>> {
-  csv.rows(read_file("out/2026-12/run-1/{name}") else panic("{name} was saved"), ',')[1..]
 }
 
 fn fine_from(text: Str) -> Int? {
@@ -862,7 +816,7 @@ test "whatever fails, a run's statements are all there and right, or none are" {
 test "a folder that can't be made exits with 3" {
   with_services(() => {
     write_file("taken", "")
-    expect_failure(3, "can't save the statements", "2026-12 --out taken")
+    expect_failure(["can't save the statements"], exit_code: 3, arguments: "2026-12 --out taken")
   })
 }
 
@@ -875,8 +829,6 @@ test "a summary that can't be printed exits with 4, and the statements stay" {
 }
 
 // ## Policies
-
-const policy_command = "{command} --policy policy.json"
 
 fn rules_for_vm_9(first_end: Str) -> Text {
   `{"resources": [{"id": "vm-9", "teams": {"ads": 1}, "end": "`
@@ -907,7 +859,7 @@ test "a bad policy exits with 2 before either service is called, and saves nothi
   with_services(() => {
     if not source.is_empty() { write_file("policy.json", source) }
     since = checkpoint()
-    expect_failure(2, message, policy_command)
+    expect_failure([message], exit_code: 2, arguments: policy_command)
     expect since.outgoing_calls("").is_empty()
   })
 }
@@ -921,15 +873,6 @@ test "a run's folder has an exact copy of its policy, and none if it had none" {
     expect run_command(command).exit_code == 0 and files_of_run(2) == files_of_run(1)[..5]
     expect read_file("out/2026-12/run-2/policy.json") is none
   })
-}
-
-// Returns the summary.
-fn expect_policy_totals(source: Str, totals: Str) -> Text {
-  write_file("policy.json", source)
-  result = run_command(policy_command)
-  expect result.stderr == "" and result.exit_code == 0
-  expect saved_rows("totals.csv").map(row => Text("{row[0]} {row[1]}".trim())).join(", ") == totals
-  result.stdout
 }
 
 fn rule_rows(printed: Str) -> List<Text> {
@@ -949,7 +892,8 @@ test "a resource rule takes just those of its hours that have no owner"
   source = `{"resources": [{"id": "vm-3", "teams": {"ads": 1, "data": 3},`
     + `"start": "2026-12-06T00:00:00Z", "end": "2026-12-21T00:00:00Z"}]}`
   with_services(() => {
-    printed = expect_policy_totals(source, "ads 25.00, data 75.00, search 100.00, 110.00")
+    printed = run_to_the_end(source)
+    expect saved_totals() == "ads 25.00, data 75.00, search 100.00, - 110.00"
     expect printed.contains("110.00  vm-3 had no owner\n")
     expect rule_rows(printed) == ["100.00  policy resource rule 1"]
     expect saved_shares("team-data.csv") == [
@@ -968,7 +912,8 @@ test "a resource rule takes what's handed to its resource, in rows of its own"
   source = `{"resources": [{"id": "disk-1", "teams": {"data": 1}},`
     + `{"id": "vm-9", "teams": {"search": 1}}]}`
   with_services(() => {
-    printed = expect_policy_totals(source, "search 462.00, 0.00")
+    printed = run_to_the_end(source)
+    expect saved_totals() == "search 462.00, - 0.00"
     expect rule_rows(printed)
       == ["unused  policy resource rule 1", "162.00  policy resource rule 2"]
     expect read_file("out/2026-12/run-1/team-data.csv") is none
@@ -987,7 +932,7 @@ test "a resource rule takes the hours whose records overlap, which are unassigne
       december([monthly("c1", "vm-4", 310)], [("vm-4", [owned("ads"), owned("search", 480)])]) {
   source = `{"resources": [{"id": "vm-4", "teams": {"search": 1}}]}`
   with_services(() => {
-    _ = expect_policy_totals(source, "ads 200.00, search 110.00, 0.00")
+    expect_totals("ads 200.00, search 110.00, - 0.00", source)
     expect read_file("out/2026-12/run-1/policy.json") == source
     without = run_command(command).stdout
     expect without.contains("\n\n200.00  ads\n110.00  (unassigned)\n")
@@ -1000,7 +945,7 @@ test "the odd cent of a line rule's many small charges doesn't keep going to one
     with Peers = december(List.filled_by(300, at => monthly("c{at}", none, 0.01, "Fee"))) {
   source = `{"lines": [{"starts_with": "Fee", "teams": {"ads": 1, "data": 1, "search": 1}}]}`
   with_services(() => {
-    _ = expect_policy_totals(source, "ads 1.00, data 1.00, search 1.00, 0.00")
+    expect_totals("ads 1.00, data 1.00, search 1.00, - 0.00", source)
     expect saved_shares("team-ads.csv")[0]
       == "c0|2026-12-01|2027-01-01|0.003333333333|team ads (policy line rule 1, weight 1 of 3)|"
   })
@@ -1020,7 +965,8 @@ test "a charge or a credit that's divided by cost leaves the unassigned costs' p
   source = `{"resources": [{"id": "ci", "teams": {"ads": 1}}],`
     + `"lines": [{"starts_with": "", "by_cost": true}]}`
   with_services(() => {
-    printed = expect_policy_totals(source, "ads 684.00, search 342.00, 114.00")
+    printed = run_to_the_end(source)
+    expect saved_totals() == "ads 684.00, search 342.00, - 114.00"
     expect rule_rows(printed) == ["unused  policy resource rule 1", "126.00  policy line rule 1"]
     expect printed.contains(
       "100.00  caught in a circle of rules: ci\n 14.00  spread over unassigned costs\n"
@@ -1043,7 +989,8 @@ test "a base has what resource rules give, and not what line rules do"
     + `{"starts_with": "Support", "teams": {"infra": 1}},`
     + `{"starts_with": "Sup", "teams": {"ads": 1}}, {"starts_with": "Tax", "by_cost": true}]}`
   with_services(() => {
-    printed = expect_policy_totals(source, "ads 360.00, data 120.00, infra 40.00, 7.00")
+    printed = run_to_the_end(source)
+    expect saved_totals() == "ads 360.00, data 120.00, infra 40.00, - 7.00"
     expect rule_rows(printed) == [
       "100.00  policy resource rule 1",
       " 40.00  policy line rule 1",
@@ -1064,15 +1011,13 @@ test "a negative base gets no part"
       monthly("c2", "vm-2", -50),
       monthly("c3", none, 30, "Tax"),
     ]) {
-  with_services(() => {
-    _ = expect_policy_totals(tax_by_cost, "ads 230.00, search -50.00, 0.00")
-  })
+  with_services(() => expect_totals("ads 230.00, search -50.00, - 0.00", tax_by_cost))
 }
 
 test "a charge with no base to be divided by stays unassigned"
     with Peers = december([monthly("c2", "vm-2", -50), monthly("c3", none, 30, "Tax")]) {
   with_services(() => {
-    _ = expect_policy_totals(tax_by_cost, "search -50.00, 30.00")
+    expect_totals("search -50.00, - 30.00", tax_by_cost)
     expect saved_shares("unassigned.csv")
       == ["c3|2026-12-01|2027-01-01|30.00||the charge names no resource"]
   })
@@ -1084,8 +1029,8 @@ test "the largest bases divide the largest charge"
       monthly("c2", "vm-2", 20_000_000_000_000_000),
       monthly("c3", none, 9_000_000_000_000_000, "Tax"),
     ]) {
-  totals = "ads 46000000000000000.00, search 23000000000000000.00, 0.00"
-  with_services(() => { _ = expect_policy_totals(tax_by_cost, totals) })
+  totals = "ads 46000000000000000.00, search 23000000000000000.00, - 0.00"
+  with_services(() => expect_totals(totals, tax_by_cost))
 }
 
 // ## The breakdown
@@ -1095,8 +1040,7 @@ const breakdown_heading = "\u{feff}team,description,amount,currency,month,revisi
 // Each row is given by its first three cells.
 fn expect_breakdown(rows: [Str], policy: Str? = none) {
   with_services(() => {
-    if policy is some(source) { write_file("policy.json", source) }
-    expect run_command(if policy is none { command } else { policy_command }).exit_code == 0
+    _ = run_to_the_end(policy)
     expect saved_rows("breakdown.csv").map(row => row.join(","))
       == rows.map(row => "{row},USD,2026-12,r1")
   })
@@ -1196,7 +1140,7 @@ test "the breakdown of a bill with no charges has just the column names" with Pe
 
 test "a wrong month or a missing setting exits with 2" {
   scenarios.run(main, autostart: false, () => {
-    expect_failure(2, "MONTH", command.replace("12", "13"))
-    expect_failure(2, "BILLING_URL isn't set")
+    expect_failure(["MONTH"], exit_code: 2, arguments: command.replace("12", "13"))
+    expect_failure(["BILLING_URL isn't set"], exit_code: 2)
   })
 }
