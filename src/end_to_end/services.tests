@@ -1,4 +1,4 @@
-// A fake of the provider and the inventory, and short ways to give it a bill.
+// A fake of the provider and the inventory, and the bills, records and policies that tests share.
 import json
 import server/scenarios { FakeResponse, PeerRequest, Peers }
 import /src/bill { Amount, Charge, Header, Name }
@@ -205,6 +205,8 @@ pub fn current_period(fields: Str) -> Text { sent_period("2026-12-01", none, fie
 
 pub fn owned_by_ads() -> Text { sent_period("2026-01-01", none, `"owner":"ads"`) }
 
+pub const usage_by_projects = `"usage":{"teams":{"ads":10},"projects":{"p7":90}}`
+
 // Returns the record with these fields added or replaced, as in `"owner":"ads","end":null`.
 pub fn with_fields(record: Str, fields: Str) -> Text {
   var members = json.decode<Map<Text, json.RawJson>>(record) catch e { panic("{e}") }
@@ -212,3 +214,8 @@ pub fn with_fields(record: Str, fields: Str) -> Text {
   for name, value in more { members[name] = value }
   json.encode(members)
 }
+
+// ## Policies
+
+pub const gaps_go_to_search = `{"resources": [{"id": "vm-1", "teams": {"search": 1}}]}`
+pub const tax_by_cost = `{"lines": [{"starts_with": "Tax", "by_cost": true}]}`
