@@ -5,12 +5,7 @@ import ./generated {
 }
 import ./inventory { Payer, Period, Reason, Recipient, Units, Usage }
 import ./policy { Teams }
-import ./samples { bill_of, charge, child_of, hour, inventory_of, owned, rule_for, used_by }
-
-fn totals(charges: List<Charge>, histories: [(Name, List<Period>)]) -> Text {
-  statements = allocate(bill_of(charges), inventory_of(histories))
-  statements.map(statement => "{statement.team else "-"} {statement.total}").join(", ")
-}
+import ./samples { bill_of, charge, child_of, hour, inventory_of, owned, rule_for, totals, used_by }
 
 test "a resource that changed hands is charged to each owner for that owner's hours" {
   inventory = inventory_of([("vm", [owned("search", -50, 3), owned("ads", 3)])])

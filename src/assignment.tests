@@ -1,12 +1,6 @@
-import ./inventory { Period }
 import ./money { Money }
 import ./policy { LineRule, ResourceRule }
-import ./samples { bill_of, charge, child_of, inventory_of, owned, rule_for, used_by }
-
-fn totals(charges: List<Charge>, histories: [(Name, List<Period>)], given: Policy) -> Text {
-  statements = allocation.allocate(bill_of(charges), inventory_of(histories), given)
-  statements.map(statement => "{statement.team else "-"} {statement.total}").join(", ")
-}
+import ./samples { bill_of, charge, child_of, inventory_of, owned, rule_for, totals, used_by }
 
 test "each of a resource's rules takes its own hours, in whatever order they're listed" {
   rules: List<ResourceRule> = [

@@ -1,10 +1,11 @@
 // Short ways to write the data that tests need. Times are hours from the start of December 2026.
 import json { Json }
+import ./allocation
 import ./bill { Amount, Bill, Charge, Header, Name, Page, Team }
 import ./money { Money }
 import ./history { History }
 import ./inventory { Inventory, Period, Units, Usage }
-import ./policy { ResourceRule }
+import ./policy { Policy, ResourceRule }
 
 pub fn hour(number: Int) -> Moment { Moment.from_seconds(1_796_083_200) + 1h * number }
 
@@ -44,6 +45,16 @@ pub fn inventory_of(histories: [(Name, List<Period>)]) -> Inventory {
 pub fn rule_for(id: Name, team: Team, start: Int? = none, end: Int? = none) -> ResourceRule {
   (from, to) = (start.map(number => hour(number)), end.map(number => hour(number)))
   ResourceRule { id, start: from, end: to, teams: Map.of_pairs([(team, 1)]) }
+}
+
+// Divides the charges. The unassigned total has "-" for its team, as in "ads 30.00, - 10.00".
+pub fn totals(
+  charges: List<Charge>,
+  histories: [(Name, List<Period>)],
+  given: Policy = Policy.empty(),
+) -> Text {
+  statements = allocation.allocate(bill_of(charges), inventory_of(histories), given)
+  statements.map(statement => "{statement.team else "-"} {statement.total}").join(", ")
 }
 
 // Many services write null for what they don't have, so it has to read as a missing field does.

@@ -5,32 +5,18 @@ The measure is CPU time for each byte that's read or written, as a multiple of a
 same machine. The shapes are large enough that work which grows as a square is well over the limit.
 """
 import json
-import os
-import pathlib
-import resource
-import shutil
 
-from services import charge, hour, period, run
+from services import charge, hour, period
+from workloads import behind_a_circle, cluster, measure, used_by
 
 max_multiple = 15
 users = [f"namespace-{number}" for number in range(4000)]
 minutes = [(number / 60, (number + 1) / 60) for number in range(744 * 60)]
 
 
-def used_by(ids):
-    return [period(usage={"resources": {id: 1 for id in ids}})]
-
-
 def plain():
     charges = [charge(f"c{at}", f"vm-{at}", 100) for at in range(50_000)]
     return charges, {line["resource"]: [period(owner="ads")] for line in charges}
-
-
-def cluster(machines, histories):
-    """A month's line for each machine of a cluster."""
-    charges = [charge(f"c{at}", f"vm-{at}", 100) for at in range(machines)]
-    children = {line["resource"]: [period(parent="cluster")] for line in charges}
-    return charges, {**histories, **children}
 
 
 def many_users():
@@ -55,28 +41,21 @@ def many_small_circles():
     return cluster(40, {"cluster": used_by(users), **{id: used_by([id]) for id in users}})
 
 
-def behind_a_circle(machines, histories, times=((0, None),)):
-    """The cluster is in a circle with ci, so no money gets to ci's other users."""
-    usage = {"teams": {"ads": 1}, "resources": {"ci": 1}}
-    circle = {"cluster": [period(start, end, usage=usage) for start, end in times],
-              "ci": used_by(["cluster", *users])}
-    return cluster(machines, {**circle, **histories})
-
-
 def users_behind_a_circle_that_changes_hourly():
     hours = [(at, at + 1) for at in range(744)]
-    return behind_a_circle(2, {id: [period(owner="ads")] for id in users}, hours)
+    owners = {id: [period(owner="ads")] for id in users}
+    return behind_a_circle(2, users, owners, times_of_cluster=hours)
 
 
 def changing_circle_behind_a_circle():
     children = {id: [period(at / 6, parent="pool")] for at, id in enumerate(users)}
-    return behind_a_circle(2000, {"pool": used_by(users), **children})
+    return behind_a_circle(2000, users, {"pool": used_by(users), **children})
 
 
 def users_that_join_the_circle_after_the_charges():
     children = {id: [period(at / 6, parent="project")] for at, id in enumerate(users)}
     project = [period(0, 744, owner="ads"), period(744, parent="cluster")]
-    charges, histories = behind_a_circle(2000, {"project": project, **children})
+    charges, histories = behind_a_circle(2000, users, {"project": project, **children})
     return [*charges, charge("late", "vm-0", 1, 744, 744)], histories
 
 
@@ -86,7 +65,7 @@ def users_that_nearly_join_the_circle():
     for at, id in enumerate(users, 1):
         histories[id] = [period(0, at / 6, parent=f"task-{at}")]
         histories[f"task-{at}"] = [period(at / 6, parent="cluster")]
-    return behind_a_circle(2000, histories)
+    return behind_a_circle(2000, users, histories)
 
 
 def long_history():
@@ -132,12 +111,8 @@ def a_description_for_every_line():
 
 
 def seconds_per_byte(charges, histories, policy=None):
-    before = resource.getrusage(resource.RUSAGE_CHILDREN).ru_utime
-    run(os.environ["PROGRAM"], charges, histories, "out", page_size=20000, policy=policy)
-    seconds = resource.getrusage(resource.RUSAGE_CHILDREN).ru_utime - before
-    written = sum(path.stat().st_size for path in pathlib.Path("out").rglob("*.csv"))
-    shutil.rmtree("out")
-    return seconds / (len(json.dumps([charges, histories, policy])) + written)
+    found = measure(charges, histories, policy)
+    return found.cpu_seconds / (len(json.dumps([charges, histories, policy])) + found.bytes_written)
 
 
 usual = seconds_per_byte(*plain())
