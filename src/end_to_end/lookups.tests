@@ -97,6 +97,8 @@ test "an answer that's marked as incomplete is refused, and the mark is named" {
     (200, `{"resources": [], "errors": [{"id": "vm-1", "error": "timeout"}]}`, "errors"),
     (200, `{"resources": [], "next": "abc"}`, "next"),
     (206, `{"resources": []}`, "206"),
+    (200, `{"resources": [], "errors": null, "errors": null}`, "errors"),
+    (200, `{"resources": [{"id": "vm-1", "history": []}], "next": false}`, "next"),
   )
   with Peers = answering(each("vm-1", "project-7"), status, body) {
     with_services(() => {

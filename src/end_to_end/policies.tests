@@ -108,6 +108,18 @@ test "a resource rule takes what's handed to its resource, in rows of its own"
   })
 }
 
+test "a resource or a team that's called nobody keeps its name in a trail"
+    with Peers = december([monthly("c1", "vm-1", 310)], [("vm-1", [child_of("nobody")])]) {
+  with_services(() => {
+    expect_totals(
+      "nobody 310.00, - 0.00",
+      `{"resources": [{"id": "nobody", "teams": {"nobody": 1}}]}`,
+    )
+    expect saved_rows("team-nobody.csv")[0][9]
+      == "vm-1 > nobody (parent); nobody > team nobody (policy resource rule 1, weight 1 of 1)"
+  })
+}
+
 test "a resource rule takes the hours whose records overlap, which are unassigned without it"
     with Peers =
       december([monthly("c1", "vm-4", 310)], [("vm-4", [owned("ads"), owned("search", 480)])]) {

@@ -1,8 +1,10 @@
 // What's tried again, and for how long.
 import random
-import server/scenarios { Behavior, Peers, checkpoint, set_peer, set_peer_behavior, start_command }
+import server/scenarios {
+  Behavior, FakeResponse, Peers, checkpoint, set_peer, set_peer_behavior, start_command,
+}
 import ./runs { command, expect_failure, expect_totals, files_of_run, with_services }
-import ./services { RateLimit, machines, mixed_bill }
+import ./services { RateLimit, machines, mixed_bill, one_resource, owned_by_ads }
 
 with scenarios
 with Peers = mixed_bill()
@@ -50,6 +52,34 @@ test "with no limit, four lookups go at once" with Peers = machines(1200) {
   with_services(() => {
     set_peer_behavior("inventory", Behavior { body: `{"resources":[]}`, delay: 10s })
     expect start_command(command).wait_for_exit(31s) == 0
+  })
+}
+
+test "the provider's refusals count among a page's five tries"
+    with Peers = one_resource("vm-1", [owned_by_ads()]) {
+  refusals = each(4, 5)
+  refusal = FakeResponse { status: 429, headers: [("retry-after", "1")] }
+  Peers.page_errors = List.filled(refusals, refusal)
+  with_services(() => {
+    since = checkpoint()
+    if refusals == 4 { expect_totals("ads 310.00, - 0.00") } else { expect_failure(["429"]) }
+    expect since.outgoing_calls("GET /bills/2026-12/charges").size == 5
+  })
+}
+
+// The first refusal is of a lookup that isn't yet going alone.
+test "a lookup that's alone is given up on after five refusals in a row that name no wait"
+    with Peers = one_resource("vm-1", [owned_by_ads()]) {
+  (statuses, is_answered, lookups) = each(
+    (List.filled(5, 429), true, 6),
+    (List.filled(100, 429), false, 6),
+    (List.filled(4, 429) + [500] + List.filled(4, 429), true, 10),
+  )
+  Peers.lookup_errors = statuses.map(status => FakeResponse { status })
+  with_services(() => {
+    since = checkpoint()
+    if is_answered { expect_totals("ads 310.00, - 0.00") } else { expect_failure(["429"]) }
+    expect since.outgoing_calls("POST /resources/lookup").size == lookups
   })
 }
 

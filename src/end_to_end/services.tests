@@ -31,6 +31,10 @@ pub shared type Services {
   pub answers: Map<Text, FakeResponse> = Map(),
   pub limit: RateLimit = RateLimit { gap: 0s },
   pub looked_up: List<Name> = [],
+
+  // The first calls for pages, and the first lookups, get these responses in turn.
+  pub page_errors: List<FakeResponse> = [],
+  pub lookup_errors: List<FakeResponse> = [],
 }
 
 pub Services is Peers {
@@ -58,6 +62,7 @@ fn Services.header(self) -> FakeResponse {
 
 // A cursor is a revision and a position, with characters between them that a URL has to escape.
 fn Services.page(edit self, cursor: Str) -> FakeResponse {
+  if not @page_errors.is_empty() { return @page_errors.remove(0) }
   [some(asked), some(first)] = cursor.split_text("&+/").map(part => part.to_int())
     else return FakeResponse { status: 400 }
   if asked != @revision and @old_cursor is :refuse { return FakeResponse { status: 410 } }
@@ -80,6 +85,7 @@ fn Services.page(edit self, cursor: Str) -> FakeResponse {
 }
 
 fn Services.look_up(edit self, question: Str) -> FakeResponse {
+  if not @lookup_errors.is_empty() { return @lookup_errors.remove(0) }
   if @limit.refusal() is some(refusal) { return refusal }
   ids = json.parse(question).at("ids").decode<List<Name>>() catch _ {
     return FakeResponse { status: 400 }

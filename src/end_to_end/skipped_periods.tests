@@ -229,3 +229,18 @@ test "each resource's first backward period is warned of, in order of id, and no
     })
   }
 }
+
+test "a user that no money reaches still gets a warning, in UTC, or stops the run" {
+  usage = `"usage":{"teams":{"ads":1},"resources":{"ci":0}}`
+  with Peers = one_resource("logs", [current_period(usage)]) {
+    with_services(() => {
+      Peers.set_history("ci", [current_period(`"owner":7`)])
+      expect_failure([" of ci ", "owner"])
+
+      Peers.set_history("ci", [
+        `{"start":"2026-06-01T02:00:00+02:00","end":"2026-01-15T00:00:00Z"}`,
+      ])
+      expect_totals("ads 310.00, - 0.00", stderr: warning("ci", "2026-06-01", "2026-01-15"))
+    })
+  }
+}

@@ -5,11 +5,13 @@ import tasks
 import time
 import server/scenarios { Peers, read_file, run_command, write_file }
 import /src/allocation
+import /src/bill { Amount, Name }
 import /src/generated { any_charge, any_inventory, any_timeline }
-import /src/samples { bill_of }
+import /src/samples { bill_of, child_of, owned, used_by }
+import /src/inventory { Units }
 import /src/summary
-import ./runs { command, files_of_run, policy_command, saved_rows, with_services }
-import ./services { Services, mixed_bill }
+import ./runs { command, expect_totals, files_of_run, policy_command, saved_rows, with_services }
+import ./services { Services, december, mixed_bill, monthly }
 
 with scenarios
 with Peers = mixed_bill()
@@ -24,6 +26,49 @@ test "each team's statement is saved under its name" {
     expect csv.rows(search, ',')[2][8..10] == ["3.00", "{trail} search (owner)"]
     expect unassigned.contains("caught in a circle of rules: ci, logs")
   })
+}
+
+fn one_unit_each(names: Str) -> List<(Name, Units)> {
+  names.words().map(name => (Name(name), Units(1)))
+}
+
+test "the order of a usage's teams decides who gets an odd cent" {
+  (amount, teams, totals) = each(
+    (Amount(1), "ads data search", "ads 0.33, data 0.33, search 0.34"),
+    (1, "search data ads", "ads 0.34, data 0.33, search 0.33"),
+    (0.01, "search ads", "ads 0.01, search 0.00"),
+  )
+  with Peers =
+      december([monthly("c1", "logs", amount)], [("logs", [used_by(one_unit_each(teams))])]) {
+    with_services(() => {
+      expect_totals("{totals}, - 0.00")
+      expect saved_rows("breakdown.csv").map(row => "{row[0]} {row[2]}").join(", ") == totals
+    })
+  }
+}
+
+test "the order of a usage's resources decides the order of a trail" {
+  (users, first, second) = each(("ci a b", "b", "a"), ("ci b a", "a", "b"))
+  services = december(
+    [monthly("c1", "logs", 300)],
+    [
+      ("logs", [used_by(resources: one_unit_each(users))]),
+      ("ci", [child_of("logs")]),
+      ("a", [owned("ads")]),
+      ("b", [owned("ads")]),
+    ],
+  )
+  with Peers = take services {
+    with_services(() => {
+      expect_totals("ads 200.00, - 100.00")
+      expect saved_rows("unassigned.csv")[0][10] == "caught in a circle of rules: ci, logs"
+      expect saved_rows("team-ads.csv")[0][8..10] == [
+        "200.00",
+        "logs > {first} (used 1 of 3); logs > {second} (used 1 of 3); "
+          + "{first} > team ads (owner); {second} > team ads (owner)",
+      ]
+    })
+  }
 }
 
 fn fine_from(text: Str) -> Int? {
