@@ -8,6 +8,7 @@ import ./bill { Charge, Name, Span }
 import ./history { History }
 import ./inventory { End, Inventory, Period, Resource }
 import ./pacing
+import ./retries
 import ./service
 
 const ids_per_call = 100
@@ -17,7 +18,7 @@ pub type InventoryApi { api: web.Client }
 pub fn configured() -> InventoryApi {
   url = settings.url("INVENTORY_URL") else fail error.other("INVENTORY_URL isn't set")
   auth = web.bearer_from_env("INVENTORY_TOKEN", url)
-  InventoryApi { api: service.client(url, auth, statuses: []) }  // These are left to `pacing`.
+  InventoryApi { api: service.client(url, auth, retries.after_no_answer()) }
 }
 
 type Batch { ids: List<Name> }

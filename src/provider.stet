@@ -5,6 +5,7 @@ import tasks
 import time { YearMonth }
 import web
 import ./bill { Bill, Header, Name, Page }
+import ./retries
 import ./service
 
 const max_downloads = 5
@@ -16,7 +17,8 @@ pub type Provider { api: web.Client }
 
 pub fn configured() -> Provider {
   url = settings.url("BILLING_URL") else fail error.other("BILLING_URL isn't set")
-  Provider { api: service.client(url, web.bearer_from_env("BILLING_TOKEN", url)) }
+  auth = web.bearer_from_env("BILLING_TOKEN", url)
+  Provider { api: service.client(url, auth, retries.after_any_setback()) }
 }
 
 // Downloads the month's bill, and starts over if it's reissued meanwhile.

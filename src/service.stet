@@ -1,22 +1,15 @@
-// How both services are called. Every call only reads, so one that fails can be made again.
+// How both services are called.
 import error
 import json { Json }
 import web
 import ./bill { Name }
+import ./retries
 
 // A page's size is the service's choice, so this is only meant to stop an answer that never ends.
 const max_response_bytes = 1 << 30
 
-pub const max_tries = 5
-pub const timeout = 60s
-pub const first_delay = 500ms
-pub const max_delay = 2s
-pub const retried_statuses: List<u16> = [429, 500, 502, 503, 504]
-
-// A call is tried again if it gets no answer, or one of these statuses.
-pub fn client(url: Url, take auth: web.Auth, statuses: [u16] = retried_statuses) -> web.Client {
-  retry = web.Retry { max_attempts: max_tries, statuses, first_delay, max_delay }
-  web.Client { site: web.site(url), auth, timeout, retry }
+pub fn client(url: Url, take auth: web.Auth, take retry: web.Retry) -> web.Client {
+  web.Client { site: web.site(url), auth, timeout: retries.timeout, retry }
 }
 
 pub fn ask<T: Json + Owned>(api: web.Client, path: Url) -> T {
