@@ -5,6 +5,7 @@ import settings
 import time { Timestamp }
 import web
 import ./bill { Charge, Name, Span }
+import ./complaints
 import ./history { History }
 import ./inventory { End, Inventory, Period, Resource }
 import ./pacing
@@ -153,11 +154,11 @@ type Reading = good(Period) | skipped(Times)
 fn read_period(id: Name, sent: RawJson, time: Span) -> Reading {
   period = sent.decode<Period>() catch fault {
     times = sent.decode<Times>() catch e {
-      fail service.bad_record("a period in the history of {id}", e.path, e.reason)
+      fail complaints.about_record("a period in the history of {id}", e.path, e.reason)
     }
 
     if not times.meet(time) { return :skipped(times) }
-    fail service.bad_record("the period of {id} from {times.start}", fault.path, fault.reason)
+    fail complaints.about_record("the period of {id} from {times.start}", fault.path, fault.reason)
   }
 
   :good(period)

@@ -3,6 +3,7 @@ import error
 import io
 import json { Node }
 import ./bill { Name, Team }
+import ./complaints
 import ./policy { LineRule, Policy, ResourceRule, RuleId, Split, Teams, Weight }
 
 // `source` is kept so that a run saves the policy that it used, even if the file has changed since.
@@ -15,7 +16,9 @@ pub fn load(path: Path) -> PolicyFile {
 
 // Fails with a message for the policy's author, which names the rule if one is at fault.
 fn parse(source: [u8]) -> Policy {
-  policy_in(source) catch json.Error(fault) { fail describe("it", fault.path, fault.reason) }
+  policy_in(source) catch json.Error(fault) {
+    fail complaints.about("it", fault.path, fault.reason)
+  }
 }
 
 fn policy_in(source: [u8]) -> Policy {
@@ -37,12 +40,7 @@ fn policy_in(source: [u8]) -> Policy {
 
 // The path begins with the rule's place, as in `lines[0]`, which would look like another number.
 fn blame(rule: RuleId, fault: json.Error) -> error.Error {
-  describe("{rule}", fault.path.cut('.').1 else "", fault.reason)
-}
-
-fn describe(subject: LogLine, field: Str, reason: LogLine) -> error.Error {
-  if field.is_empty() { return error.other("{subject} {reason}") }
-  error.other("{subject} is wrong at {field}: {reason}")
+  complaints.about("{rule}", fault.path.cut('.').1 else "", fault.reason)
 }
 
 fn rules_in(list: Node) -> List<Node> {

@@ -3,6 +3,7 @@ import error
 import json { Json }
 import web
 import ./bill { Name }
+import ./complaints
 import ./retries
 
 // A page's size is the service's choice, so this is only meant to stop an answer that never ends.
@@ -40,13 +41,5 @@ fn blame_record<T: Json + Owned>(answer: [u8]) -> error.Error? {
   doc = json.parse_with(answer, shallow) catch _ { return none }
   records = try (try doc.root().as_object()).first_where(member => member.name == list)
   record = records.value.item(try index.to_int()).decode<Identified>() catch _ { return none }
-  bad_record("the record of {record.id}", (try field).trim_prefix("."), fault.reason)
-}
-
-// `field` is where in the record the fault is, or empty if it's in the record as a whole.
-pub fn bad_record(record: LogLine, field: Str, reason: LogLine) -> error.Error {
-  if field.is_empty() { return error.other("{record} is wrong: {reason}") }
-
-  // A json.Error's path has each name as it was sent, which may be with escapes.
-  error.other("{record} is wrong at {json.unquote("\"{field}\"") else field}: {reason}")
+  complaints.about_record("the record of {record.id}", (try field).trim_prefix("."), fault.reason)
 }
