@@ -39,16 +39,22 @@ test "a charge has whole cents, and doesn't end before it starts" {
 
 test "any field of the provider's that may be left out may be null" {
   line = Charge { ..charge("a", "vm", 5), description: "Compute" }
-  expect_null_as_missing(line)
-  expect_null_as_missing(Page { ..page([line]), next: "abc" })
-  expect_null_as_missing(header(5))
+  expect_null_as_missing(json.encode(line), text => json.try_decode<Charge>(text))
+  expect_null_as_missing(
+    json.encode(Page { ..page([line]), next: "abc" }),
+    text => json.try_decode<Page>(text),
+  )
+  expect_null_as_missing(json.encode(header(5)), text => json.try_decode<Header>(text))
 }
 
 test "any name or time of the provider's that's empty reads as if it were left out" {
   line = charge("a", "vm", 5)
-  expect_empty_as_missing(line)
-  expect_empty_as_missing(Page { ..page([line]), next: "abc" })
-  expect_empty_as_missing(header(5))
+  expect_empty_as_missing(json.encode(line), text => json.try_decode<Charge>(text))
+  expect_empty_as_missing(
+    json.encode(Page { ..page([line]), next: "abc" }),
+    text => json.try_decode<Page>(text),
+  )
+  expect_empty_as_missing(json.encode(header(5)), text => json.try_decode<Header>(text))
 }
 
 test "a required name can't be empty, nor a required list null" {

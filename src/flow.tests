@@ -90,7 +90,7 @@ test "a long circle is named in full, and a team that it serves pays just its ow
 }
 
 test "each of a thousand users pays for its own usage" {
-  usage = List.filled_by(1000, at => (Name("t{at}"), Units(at * at + 1)))
+  usage = List.filled_by(1000, at => (bill.Team("t{at}"), Units(at * at + 1)))
   whole = usage.sum(user => Fine(user.1))
   expect flow_of("db", [("db", [used_by(usage)])]).paid(7 * whole)
     == usage.map(((team, units)) => (Payer.team(team), 7 * Fine(units)))

@@ -1,41 +1,11 @@
 // What the inventory knows of each resource, and whom that makes a resource hand its costs to.
-import json { Json }
-import ./bill { Name, Team, unless_empty }
+import ./bill { Name, Team }
 import ./history { History }
 
 pub type Units = Int where it >= 0
 
 // How much each team and each other resource used a shared platform, in any one unit.
-pub data Usage { teams: Map<Name, Units> = Map(), resources: Map<Name, Units> = Map() }
-  where are_teams(teams)
-
-fn are_teams(users: Map<Name, Units>) -> Bool { users.all((name, _) => Team.of(name) is not none) }
-
-// Unknown fields are skipped elsewhere. If one were here, the other users would pay for its usage.
-pub type Heading = Text where it == "teams" or it == "resources", "isn't teams or resources"
-
-pub type SentUsage = Map<Heading, Map<Name, Units>?>
-  where (if it.get("teams") is some(some(teams)) { are_teams(teams) } else { true }),
-    "has a team whose name is empty"
-
-pub Usage is StandIn {
-  fn stand_in(self) -> SentUsage { Map.of_pairs([("teams", @teams), ("resources", @resources)]) }
-
-  fn from_stand_in(take sent: SentUsage) -> Usage? {
-    // Whatever headings a Heading allows, none of their users is lost.
-    claim result is some(usage) and every heading, listed in old sent {
-      if listed is some(users) {
-        users == if heading == "teams" { usage.teams } else { usage.resources }
-      }
-    }
-
-    var rest = sent
-    Usage {
-      teams: (rest.swap_remove("teams") else none) else Map(),
-      resources: (rest.swap_remove("resources") else none) else Map(),
-    }
-  }
-}
+pub data Usage { teams: Map<Team, Units> = Map(), resources: Map<Name, Units> = Map() }
 
 // What was true of a resource from `start` up to `end`, or from then on if there's no `end`.
 pub data Period {
@@ -45,51 +15,6 @@ pub data Period {
   parent: Name? = none,
   usage: Usage? = none,
 } where start <= (end else start)
-
-// A period as the inventory writes it, where an empty `end`, `owner` or `parent` means none, and
-// so does a blank `owner`.
-pub data SentPeriod {
-  start: Moment,
-  end: End? = none,
-  owner: Text? = none,
-  parent: Text? = none,
-  usage: Usage? = none,
-} where start <= (end?.moment else start), "ends before it starts"
-
-pub SentPeriod is Json
-
-pub Period is StandIn {
-  fn stand_in(self) -> SentPeriod {
-    Period { start, end, owner, parent, usage } = self
-    SentPeriod { start, end: end.map(moment => End { moment }), owner, parent, usage }
-  }
-
-  fn from_stand_in(take sent: SentPeriod) -> Period? {
-    SentPeriod { start, end, owner, parent, usage } = take sent
-    Period {
-      start,
-      end: end?.moment,
-      owner: if owner is some(name) { Team.of(name) } else { none },
-      parent: unless_empty(parent),
-      usage,
-    }
-  }
-}
-
-// A time, or "" for none.
-pub data End { moment: Moment? }
-
-pub End is Shown, FromText {
-  misfit = "must be a date and time, such as 2026-01-02T03:04:05Z"
-
-  fn text(self) -> Text { @moment.map(moment => "{moment}") else "" }
-
-  // This reads what a `start` may be. `time.parse` would refuse 9999-12-31T23:59:59-05:00.
-  fn read(text: Str) -> End? {
-    if text.is_empty() { return End { moment: none } }
-    End { moment: try json.try_decode<Moment>(json.quote(text)) }
-  }
-}
 
 // The periods may be in any order, and may have gaps or overlap.
 pub data Resource { id: Name, history: List<Period> }

@@ -1,5 +1,5 @@
 // Short ways to write the data that tests need. Times are hours from the start of December 2026.
-import json { Json }
+import json
 import ./allocation
 import ./bill { Amount, Bill, Charge, Header, Name, Page, Team }
 import ./money { Money }
@@ -29,7 +29,7 @@ pub fn child_of(parent: Name, start: Int = 0, end: Int? = none) -> Period {
 }
 
 pub fn used_by(
-  teams: [(Name, Units)] = [],
+  teams: [(Team, Units)] = [],
   resources: [(Name, Units)] = [],
   start: Int = 0,
   end: Int? = none,
@@ -58,23 +58,25 @@ pub fn totals(
 }
 
 // Many services write null for what they don't have, so it has to read as a missing field does.
-pub fn expect_null_as_missing<T: Json + Owned + Equal>(record: T) {
-  written = json.parse(json.encode(record))
+pub fn expect_null_as_missing<T: Owned + Equal>(record: Str, decode: fn(Str) -> T?) {
+  expect decode(record) is not none
+  written = json.parse(record)
   for field in written.root().entries() {
     var missing = written.root().tree(), nulled = written.root().tree()
     expect missing.remove(field.name) is not none and nulled.put(field.name, :null)
-    expect json.try_decode<T>(nulled.json()) == json.try_decode<T>(missing.json())
+    expect decode(nulled.json()) == decode(missing.json())
   }
 }
 
 // Others write "" for a name or a time that they don't have. So a field that may be left out may be
 // empty, and one that's required may not.
-pub fn expect_empty_as_missing<T: Json + Owned + Equal>(record: T) {
-  written = json.parse(json.encode(record))
+pub fn expect_empty_as_missing<T: Owned + Equal>(record: Str, decode: fn(Str) -> T?) {
+  expect decode(record) is not none
+  written = json.parse(record)
   for field in written.root().entries() {
     if field.value.as_text() is none { continue }
     var missing = written.root().tree(), emptied = written.root().tree()
     expect missing.remove(field.name) is not none and emptied.put(field.name, :text(""))
-    expect json.try_decode<T>(emptied.json()) == json.try_decode<T>(missing.json())
+    expect decode(emptied.json()) == decode(missing.json())
   }
 }

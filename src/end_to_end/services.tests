@@ -1,8 +1,8 @@
 // A fake of the provider and the inventory, and the bills, records and policies that tests share.
-import json
+import json { Json }
 import server/scenarios { FakeResponse, PeerRequest, Peers }
-import /src/bill { Amount, Charge, Header, Name }
-import /src/inventory { Inventory, Period }
+import /src/bill { Amount, Charge, Header, Name, Team }
+import /src/inventory { Inventory, Period, Units }
 import /src/money { Money }
 import /src/samples { charge, child_of, inventory_of, owned, used_by }
 
@@ -132,7 +132,7 @@ pub fn Services.new(charges: [Charge], known: Inventory = Inventory {}) -> Servi
   total = charges.sum(line => Money(line.amount))
   var services = Services { total, charges: charges.map(line => json.encode(line)) }
   for id, history in known.histories {
-    services.set_history(id, history.periods.reversed().map(period => json.encode(period)))
+    services.set_history(id, history.periods.reversed().map(written))
   }
 
   services
@@ -204,6 +204,14 @@ pub fn sent_charge(id: Name, resource: Name, amount: Amount, fields: Str = "") -
 pub fn sent_period(start: Str, end: Str?, fields: Str = "") -> Text {
   times = json.object().put("start", "{start}T00:00:00Z")
   with_fields(times.opt_text("end", end.map(date => "{date}T00:00:00Z")).finish(), fields)
+}
+
+data Users is Json { teams: Map<Team, Units>, resources: Map<Name, Units> }
+
+fn written(period: Period) -> Text {
+  usage = period.usage.map(it => Users { teams: it.teams, resources: it.resources })
+  times = json.object().put("start", period.start).put("end", period.end)
+  times.put("owner", period.owner).put("parent", period.parent).put("usage", usage).finish()
 }
 
 // A period that starts with the month, and has no end.

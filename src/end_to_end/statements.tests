@@ -5,7 +5,7 @@ import tasks
 import time
 import server/scenarios { Peers, read_file, run_command, write_file }
 import /src/allocation
-import /src/bill { Amount, Name }
+import /src/bill { Amount, Name, Team }
 import /src/generated { any_charge, any_inventory, any_timeline }
 import /src/samples { bill_of, child_of, owned, used_by }
 import /src/inventory { Units }
@@ -28,18 +28,14 @@ test "each team's statement is saved under its name" {
   })
 }
 
-fn one_unit_each(names: Str) -> List<(Name, Units)> {
-  names.words().map(name => (Name(name), Units(1)))
-}
-
 test "the order of a usage's teams decides who gets an odd cent" {
   (amount, teams, totals) = each(
     (Amount(1), "ads data search", "ads 0.33, data 0.33, search 0.34"),
     (1, "search data ads", "ads 0.34, data 0.33, search 0.33"),
     (0.01, "search ads", "ads 0.01, search 0.00"),
   )
-  with Peers =
-      december([monthly("c1", "logs", amount)], [("logs", [used_by(one_unit_each(teams))])]) {
+  usage = used_by(teams.words().map(team => (Team(team), Units(1))))
+  with Peers = december([monthly("c1", "logs", amount)], [("logs", [usage])]) {
     with_services(() => {
       expect_totals("{totals}, - 0.00")
       expect saved_rows("breakdown.csv").map(row => "{row[0]} {row[2]}").join(", ") == totals
@@ -52,7 +48,7 @@ test "the order of a usage's resources decides the order of a trail" {
   services = december(
     [monthly("c1", "logs", 300)],
     [
-      ("logs", [used_by(resources: one_unit_each(users))]),
+      ("logs", [used_by(resources: users.words().map(id => (Name(id), Units(1))))]),
       ("ci", [child_of("logs")]),
       ("a", [owned("ads")]),
       ("b", [owned("ads")]),
