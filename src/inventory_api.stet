@@ -1,11 +1,12 @@
 // The inventory service's API.
 import error
-import json { Json, RawJson }
+import json { Json }
 import settings
 import web
 import ./bill { Charge, Name, Span }
 import ./history { History }
 import ./inventory { Inventory, Resource }
+import ./inventory_answer
 import ./pacing
 import ./retries
 import ./sent_history { Reading, SentResource }
@@ -26,13 +27,6 @@ type Batch { ids: List<Name> }
   claim @ids.size <= ids_per_call
 
 data Question is Json { ids: List<Name> }
-
-// A resource that the inventory doesn't know is left out. If a 404 meant that, a wrong URL would
-// pass for a bill that nobody owns.
-data Answer is Json { resources: List<SentResource> }
-
-// An answer may say beside its resources that it leaves out some that the inventory does know.
-data Marks is Json { errors: RawJson? = none, next: RawJson? = none }
 
 // `backward` has at most one period of each resource, and is in order of their ids.
 pub data Findings { inventory: Inventory = Inventory {}, backward: List<Backward> = [] }
@@ -76,44 +70,21 @@ fn InventoryApi.fetch(self, ids: [Name], time: Span) -> List<Reading> {
   // This is the service's limit, whatever size of batch we choose.
   proved require ids.size <= 100
 
-  // No answer is used unless it has been found to be complete.
-  claim before service.parse<Answer>(used) {
-    last check_complete(checked) returned _ and identical(checked, used) and used.status == 200
+  // No resource is read unless it's from an answer that has been found to be complete.
+  claim before SentResource.read(used, _) {
+    last inventory_answer.resources_in returned complete
+      and any it in complete { identical(it, used) }
   }
 
   call = web.Request { method: "POST", body: :json(json.encode(Question { ids: copy ids })) }
-  response = service.send(@api, "/resources/lookup", call)
-  check_complete(response)
-  answer = service.parse<Answer>(response)
+  resources = inventory_answer.resources_in(service.send(@api, "/resources/lookup", call))
 
   var unanswered = Set.of(ids)
-  for resource in answer.resources {
+  for resource in resources {
     if not unanswered.swap_remove(resource.id) {
       fail error.other("it sent {resource.id} twice, or without being asked")
     }
   }
 
-  answer.resources.map(sent => sent.read(time))
-}
-
-// This comes before the resources are read, since an incomplete answer may have no list of them.
-fn check_complete(response: web.Response) {
-  if response.status != 200 {
-    fail error.other("its answer is incomplete, since its status is {response.status}")
-  }
-
-  marks = response.parse_json<Marks>()
-  for (name, mark) in [("errors", marks.errors), ("next", marks.next)] {
-    if mark is some(value) and not is_empty(value) {
-      fail error.other("its answer is incomplete, since it has the field {name}")
-    }
-  }
-}
-
-// Whether it's null, empty text, an empty list or an empty object.
-fn is_empty(value: RawJson) -> Bool {
-  match value.text().bytes {
-    ['[' | '{', ..] => value.text()[1..].trim().size == 1
-    else => value.text() is "null" | `""`
-  }
+  resources.map(sent => sent.read(time))
 }
