@@ -67,40 +67,6 @@ fn portion(amount: Fine, weight: i128, whole: i128) -> Fine {
   amount.mul_div(weight, whole, :down) else panic("a part is at most the amount")
 }
 
-// Rounds amounts to cents without changing their sum. Each is rounded down, and the cents that are
-// left over go to those that lost the most.
-pub fn round_together(amounts: [Fine]) -> List<Money> {
-  proved require amounts.sum() % fine_per_cent == 0
-  claim result.size == amounts.size
-  claim result.sum(it => it.units) * fine_per_cent == amounts.sum()
-  claim every i in 0..amounts.size {
-    -fine_per_cent < result[i].units * fine_per_cent - amounts[i] < fine_per_cent
-  }
-
-  floors = amounts.map(amount => Money.units(Int(amount.floor_div(fine_per_cent))))
-  lost = amounts.map(amount => Int(amount.floor_mod(fine_per_cent)))
-  left_over = Money.units(lost.sum() / fine_per_cent)
-  proof sums_of_parts(amounts, floors, lost)
-  prove left_over.units * fine_per_cent == lost.sum()
-
-  // There's nothing to split by if every amount is in whole cents already.
-  extra = left_over.split_by_weights(lost) else return floors
-  prove every i in 0..amounts.size {
-    -fine_per_cent < extra[i].units * fine_per_cent - lost[i] < fine_per_cent
-  } by {
-    in_cents(extra[i].units, left_over.units, lost[i], lost.sum())
-  }
-
-  var rounded = List<Money>()
-  for at, floor in floors {
-    invariant rounded.size == at and every i in 0..at { rounded[i] == floors[i] + extra[i] }
-
-    rounded.push(floor + extra[at])
-  }
-
-  rounded
-}
-
 // Rounds amounts to cents so that they add up to `total`, which is their sum rounded either way.
 // Each is rounded down, and those that lost the most get one cent back, the earlier first in a tie.
 pub fn round_to_total(amounts: [Fine], total: Money) -> List<Money> {
@@ -140,17 +106,22 @@ pub fn round_to_total(amounts: [Fine], total: Money) -> List<Money> {
   rounded
 }
 
+// The same, for amounts whose sum is in whole cents, and so is their total.
+pub fn round_together(amounts: [Fine]) -> List<Money> {
+  proved require amounts.sum() % fine_per_cent == 0
+  claim result.size == amounts.size
+  claim result.sum(it => it.units) * fine_per_cent == amounts.sum()
+  claim every i in 0..amounts.size {
+    -fine_per_cent < result[i].units * fine_per_cent - amounts[i] < fine_per_cent
+  }
+
+  round_to_total(amounts, Money.units(Int(amounts.sum() / fine_per_cent)))
+}
+
 proof fn sums_of_parts(amounts: [Fine], floors: [Money], lost: [Int]) {
   require floors.size == amounts.size, lost.size == amounts.size
   require every i in 0..amounts.size { amounts[i] == floors[i].units * fine_per_cent + lost[i] }
   claim amounts.sum() == floors.sum(it => it.units) * fine_per_cent + lost.sum()
 
   if amounts.size > 0 { sums_of_parts(amounts[1..], floors[1..], lost[1..]) }
-}
-
-// A fair share of the left-over cents is less than a cent away from what an amount lost.
-proof fn in_cents(share: Int, left_over: Int, lost: Int, whole: Int) {
-  require whole > 0, whole == left_over * fine_per_cent
-  require -whole < share * whole - left_over * lost < whole
-  claim -fine_per_cent < share * fine_per_cent - lost < fine_per_cent
 }

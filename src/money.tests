@@ -27,6 +27,18 @@ test "rounding to a total favors those that are nearest to the next cent, and th
   expect round_to_total([], 0).is_empty()
 }
 
+// The library's method gives each amount its part of the odd cents, in proportion to what it lost.
+test "amounts are rounded together as the largest remainder method would" (drawn: List<i16>) {
+  var amounts = thousandths(drawn.map(amount => Int(amount)))
+  amounts.push(-amounts.sum() % fine_per_cent)
+  lost = amounts.map(amount => Int(amount.floor_mod(fine_per_cent)))
+  odd_cents = Money.units(lost.sum() / fine_per_cent).split_by_weights(lost)
+    else List.filled(amounts.size, Money(0))
+  for at, rounded in round_together(amounts) {
+    expect to_fine(rounded - odd_cents[at]) == amounts[at] - lost[at]
+  }
+}
+
 test "a total that was rounded the far way still moves no amount by a whole cent" {
   expect round_to_total(thousandths([9, 1, 1]), 0.02) == [0.01, 0.01, 0]
   expect round_to_total(thousandths([2000, 1]), 2.01) == [2, 0.01]
