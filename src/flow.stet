@@ -1,9 +1,10 @@
 // Follows a resource's costs through parents and shared platforms to those who pay for them.
-part proofs/flow
+part trail_order, proofs/flow
 
 import graph
 import ./bill { Name }
 import ./chains
+import ./circles { Edge }
 import ./inventory { Handoff, Inventory, Payer, Recipient }
 import ./knots { Circle, Knots, far_future }
 import ./money { Fine }
@@ -194,63 +195,6 @@ fn resources_in(hops: [Hop]) -> List<Name> {
   claim every id in result { hops.any(hop => hop.to == :resource(id)) }
 
   hops.filter_map(hop => if hop.to is :resource(id) { id } else { none })
-}
-
-// Puts each stop before those that it hands costs to. Any choice that's left, which shows in the
-// order of a trail, goes by a search of the stops and their circles, and of nothing behind those.
-fn in_order(
-  take found: Map<Name, Stop>,
-  first: Name,
-  inventory: Inventory,
-  at: Moment,
-) -> List<Stop> {
-  claim every stop in result {
-    any _, it in old found { identical(it, stop) }
-  }
-
-  var in_circles = Set<Name>()
-  for id, stop in found {
-    if stop.circle.size > 1 and not in_circles.has(id) { in_circles.extend(stop.circle) }
-  }
-
-  searched = Set.of(found.keys()).union(in_circles)
-  var edges = List<(Name, Name)>()
-  for id in searched {
-    onward = if in_circles.has(id) {
-      onward_from_circle(inventory, id, at, searched)
-    } else {
-      resources_in(found[id].hops)
-    }
-
-    edges.append(onward.map(to => (id, to)))
-  }
-
-  var rest = found, stops = List<Stop>()
-  for _, group in reverse graph.strongly_connected_components([first], edges) {
-    for id in group {
-      if rest.swap_remove(id) is some(stop) { stops.push(stop) }
-    }
-  }
-
-  stops
-}
-
-// Returns those of `among` that a resource in a circle hands costs to, in the order of its
-// handoffs. `among` has the circle. Either it or the users may be many, so the fewer are visited.
-fn onward_from_circle(inventory: Inventory, id: Name, at: Moment, among: Set<Name>) -> List<Name> {
-  history = inventory.histories[id]
-  if history.count_at(at) != 1 { panic("a resource in a circle has one record") }
-  period = history.only_period_at(at)
-  if period.usage is some(usage) {
-    users = usage.resources
-    ids = if users.size < among.size { users.keys() } else { among.keys() }
-    positions = ids
-      .filter_map(user => users.position(user))
-      .filter(position => users.value_at(position) > 0 and among.has(users.key_at(position)))
-    if not positions.is_empty() { return positions.sorted().map(it => copy users.key_at(it)) }
-  }
-
-  [period.parent else panic("a resource that has no user is in a circle by its parent")]
 }
 
 // What's handed to a resource in this one's circle would come back, so it's left unassigned.

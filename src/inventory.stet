@@ -101,7 +101,6 @@ fn Period.touches(self, first: Moment, last: Moment) -> Bool {
   @start <= last and not (@end is some(end) and end <= first)
 }
 
-// Usage comes before an owner, since a platform's owner runs it for others.
 fn Period.handoffs(self, id: Name) -> List<Handoff> {
   claim not result.is_empty() and result.all_distinct(handoff => handoff.to)
   claim every handoff in result {
@@ -112,11 +111,12 @@ fn Period.handoffs(self, id: Name) -> List<Handoff> {
     if @weight(id, to) > 0 { result.any(handoff => handoff.to == to) }
   }
 
-  if @usage is some(usage) {
-    users = usage.handoffs()
-    if not users.is_empty() { return users }
-  }
+  @choose(id, if @usage is some(usage) { usage.handoffs() } else { [] })
+}
 
+// Users come before an owner, since a platform's owner runs it for others.
+fn Period.choose(self, id: Name, take users: List<Handoff>) -> List<Handoff> {
+  if not users.is_empty() { return users }
   if @owner is some(team) { return [Handoff { to: :payer(:team(team)), basis: :owner }] }
   if @parent is some(parent) { return [Handoff { to: :resource(parent), basis: :parent }] }
   stuck(:no_owner(id))
@@ -167,6 +167,20 @@ fn Usage.handoffs(self) -> List<Handoff> {
   }
 
   users
+}
+
+// The same, for just these resources. Either they or the users may be many, so the fewer are
+// visited.
+fn Usage.handoffs_among(self, among: Set<Name>) -> List<Handoff> {
+  positions = if @resources.size < among.size {
+    List.filled_by(@resources.size, at => at).filter(at => among.has(@resources.key_at(at)))
+  } else {
+    among.filter_map(id => @resources.position(id)).sorted()
+  }
+
+  positions.filter(at => @resources.value_at(at) > 0).map(at => {
+    Handoff { to: :resource(@resources.key_at(at)), basis: :usage, weight: @resources.value_at(at) }
+  })
 }
 
 fn stuck(take reason: Reason) -> List<Handoff> {
@@ -239,6 +253,15 @@ pub fn Inventory.handoffs(self, id: Name, at: Moment) -> List<Handoff> {
     1 => history.only_period_at(at).handoffs(id)
     else => stuck(:overlapping_records(id))
   }
+}
+
+// Returns those of a resource's handoffs that go to these resources, without visiting all its
+// users. There has to be at least one, or it would seem to have no users.
+pub fn Inventory.handoffs_among(self, id: Name, at: Moment, among: Set<Name>) -> List<Handoff> {
+  history = @histories.get(id) else return []
+  if history.count_at(at) != 1 { return [] }
+  period = history.only_period_at(at)
+  period.choose(id, if period.usage is some(usage) { usage.handoffs_among(among) } else { [] })
 }
 
 // Whether the same periods of a resource are in force from `start` up to `end`.

@@ -1,3 +1,5 @@
+import random
+import ./generated { any_inventory, any_timeline, resources }
 import ./samples { child_of, hour, inventory_of, owned, used_by }
 
 fn recipients(history: List<Period>, at: Int) -> List<Recipient> {
@@ -42,4 +44,22 @@ test "the next change is the nearest start or end" {
   inventory = inventory_of([("vm", [owned("ads", 7), owned("search", 2, 5)])])
   changes = [0, 2, 5, 7].map(after => inventory.next_change("vm", hour(after), hour(10)))
   expect changes == [hour(2), hour(5), hour(7), hour(10)]
+}
+
+test "the handoffs among some resources are those of all the handoffs, in order" (seed: u64) {
+  var rng = random.new(seed)
+  timeline = any_timeline(edit rng, is_hourly: true)
+  inventory = any_inventory(edit rng, timeline)
+  for id in resources {
+    for at in 0..6 {
+      var ids = resources
+      rng.shuffle(edit ids)
+      among = Set.of(ids[..rng.below(ids.size + 1)])
+      expected =
+        inventory.handoffs(id, hour(at)).filter(it => it.to is :resource(to) and among.has(to))
+      if not expected.is_empty() {
+        expect inventory.handoffs_among(id, hour(at), among) == expected
+      }
+    }
+  }
 }
