@@ -19,8 +19,7 @@ pub spec fn is_circle_of(edges: [Edge], id: Name, group: [Name]) -> Bool {
   }
 }
 
-// Puts the resources of each circle in a group, and any other resource in one by itself. A group
-// comes after those that it hands costs to.
+// Puts the resources of each circle in a group, and any other resource in one by itself.
 pub fn groups(ids: [Name], edges: [Edge]) -> List<List<Name>> {
   claim every group in result {
     every id in group { is_circle_of(edges, id, group) }
@@ -40,7 +39,8 @@ fn are_circles(proposed: [List<Name>], edges: [Edge]) -> Bool {
 
   ranks = ranks_in(proposed) else return false
 
-  // If no edge goes up to a later group, nothing that has left a group can come back to it.
+  // The library puts a group after those that it leads to. If so, nothing that has left a group can
+  // come back to it.
   var inner = List<Edge>()
   for (from, to) in edges {
     (some(high), some(low)) = (ranks.get(from), ranks.get(to)) else return false
@@ -49,8 +49,8 @@ fn are_circles(proposed: [List<Name>], edges: [Edge]) -> Bool {
   }
 
   // Within a group, the first resource has to lead to all the others, and they to it.
-  onward = Links.of(inner)
-  back = Links.of(inner.map(((from, to)) => (to, from)))
+  onward = EdgeIndex.of(inner)
+  back = EdgeIndex.of(inner.map(((from, to)) => (to, from)))
   for group in proposed {
     if group.size > 1 and not (onward.join(group) and back.join(group)) { return false }
     proof is_circle(edges, ranks, onward, back, group)
@@ -81,24 +81,24 @@ pub fn ranks_in(proposed: [List<Name>]) -> Map<Str, Int>? {
 }
 
 // Edges, arranged by where they start.
-type Links { targets: Map<Name, List<Name>> }
+type EdgeIndex { targets: Map<Name, List<Name>> }
 
-spec fn Links.has(self, from: Name, to: Name) -> Bool {
+spec fn EdgeIndex.has(self, from: Name, to: Name) -> Bool {
   @targets.get(from) is some(ids) and ids.has(to)
 }
 
-fn Links.of(edges: [Edge]) -> Links {
+fn EdgeIndex.of(edges: [Edge]) -> EdgeIndex {
   claim every a: Name, b: Name {
     if result.has(a, b) { edges.has((a, b)) }
   }
 
-  var links = Links { targets: Map() }
-  for (from, to) in edges { links.targets.get_or_insert(from, []).push(to) }
-  links
+  var index = EdgeIndex { targets: Map() }
+  for (from, to) in edges { index.targets.get_or_insert(from, []).push(to) }
+  index
 }
 
-// Whether the links lead from the group's first resource to all of it.
-fn Links.join(self, group: [Name]) -> Bool {
+// Whether the edges lead from the group's first resource to all of it.
+fn EdgeIndex.join(self, group: [Name]) -> Bool {
   require not group.is_empty()
   claim if result {
     every id in group { connects(group[0], id, (a, b) => @has(a, b)) }

@@ -8,7 +8,7 @@ const two_circles: List<Edge> = [
   ("e", "c"),
 ]
 
-test "circles come after those that they hand costs to" {
+test "each circle is a group, in the order that the check relies on" {
   expect groups(["a"], two_circles).map(group => group.sorted()) == [["c", "d", "e"], ["a", "b"]]
   expect groups(["a"], []) == [["a"]]
 }

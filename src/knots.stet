@@ -16,7 +16,8 @@ import ./rules
 const far_past = Moment.from_seconds(-576_460_752_303)
 pub const far_future = Moment.from_seconds(576_460_752_303)
 
-// One resource hands costs to another from `start` up to `end`, which are changes in its history.
+// An Edge with its times: one resource hands costs to another from `start` up to `end`, which are
+// changes in its history.
 data Link { from: Name, to: Name, start: Moment, end: Moment }
 
 // Resources that may be in a circle together from `start` up to `end`, and the links among them.

@@ -25,12 +25,12 @@ proof fn joined(edges: [Edge], from: Name, via: Name, to: Name) {
   }
 }
 
-proof fn other_way(links: Links, edges: [Edge], from: Name, to: Name) {
+proof fn other_way(index: EdgeIndex, edges: [Edge], from: Name, to: Name) {
   require every a: Name, b: Name {
-    if links.has(a, b) { edges.has((b, a)) }
+    if index.has(a, b) { edges.has((b, a)) }
   }
 
-  claim if connects(from, to, (a, b) => links.has(a, b)) { leads(edges, to, from) }
+  claim if connects(from, to, (a, b) => index.has(a, b)) { leads(edges, to, from) }
 
   chains.no_steps(from, (a, b) => edges.has((a, b)))
   prove every x: Name, y: Name {
@@ -39,11 +39,17 @@ proof fn other_way(links: Links, edges: [Edge], from: Name, to: Name) {
     chains.step_before(y, x, from, (a, b) => edges.has((a, b)))
   }
 
-  chains.induction(from, to, (a, b) => links.has(a, b), id => leads(edges, id, from))
+  chains.induction(from, to, (a, b) => index.has(a, b), id => leads(edges, id, from))
 }
 
 // A group that passes both checks is exactly the circle of each of its resources.
-proof fn is_circle(edges: [Edge], ranks: Map<Str, Int>, onward: Links, back: Links, group: [Name]) {
+proof fn is_circle(
+  edges: [Edge],
+  ranks: Map<Str, Int>,
+  onward: EdgeIndex,
+  back: EdgeIndex,
+  group: [Name],
+) {
   require every edge in edges { goes_down(ranks, edge.0, edge.1) }
   require every id in group {
     ranks.has(id) and every other: Name { group.has(other) == (ranks.get(other) == ranks.get(id)) }
