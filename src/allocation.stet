@@ -3,11 +3,12 @@ part proofs/allocation
 
 import ./assignment { Ruling, are_plain, is_piece_of, units_like }
 import ./bill { Bill, Charge, Name, Team }
-import ./flow { Finder, Flow, Route }
+import ./flow { Finder, Flow }
 import ./inventory { Inventory, Payer }
 import ./money { Fine, Money, fine_per_cent }
 import ./policy { Policy }
 import ./rules
+import ./trails { Route }
 
 // What one payer owes for some of a charge's hours. `line` is the charge's position in the bill.
 // `route` is where the inventory leads. If that's to nobody, a policy's ruling may go on from
@@ -29,11 +30,7 @@ pub fn Share.team(self) -> Team? {
   if @payer() is :team(team) { team } else { none }
 }
 
-// A ruling takes the place of the "nobody" that the route's trail ends with.
-pub fn Share.trail(self) -> Text {
-  ruling = @ruling else return @route.trail
-  "{@route.trail.trim_suffix("nobody")}{ruling.text}"
-}
+pub fn Share.trail(self) -> Text { @route.trail(@ruling?.text) }
 
 // The time from `start` up to `end`.
 pub data Stretch { start: Moment, end: Moment }
@@ -199,7 +196,7 @@ fn shares_of(line: Size, charge: Charge, edit finder: Finder) -> List<Share> {
 
   amount = money.to_fine(charge.amount)
   id = charge.resource else {
-    route = Frozen.of(Route { payer: :nobody(:no_resource), trail: "" })
+    route = Frozen.of(Route { payer: :nobody(:no_resource), steps: "" })
     return [Share { line, start: charge.start, end: charge.end, amount, route }]
   }
 

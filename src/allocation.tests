@@ -286,7 +286,7 @@ test "every line is divided, traced and explained as the model says, slot by slo
           :nobody(_) => statement.team is none
         }
 
-        hops = hops_in(share.route.trail, id)
+        hops = hops_in(share.route.trail(), id)
         for (at, part) in timeline.parts(share.start, share.end) {
           actual.add(at, share.route.payer, F64(share.amount) / 1e12 * part, hops)
         }

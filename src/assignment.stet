@@ -7,6 +7,7 @@ import ./bill { Charge, Name, Team }
 import ./inventory { Payer }
 import ./money { Fine, fine_per_cent }
 import ./policy { Policy, RuleId, Split, Teams }
+import ./trails
 
 // One payer's part of what a rule divides. `text` is how a trail ends.
 pub data Ruling { rule: RuleId, payer: Payer, weight: i128, text: Text }
@@ -109,16 +110,7 @@ fn by_cost(rule: RuleId, bases: Map<Team?, Fine>) -> Rulings {
 fn ruling(rule: RuleId, take payer: Payer, weight: i128, proportion: Str) -> Frozen<Ruling> {
   claim result.rule == rule and result.payer == old payer and result.weight == weight
 
-  whom = if payer is :team(team) { "team {team}" } else { "nobody" }
-  Frozen.of(Ruling { rule, payer, weight, text: "{whom} (policy {rule}, {proportion})" })
-}
-
-// Returns the resource whose rules may take costs from this payer.
-fn gap_in(payer: Payer) -> read Name? {
-  match payer {
-    :nobody(:not_in_inventory(id) | :no_owner(id) | :overlapping_records(id)) => id
-    :nobody(:no_resource | :circle(_) | :spread_over_unassigned) | :team(_) => none
-  }
+  Frozen.of(Ruling { rule, payer, weight, text: trails.ruling(rule, payer, proportion) })
 }
 
 // `rulings` has those of each line rule.
@@ -160,7 +152,7 @@ fn fill_gap(share: Share, policy: Policy, rulings: [Rulings]) -> List<Share> {
   claim replace_one(result, share, policy)
   claim every it in result { obeys_resource_rules(it, policy) }
 
-  id = gap_in(share.route.payer) else return [share]
+  id = share.route.payer.gap() else return [share]
   stretches = cut_by_rules(policy, id, share.start, share.end)
   amounts = allocation.spread(share.amount, stretches, share.start, share.end)
 

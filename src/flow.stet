@@ -9,13 +9,11 @@ import ./inventory { Handoff, Inventory, Payer, Recipient }
 import ./knots { Circle, Knots, far_future }
 import ./money { Fine }
 import ./rules
-
-// Who pays, and a description of every hop by which the money got to them.
-pub data Route { payer: Payer, trail: Text }
+import ./trails { Route }
 
 // A handoff that's really made. It differs from the inventory's only where that would go in a
 // circle.
-data Hop { to: Recipient, weight: i128, text: Text }
+data Hop { to: Recipient, weight: i128, step: Text? }
 
 // A resource that costs pass through.
 data Stop { id: Name, circle: Frozen<List<Name>>, hops: List<Hop> }
@@ -205,7 +203,7 @@ fn hops_from(id: Name, handoffs: [Handoff], circle: Circle) -> List<Hop> {
   handoffs.map(handoff => {
     is_caught = handoff.to is :resource(next) and circle.has(next)
     to: Recipient = if is_caught { :payer(:nobody(:circle(circle.names))) } else { handoff.to }
-    Hop { to, weight: handoff.weight, text: describe(id, handoff, whole) }
+    Hop { to, weight: handoff.weight, step: trails.step(id, handoff, whole) }
   })
 }
 
@@ -224,36 +222,21 @@ spec fn is_cut_at(circle: [Name], handed_to: Recipient, to: Recipient) -> Bool {
   }
 }
 
-fn describe(id: Name, handoff: Handoff, whole: i128) -> Text {
-  to: Text = match handoff.to {
-    :resource(next) => next
-    :payer(:team(team)) => "team {team}"
-    :payer(:nobody(_)) => "nobody"
-  }
-
-  match handoff.basis {
-    :owner => "{id} > {to} (owner)"
-    :parent => "{id} > {to} (parent)"
-    :usage => "{id} > {to} (used {handoff.weight} of {whole})"
-    :stuck => "{id} > {to}"
-  }
-}
-
 // A trail lists hops and not paths, since there may be exponentially many paths.
 fn routes_to(payers: [Payer], stops: [Stop], forks: [Fork]) -> List<Frozen<Route>> {
   claim result.map(route => route.payer) == payers
 
-  var incoming = List.filled(stops.size + payers.size, List<(Int, Str)>())
+  var incoming = List.filled(stops.size + payers.size, List<(Int, Str?)>())
   for from, fork in forks {
     for index, target in fork.targets {
-      incoming[target].push((from, stops[from].hops[index].text))
+      incoming[target].push((from, stops[from].hops[index].step))
     }
   }
 
   upstream = graph.Graph.of(incoming, (edges, hops) => for (from, _) in hops { edges.add(from) })
   List.filled_by(payers.size, index => {
     on_the_way = upstream.reachable([stops.size + index]).sorted()
-    texts = on_the_way.flat_map(number => incoming[number].map(((_, text)) => text))
-    Frozen.of(Route { payer: payers[index], trail: texts.join("; ") })
+    steps = on_the_way.flat_map(number => incoming[number].filter_map(((_, step)) => step))
+    Frozen.of(Route { payer: payers[index], steps: steps.join(trails.step_separator) })
   })
 }

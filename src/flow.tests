@@ -22,7 +22,7 @@ test "a resource inherits its owner from its parents, until one of them changes"
     ("company", [owned("board", 3)]),
   ])
   expect flow.paid(5) == [(:team("ads"), 5)]
-  expect flow.routes[0].trail
+  expect flow.routes[0].trail()
     == "vm > project (parent); project > folder (parent); folder > team ads (owner)"
   expect flow.end == hour(6)
 }
@@ -33,7 +33,7 @@ test "platforms pass costs on by usage, and two ways to one team make one route"
     ("ci", [used_by([("ads", 1), ("search", 2)])]),
   ])
   expect flow.paid(100) == [(:team("ads"), 50), (:team("search"), 50)]
-  expect flow.routes.map(route => route.trail) == [
+  expect flow.routes.map(route => route.trail()) == [
     "logs > ci (used 3 of 4); logs > team ads (used 1 of 4); ci > team ads (used 1 of 3)",
     "logs > ci (used 3 of 4); ci > team search (used 2 of 3)",
   ]
@@ -46,7 +46,7 @@ test "only the share that would go round a circle is left unassigned" {
     ("ci", [used_by([("search", 1)], [("logs", 1)])]),
   ])
   expect flow.paid(100) == [(:team("ads"), 75), (in_circle(["ci", "logs"]), 25)]
-  expect flow.routes[1].trail == "node > logs (parent); logs > ci (used 1 of 4)"
+  expect flow.routes[1].trail() == "node > logs (parent); logs > ci (used 1 of 4)"
 }
 
 test "a platform that uses itself is a circle, and so are parents of each other" {
@@ -76,7 +76,7 @@ test "a circle's other users settle the order of a trail, and those behind it do
     ("a", [owned("ads")]),
     ("b", [owned("ads")]),
   ])
-  expect flow.routes[1].trail.ends_with("{last} > team ads (owner)")
+  expect flow.routes[1].trail().ends_with("{last} > team ads (owner)")
 }
 
 test "a long circle is named in full, and a team that it serves pays just its own share" {

@@ -86,6 +86,15 @@ pub type Basis = owner | parent | usage | stuck
 // A resource's costs are divided among its handoffs, in proportion to their weights.
 pub data Handoff { to: Recipient, basis: Basis, weight: Int = 1 }
 
+// Returns the resource at which the costs are stuck for want of one good record, if they are. Only
+// that resource's rules in a policy may take them.
+pub fn Payer.gap(self) -> read Name? {
+  match self {
+    :nobody(:not_in_inventory(id) | :no_owner(id) | :overlapping_records(id)) => id
+    :nobody(:no_resource | :circle(_) | :spread_over_unassigned) | :team(_) => none
+  }
+}
+
 pub fn Period.covers(self, at: Moment) -> Bool {
   claim result == (@start <= at and not (@end is some(end) and end <= at))
 

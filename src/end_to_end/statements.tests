@@ -97,7 +97,7 @@ test "the files have the shares that the whole inventory gives, for any bill" (s
           expect row[0] == line.id and row[1] == line.resource and row[5] == "{line.amount}"
           expect [3, 4, 6, 7].map(column => time.parse(row[column]))
             == [line.start, line.end, share.start, share.end]
-          expect fine_from(row[8]) == Int(share.amount) and row[9] == share.route.trail
+          expect fine_from(row[8]) == Int(share.amount) and row[9] == share.route.trail()
           expect row[10]
             == if share.route.payer is :nobody(why) { summary.explain(why) } else { "" }
         }
