@@ -10,7 +10,6 @@ pub data Entry { description: Str, amount: Money }
 pub fn entries(statement: Statement, charges: [Charge]) -> List<Entry> {
   // There's one entry for each description that the statement has a share of, and for no other.
   claim every at in 1..result.size { result[at - 1].description < result[at].description }
-  claim result.all_distinct(entry => entry.description)
   claim every share in statement.shares {
     any entry in result { is_for(share, entry.description, charges) }
   }

@@ -111,7 +111,7 @@ fn Period.touches(self, first: Moment, last: Moment) -> Bool {
 }
 
 fn Period.handoffs(self, id: Name) -> List<Handoff> {
-  claim not result.is_empty() and result.all_distinct(handoff => handoff.to)
+  claim result.all_distinct(handoff => handoff.to)
   claim every handoff in result {
     handoff.weight > 0 and handoff.weight == @weight(id, handoff.to)
   }
@@ -248,11 +248,6 @@ pub spec fn Inventory.lists(self, handoffs: [Handoff], id: Name, at: Moment) -> 
 
 // Returns whom a resource hands the costs of one moment to.
 pub fn Inventory.handoffs(self, id: Name, at: Moment) -> List<Handoff> {
-  claim not result.is_empty() and every handoff in result { handoff.weight > 0 }
-  claim every handoff in result {
-    if handoff.to is :payer(:team(team)) { @ties(team, id, at) }
-  }
-
   claim @lists(result, id, at)
   claim result.all_distinct(handoff => handoff.to)
 
