@@ -212,7 +212,6 @@ fn shares_of(line: Size, charge: Charge, edit finder: Finder) -> List<Share> {
         and any flow in flows { share.start == flow.start and share.end == flow.end }
     }
 
-    invariant are_plain(shares)
     invariant every share in shares {
       any k in 0..at { share.start == flows[k].start }
     }

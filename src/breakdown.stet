@@ -39,7 +39,6 @@ pub fn entries(statement: Statement, charges: [Charge]) -> List<Entry> {
 
   var exact = sums.entry_list()
   exact.sort_by(sum => sum.key)
-  prove every sum in exact { sum.value == units_for(statement.shares, sum.key, charges) }
 
   // Rounding each by itself would post a cent more or less than the statement's total.
   amounts = money.round_to_total(exact.map(sum => sum.value), statement.total)

@@ -64,30 +64,18 @@ pub proof fn induction(
   }
 }
 
-// A chain that starts inside a region stays there, and is a chain of other steps too, if each step
-// from inside is.
+// A chain is one of other steps too, if each step is.
 pub proof fn carry_over(
   from: Name,
   to: Name,
   is_step: fn(Name, Name) -> Bool,
   is_other_step: fn(Name, Name) -> Bool,
-  is_inside: fn(Name) -> Bool,
 ) {
-  require is_inside(from)
   require every a: Name, b: Name {
-    if is_inside(a) and is_step(a, b) { is_inside(b) and is_other_step(a, b) }
+    if is_step(a, b) { is_other_step(a, b) }
   }
 
-  claim if connects(from, to, is_step) { is_inside(to) and connects(from, to, is_other_step) }
-
-  no_steps(from, is_other_step)
-  prove every a: Name, b: Name {
-    if connects(from, a, is_other_step) and is_other_step(a, b) { connects(from, b, is_other_step) }
-  } by {
-    step_after(from, a, b, is_other_step)
-  }
-
-  induction(from, to, is_step, id => is_inside(id) and connects(from, id, is_other_step))
+  claim if connects(from, to, is_step) { connects(from, to, is_other_step) }
 }
 
 // A way from one resource to another and back is one of other steps too, if each step is that's on

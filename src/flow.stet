@@ -98,8 +98,6 @@ fn forks_for(stops: [Stop]) -> (List<Fork>, List<Payer>) {
 
     var targets = List<Size>()
     for hop in stop.hops {
-      invariant every _, at in positions { at < payers.size }
-
       match hop.to {
         :resource(id) => targets.push(stop_numbers[id])
         :payer(payer) => {

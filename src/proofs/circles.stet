@@ -72,13 +72,7 @@ proof fn is_circle(
 
   prove every id in group { leads(edges, group[0], id) and leads(edges, id, group[0]) } by {
     chains.no_steps(id, (a, b) => edges.has((a, b)))
-    chains.carry_over(
-      group[0],
-      id,
-      (a, b) => onward.has(a, b),
-      (a, b) => edges.has((a, b)),
-      _ => true,
-    )
+    chains.carry_over(group[0], id, (a, b) => onward.has(a, b), (a, b) => edges.has((a, b)))
     other_way(back, edges, group[0], id)
   }
 
