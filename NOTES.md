@@ -39,7 +39,6 @@
 - Where two of a resource's periods overlap, those hours are unassigned even if the two agree.
 - A charge is divided by who had the resource on its own dates, even outside the bill's month. A
   credit is divided as a charge for the same hours would be, so a team's total may be negative.
-- A charge whose start and end are equal goes to whoever pays for the resource at that moment.
 - Times count to the microsecond, and any finer digits are dropped.
 
 ### Rounding
@@ -53,10 +52,10 @@
 - The summary rounds each rule's sum by itself, with half a cent going away from zero.
 
 ### The services
-- A call is tried up to five times, for 60 s each, and an answer may be up to 1 GiB. The provider's
-  refusals for a rate limit count among those tries, and the inventory's don't. Each of the
-  inventory's is followed by a wait of a second to a day, as it asks. A lookup that then fails with
-  another status that's tried again, such as 500, starts its count of refusals and its 50 s afresh.
+- A call may take 60 s, and an answer may be up to 1 GiB. A call to the provider is tried up to five
+  times, and refusals for a rate limit count among those. A lookup fails after five calls in a row
+  with no answer, or five faults such as a 500. Its refusals count as neither, and each is followed
+  by a wait of at least a second. A fault starts the count of refusals, and their 50 s, afresh.
 - After a reissue the download waits 2 s and starts over, and it gives up after five downloads. If a
   page can't be had, the provider gets 2 s to show that it was reissued before the run fails. A
   reissue that comes after the download has ended needs a new run.

@@ -1,13 +1,19 @@
 # Hosting Bill by Team
 
-Downloads a month's hosting bill, looks up who owned or used each resource at the time, and saves a
-statement for each team that traces its share back to the original charges.
+Finance gets one large hosting bill, and needs to know which teams ran it up. This command downloads
+a month's bill from the provider, and asks an inventory service who owned or used each resource at
+the time. It then saves a statement for each team, which traces that team's share back to the
+original charges. Whatever no team can be charged for is listed as unassigned, with the reason.
 
 ## Running it
 
-`stet build` writes the program to tmp/main. This tries it against stand-ins for both services:
+You need Stet to build the program, and Python 3 for the demo. From the project's top folder, these
+commands build it as tmp/main, and run it on a small bill against stand-ins for both services:
 
+    stet build
     PROGRAM=tmp/main python3 test/demo.py
+
+The demo prints this summary:
 
 ```
 Hosting bill for 2026-12, revision r1, in USD
@@ -25,14 +31,18 @@ Unassigned costs
 The statements are in tmp/demo/2026-12/run-1
 ```
 
-It then runs again with the policy that's shown under [Policies](#policies).
+To divide a real bill, give it the address and the token of each of [the services](#the-services).
+A URL has to be https unless it's on the same machine.
 
-For real services, set `BILLING_URL`, `BILLING_TOKEN`, `INVENTORY_URL` and `INVENTORY_TOKEN`. A URL
-has to be https unless it's on the same machine. Then run:
-
+    export BILLING_URL=https://billing.example BILLING_TOKEN=your-token
+    export INVENTORY_URL=https://inventory.example INVENTORY_TOKEN=your-token
     tmp/main 2026-12 --out statements
 
-Each run saves a new folder, such as statements/2026-12/run-1, and leaves earlier ones alone.
+tmp/main needs the stet-tls file that `stet build` writes beside it, whose name ends with a version.
+If you copy the program elsewhere, copy that file with it.
+
+Each run saves a new folder, such as statements/2026-12/run-1, and leaves earlier ones alone. The
+folder has these files:
 
 | File | What it has |
 |-|-|
@@ -42,20 +52,37 @@ Each run saves a new folder, such as statements/2026-12/run-1, and leaves earlie
 | breakdown.csv | Each team's costs by description, for [the ledger](#the-breakdown) |
 | policy.json | An exact copy of the policy, if `--policy` gave one |
 
-It exits with 0 if the statements were saved, even if some costs are unassigned. It exits with 1 if
-a service failed or its answer was wrong, 2 for a wrong argument, setting or policy, 3 if saving
-failed, and 4 if the statements were saved but the summary couldn't be printed.
+The command exits with 0 if the statements were saved, even if some costs are unassigned. It exits
+with 1 if a service failed or its answer was wrong, 2 for a wrong argument, setting or policy, 3 if
+saving failed, and 4 if the statements were saved but the summary couldn't be printed.
 
 A bill of 2.2 million lines took about 18 s and 1.5 GB of memory on a four-core machine, and 5 s
 more with a policy of 3,000 rules. Each row has its whole trail, so a platform with thousands of
 users makes statements of gigabytes.
 
+## Limits to know about
+
+- A misspelled or unknown field in a service's answer is skipped, even a charge's `currency`. A
+  usage's headings are the exception.
+- A misspelled team in a policy is a new team. If `--policy` is given twice, only the last is read.
+- A one-time refund goes to whoever pays for the resource at that moment, and not to whoever paid
+  the charge.
+- With two runs at once, the last folder may have the older bill. Check the revision in totals.csv.
+- A file's name can pass between teams with similar names, such as `data-eng` and `data eng`. So
+  send statements out by totals.csv, which names each team's file.
+- The order of a usage's names can move a cent from one team to another.
+- A bad record stops a run even if no money reaches it.
+- Pages that never end are read without limit, and the inventory's `Retry-After` is waited out for
+  up to a day with nothing printed.
+- Thousands of idle users, or of resources that join a circle one by one, cost time.
+
 ## How costs are divided
 
-A charge is spread evenly over its time. At each moment, a resource hands its costs to the first of
-these that it has: its users, in proportion to their usage; its owner; its parent. A resource that's
-handed costs passes them on in the same way. A share that would go round a circle is left
-unassigned. So are the costs of an unknown resource, and of hours with no owner or two records.
+A charge is spread evenly over its time. A one-time charge, whose start and end are equal, falls on
+that one moment. At each moment, a resource hands its costs to the first of these that it has: its
+users, in proportion to their usage; its owner; its parent. A resource that's handed costs passes
+them on in the same way. A share that would go round a circle is left unassigned. So are the costs
+of an unknown resource, and of hours with no owner or two records.
 
 A charge's rows are cut whenever a resource that its costs pass through has a new record, or one in
 a circle with such a resource does, or a resource joins or leaves that circle. No money reaches the
@@ -128,9 +155,13 @@ Each share that a rule gives has its own row, and its trail ends with the rule a
 as in `vm-9 > team ads (policy resource rule 1, weight 1 of 1)` or
 `team ads (policy line rule 2, cost 767.00 of 1237.00)`. A line rule's share has its charge's whole
 time. The summary lists what each rule gave to teams, to the nearest cent, or "unused" if it gave no
-team a share. This is the demo's bill with that policy, and with 31.00 more for a month of vm-9:
+team a share. This runs the demo's bill with that policy, and with 31.00 more for a month of vm-9:
+
+    PROGRAM=tmp/main python3 test/demo_policy.py
 
 ```
+Hosting bill for 2026-12, revision r1, in USD
+
   826.83  ads
   474.33  search
    32.34  (unassigned)
@@ -147,6 +178,8 @@ Given to teams by the policy
  21.00  policy resource rule 1
 unused  policy line rule 1
  94.16  policy line rule 2
+
+The statements are in tmp/demo-policy/2026-12/run-1
 ```
 
 A bad policy exits with 2 before either service is called, and saves nothing. The message says
@@ -235,6 +268,20 @@ change, and other skipped periods get no warning.
 
 ## What's proved and what's tested
 
+A proof holds for every bill, while a test tries only some. These things are proved of the
+calculation:
+
+- The teams' totals and the unassigned costs add up to the bill, to the cent, and each team's
+  breakdown adds up to its total.
+- A team pays for a charge only for time in which it owned or used that resource, or one that the
+  costs are handed on to. The exception is a share that a policy gives it, and a policy only moves
+  costs that would be unassigned without it.
+- No team pays for costs that are caught in a circle.
+
+Reading the services' answers and the policy, and writing the files, are only tested. So are the
+size of each team's part of a shared cost, and which team gets an odd cent. The rest of this section
+has the details, for programmers.
+
 ### Proved
 Most of the proofs are about the calculation, which starts once the bill, the inventory and the
 policy have been read. **Reading their JSON, and what's written in the files and the summary, are
@@ -306,28 +353,39 @@ These are proved of the code around the calculation:
   run's draft never removes a finished run.
 
 ### Checked on every run
-The circles, as above, and that money never moves back to a resource that it has left. A bill that
-fails the checks on its pages is refused, and so is an inventory's answer that doesn't fit the
-question. No payer or statement can have a blank team's name, since its type rules that out.
+Each run checks the circles, as above, and that money never moves back to a resource that it has
+left. A bill that fails the checks on its pages is refused, and so is an inventory's answer that
+doesn't fit the question. No payer or statement can have a blank team's name, since its type rules
+that out.
 
 ### Only tested
-- How much each of several payers gets, and the trails, with the rules that they name. They're
-  compared with a plain model that follows every path, on generated inventories and policies with
-  slots of time from a microsecond to two days. The totals without a policy are also compared with
-  exact fractions on a bill of 300,000 lines.
-- Which totals and which rows of the breakdown get the odd cents, and the order of the statements
-  and their rows. That rows are cut no more than [the rule](#how-costs-are-divided) says is compared
-  with the model too.
-- Reading the services' JSON, starting over after a reissue, retries and the lookups, against fake
-  services. That includes empty fields, unknown headings and naming a bad record. Runs with and
-  without a generated period are compared, to see that one outside the bill's time changes no file.
-  Incomplete answers, warnings and rate limits are tested on generated cases, and blank names with
-  each of Unicode's white space characters.
-- What's written in the files and the summary. Generated bills are run through the whole command,
-  and the files are read back. A policy's rows, its copy and its part of the summary are tested on
-  examples. So is breakdown.csv, which is also compared with the statements of the 300,000 lines.
-- That time keeps in proportion to what's read and written, even with a circle of 4,000 resources or
-  as many behind one, or a record or a resource rule for every minute, and that a machine's hourly
-  lines share one trail in memory.
-- That a run's folder appears whole or not at all, under simulated kills, power cuts, disk and
-  network faults, and runs at the same time.
+- How much each of several payers gets, and the trails with the rules that they name, are compared
+  with a plain model that follows every path. That's done on generated inventories and policies,
+  with slots of time from a microsecond to two days. The totals without a policy are also compared
+  with exact fractions on a bill of 300,000 lines.
+- Tests check which totals and which rows of the breakdown get the odd cents, and the order of the
+  statements, their rows and a trail's steps. The model also checks that rows are cut no more than
+  [the rule](#how-costs-are-divided) says.
+- Reading the services' JSON, starting over after a reissue, retries and the lookups are tested
+  against fake services. That includes empty fields, unknown headings and naming a bad record. Runs
+  with and without a generated period are compared, to see that one outside the bill's time changes
+  no file. Incomplete answers, warnings and rate limits are tested on generated cases, and blank
+  names with each of Unicode's white space characters.
+- Generated bills are run through the whole command, and the files are read back. The summary, and a
+  policy's rows and copy, are tested on examples. So is breakdown.csv, which is also compared with
+  the statements of the 300,000 lines.
+- Tests check that time keeps in proportion to what's read and written, even with a circle of 4,000
+  resources or as many behind one, or a record or a resource rule for every minute. They also check
+  that a machine's hourly lines share one trail in memory.
+- Simulated kills, power cuts, disk and network faults, and runs at the same time, test that a run's
+  folder appears whole or not at all.
+
+## Working on it
+
+src/main.stet runs the steps in order, and each module begins by saying what it's for. A module's
+tests are beside it. Those in src/end_to_end/ run the whole command against fake services, and the
+scripts in test/ run the built program. NOTES.md has the rules that a change has to keep. A change
+is ready when both of these pass:
+
+    stet prove --thorough
+    stet test --thorough --scripts
