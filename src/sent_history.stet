@@ -79,6 +79,7 @@ type Heading = Text where it == "teams" or it == "resources", "isn't teams or re
 
 type Headings = Map<Heading, Map<Name, Units>?>
 
+// This is read as Headings, and not as a record, so that a wrong heading gets the message above.
 data SentUsage { usage: Usage }
 
 SentUsage is StandIn {
