@@ -233,8 +233,13 @@ fn routes_to(payers: [Payer], stops: [Stop], forks: [Fork]) -> List<Frozen<Route
 
   upstream = graph.Graph.of(incoming, (edges, hops) => for (from, _) in hops { edges.add(from) })
   List.filled_by(payers.size, index => {
-    on_the_way = upstream.reachable([stops.size + index]).sorted()
-    steps = on_the_way.flat_map(number => incoming[number].filter_map(((_, step)) => step))
+    var steps = List<Str>()
+    for number in upstream.reachable([stops.size + index]).sorted() {
+      for (_, step) in incoming[number] {
+        if step is some(text) { steps.push(text) }
+      }
+    }
+
     Frozen.of(Route { payer: payers[index], steps: steps.join(trails.step_separator) })
   })
 }

@@ -9,7 +9,8 @@ pub data Route { payer: Payer, steps: Text }
 
 // `ruling` says who pays in place of nobody, if a policy does.
 pub fn Route.trail(self, ruling: Str? = none) -> Text {
-  id = @payer.gap() else return "{@steps}{ruling else ""}"
+  // With no gap, only a charge that names no resource can have a ruling, and that has no steps.
+  id = @payer.gap() else return ruling else @steps
   separator = if @steps.is_empty() { "" } else { step_separator }
   "{@steps}{separator}{id} > {ruling else name_of(@payer)}"
 }
