@@ -233,13 +233,19 @@ fn routes_to(payers: [Payer], stops: [Stop], forks: [Fork]) -> List<Frozen<Route
 
   upstream = graph.Graph.of(incoming, (edges, hops) => for (from, _) in hops { edges.add(from) })
   List.filled_by(payers.size, index => {
-    var steps = List<Str>()
-    for number in upstream.reachable([stops.size + index]).sorted() {
-      for (_, step) in incoming[number] {
-        if step is some(text) { steps.push(text) }
-      }
-    }
-
-    Frozen.of(Route { payer: payers[index], steps: steps.join(trails.step_separator) })
+    on_the_way = upstream.reachable([stops.size + index]).sorted()
+    Frozen.of(Route { payer: payers[index], steps: steps_into(on_the_way, incoming) })
   })
+}
+
+// `incoming` has the hops into each stop and each route, by its number.
+fn steps_into(numbers: [u32], incoming: [List<(Int, Str?)>]) -> Text {
+  var steps = List<Str>()
+  for number in numbers {
+    for (_, step) in incoming[number] {
+      if step is some(text) { steps.push(text) }
+    }
+  }
+
+  steps.join(trails.step_separator)
 }
